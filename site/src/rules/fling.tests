@@ -1,0 +1,28 @@
+import ./gestures { fling_along, record, straight_to }
+import ./plane { point }
+
+test "a fling has the pull, and then a second and a half of lashing" (grip: Grip) {
+  fling = fling_along(grip, straight_to(point(0.0, -300.0)))
+  expect fling.windup == 60 and fling.poses.size == 240
+  expect -300 <= fling.poses[59].at(grip).y <= -280
+}
+
+test "a click isn't a fling, even if it slips a little" {
+  expect record(:hat, []) is none
+  expect record(:hat, straight_to(point(6.0, 3.0))) is none
+  expect record(:hat, straight_to(point(20.0, 3.0))) is not none
+}
+
+test "holding him still for ages doesn't lose the pull" {
+  end = point(400.0, 0.0)
+  fling = fling_along(:hat, straight_to(end) + List.filled(20 * second, end))
+  expect fling.windup < second
+  expect fling.poses[0].head.reach() < 10
+  expect fling.pull().last() == Offset { x: 400 }
+}
+
+test "only the last three seconds of a long pull are kept" {
+  fling = fling_along(:hat, List.filled_by(1000, tick => point(F64(tick), 0.0)))
+  expect fling.windup == 360
+  expect 630 < fling.poses[0].head.x <= 640
+}

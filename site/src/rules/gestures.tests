@@ -1,0 +1,38 @@
+// Helpers that fling the scarecrow for other tests.
+import ./fling { Fling, Recording, pose_of }
+import ./plane { Point }
+import ./scarecrow { Scarecrow }
+import ./skeleton { Grip }
+import ./stunt { Stunt }
+
+// The path has a point for each tick.
+pub fn record(grip: Grip, path: [Point]) -> Fling? {
+  var scarecrow = Scarecrow(), recording = Recording(grip)
+  scarecrow.grab(grip)
+  for pull in path {
+    scarecrow.pull_to(pull)
+    scarecrow.tick()
+    recording.add_held(pose_of(scarecrow))
+  }
+
+  scarecrow.let_go()
+  while not recording.is_complete() {
+    scarecrow.tick()
+    recording.add_lashing(pose_of(scarecrow))
+  }
+
+  recording.finish()
+}
+
+pub fn fling_along(grip: Grip, path: [Point]) -> Fling {
+  record(grip, path) else panic("the pull was too short")
+}
+
+pub fn fling_of(stunt: Stunt) -> Fling {
+  fling_along(stunt.grip, List.filled_by(stunt.ticks, tick => stunt.pull(tick + 1)))
+}
+
+// Half a second's pull in a straight line.
+pub fn straight_to(end: Point) -> List<Point> {
+  List.filled_by(60, tick => end * (F64(tick + 1) / 60.0))
+}

@@ -1,0 +1,48 @@
+// Tells what kind of fling it was, which decides what the crows say and what they play up.
+import math { pi }
+import ./fling { Fling }
+import ./plane { Point }
+import ./pose { Offset }
+
+pub type Manner = twitch | droop | boing | lash | wave | shake | spin
+
+pub fn manner_of(fling: Fling) -> Manner {
+  pull = fling.pull()
+  turns = turns_along(pull)
+  if math.sum(turns.filter(turn => not is_sharp(turn))).abs() > 1.5 * pi { return :spin }
+  if turns.count(is_sharp) >= 3 { return :shake }
+
+  farthest = pull.max_by(offset => offset.reach()) else return :twitch
+  if 3 * farthest.y > 2 * farthest.x.abs() { return :droop }
+  if farthest.reach() < 110 { return :twitch }
+  if -farthest.y > farthest.x.abs() { return :boing }
+  if fling.grip == :hat { :lash } else { :wave }
+}
+
+// A sharp turn is the hand doubling back, and a gentle one is part of a curve.
+fn is_sharp(turn: F64) -> Bool { turn.abs() > 0.45 * pi }
+
+// The angle from each stride of the path to the next.
+fn turns_along(path: [Offset]) -> List<F64> {
+  strides = strides_along(path)
+  var turns = List<F64>()
+  for i in 1..strides.size {
+    turns.push(strides[i - 1].cross(strides[i]).atan2(strides[i - 1].dot(strides[i])))
+  }
+
+  turns
+}
+
+// Each stride is long enough that a trembling hand doesn't make one.
+fn strides_along(path: [Offset]) -> List<Point> {
+  first = path.first() else return []
+  var start = first.to_point(), strides = List<Point>()
+  for offset in path {
+    stride = offset.to_point() - start
+    if stride.length() < 28.0 { continue }
+    strides.push(stride)
+    start = offset.to_point()
+  }
+
+  strides
+}

@@ -1,0 +1,35 @@
+import ./gestures { fling_along, fling_of, straight_to }
+import ./plane { heading, point }
+import ./skeleton { Grip }
+import ./stunt { Stunt }
+
+fn manner_of_pull(grip: Grip, x: F64, y: F64) -> Manner {
+  manner_of(fling_along(grip, straight_to(point(x, y))))
+}
+
+expect manner_of_pull(:hat, 10.0, 40.0) == :droop
+expect manner_of_pull(:left_sleeve, -60.0, 200.0) == :droop
+expect manner_of_pull(:hat, 50.0, -10.0) == :twitch
+expect manner_of_pull(:hat, 40.0, -300.0) == :boing
+expect manner_of_pull(:hat, -600.0, 150.0) == :lash
+expect manner_of_pull(:right_sleeve, 400.0, -100.0) == :wave
+
+test "each stunt is taken for what it's called" (stunt: Stunt) {
+  expect manner_of(fling_of(stunt)).name == stunt.name
+}
+
+test "a circle is a spin, whatever its size or direction, even off to one side" {
+  (radius, speed) = (each(60.0, 300.0), each(-0.08, 0.08))
+  circle = List.filled_by(100, tick => point(300.0, 0.0) + heading(F64(tick) * speed) * radius)
+  expect manner_of(fling_along(:hat, straight_to(circle[0]) + circle)) == :spin
+}
+
+test "to and fro is a shake" {
+  path = List.filled_by(160, tick => point(200.0 * (F64(tick) * 0.1).sin(), F64(tick) * 0.2))
+  expect manner_of(fling_along(:hat, path)) == :shake
+}
+
+test "a trembling hand doesn't turn a lash into a shake or a spin" {
+  path = List.filled_by(300, tick => point(F64(tick) * 2.0, 0.0) + heading(F64(tick)) * 6.0)
+  expect manner_of(fling_along(:hat, path)) == :lash
+}
