@@ -6,16 +6,16 @@ import ./skeleton { Limb, bone_length, homes }
 pub data Joint { offset: Point = origin, velocity: Point = origin }
 
 // A bone resists squashing more than stretching, so he bows and buckles when he's pushed down.
-const squash_resistance = 3.5
+const squash_resistance = 2.2
 const bend_stiffness = 1500.0
 const friction = 7.0
 
 // The post is stiff, so most of a pull goes into his coat, his face and his sleeves.
 table stiffness(limb: Limb, bone: Int) -> F64 {
-  :spine                  | 1..=3 => 15000.0
-  :spine                  | _     => 4200.0
-  :left_arm or :right_arm | _     => 750.0
-  _                       | _     => 380.0
+  :spine                  | 1..=3 => 9000.0
+  :spine                  | _     => 3200.0
+  :left_arm or :right_arm | _     => 900.0
+  _                       | _     => 200.0
 }
 
 // Moves the joints on by a step that has to be short, or the springs would gain energy.

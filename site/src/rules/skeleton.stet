@@ -9,10 +9,10 @@ pub const chest = 6
 // A limb grows from the joint `root`, and its own joints are numbered from `first`.
 pub table Limb | root: Int | first: Int | bones: Int | degrees: F64 | joint_mass: F64 {
   spine        | 0         | 1          | 12         | -90.0        | 1.0
-  left_arm     | chest     | 13         | 5          | 177.0        | 0.4
-  right_arm    | chest     | 18         | 5          | -4.0         | 0.4
-  left_leg     | hip       | 23         | 3          | 113.0        | 0.3
-  right_leg    | hip       | 26         | 3          | 69.0         | 0.3
+  left_arm     | chest     | 13         | 5          | 177.0        | 0.22
+  right_arm    | chest     | 18         | 5          | -4.0         | 0.22
+  left_leg     | hip       | 23         | 3          | 113.0        | 0.12
+  right_leg    | hip       | 26         | 3          | 69.0         | 0.12
 }
 
 // The places where he can be grabbed, each at the tip of a limb.

@@ -1,0 +1,37 @@
+import test_tabs { css, wait }
+import ./visitor { drag_to, is_painted, open_field, press_at }
+
+with test_tabs
+
+test "his hat and each sleeve stretch to the pointer, and come back" {
+  (x, y) = each((645.0, 390.0), (490.0, 580.0), (790.0, 562.0))
+  tab = open_field()
+  expect is_painted(tab, x, y) and not is_painted(tab, 1200.0, 200.0)
+  press_at(tab, x, y)
+  drag_to(tab, 1200.0, 200.0)
+  expect is_painted(tab, 1200.0, 200.0) and not is_painted(tab, 645.0, 390.0)
+  tab.pointer_up()
+  wait(5s)
+  expect is_painted(tab, x, y) and not is_painted(tab, 1200.0, 200.0)
+}
+
+test "dragging the empty sky does nothing" {
+  tab = open_field()
+  press_at(tab, 900.0, 420.0)
+  drag_to(tab, 1200.0, 450.0)
+  expect is_painted(tab, 645.0, 390.0) and not is_painted(tab, 1200.0, 450.0)
+}
+
+test "a second finger can't take him or drop him, and an interrupted touch lets him go" {
+  tab = open_field()
+  tab.finger_down(css("#cast"), 645.0, 390.0)
+  tab.finger_down(css("#cast"), 490.0, 580.0, finger: 2)
+  tab.finger_move(css("#cast"), 1200.0, 450.0)
+  tab.finger_move(css("#cast"), 100.0, 450.0, finger: 2)
+  tab.finger_up(finger: 2)
+  wait(1s)
+  expect is_painted(tab, 1200.0, 450.0)
+  tab.cancel_touch()
+  wait(5s)
+  expect is_painted(tab, 645.0, 390.0) and not is_painted(tab, 1200.0, 450.0)
+}

@@ -1,0 +1,74 @@
+// Paints the scarecrow, with the origin at the foot of his post.
+import browser
+import ../rules/chance { jitter }
+import ../rules/mosaic { Row, Section, Tile, rows, section_at, tile_size }
+import ../rules/plane { Point, angle_of, limited, origin, point }
+import ../rules/scarecrow { Scarecrow }
+import ../rules/skeleton { Limb }
+import ./pen { Color, Pen, cream, disc, hsl, ink, line, oval, square }
+
+const eye_row = 11.6
+const mouth_row = 16.2
+
+pub fn paint(pen: Pen, scarecrow: Scarecrow, time: F64) {
+  lean = scarecrow.offset(Limb.spine.tip()).x
+  oval(pen, point(lean * 0.3, 2.0), 80.0 + lean.abs() * 0.3, 13.0, "#4a1c2a55")
+
+  // Each row's rubber goes down a row early, so that its edge doesn't cover the tiles before it.
+  paint_rubber(pen, scarecrow, rows[0])
+  for index, row in rows {
+    if rows.get(index + 1) is some(next) { paint_rubber(pen, scarecrow, next) }
+    paint_tiles(pen, section_at(scarecrow, row.limb, row.down), row.tiles, time)
+  }
+
+  paint_face(pen, scarecrow, time)
+}
+
+// The rubber is as dark as grout at rest, and grows paler as it's stretched.
+fn paint_rubber(pen: Pen, scarecrow: Scarecrow, row: Row) {
+  (left, right) = (row.tiles[0].across - 0.5, row.tiles[row.tiles.size - 1].across + 0.5)
+  top = section_at(scarecrow, row.limb, row.down - 0.5)
+  bottom = section_at(scarecrow, row.limb, row.down + 0.5)
+  strain = ((top.stretch - 1.0) / 3.0).clamp(0.0, 1.0)
+  color = hsl(285.0, 45.0, 14.0 + 12.0 * strain).css()
+  corners = [top.beside(left), top.beside(right), bottom.beside(right), bottom.beside(left)]
+  line(pen, corners + [corners[0]], 5.0, color)
+  pen.fill_style = color
+  pen.fill()
+}
+
+fn paint_tiles(pen: Pen, section: Section, tiles: [Tile], time: F64) {
+  for tile in tiles {
+    place = section.place(tile)
+    crooked = place.outward.rotate(point(1.0, jitter(tile.number, 3) * 0.08))
+    square(pen, place.center, crooked, tile_size - 1.1, glaze_of(tile, place.outward, time).css())
+  }
+}
+
+// Each tile catches the light now and then, and whenever it's turned to its own particular angle.
+fn glaze_of(tile: Tile, facing: Point, time: F64) -> Color {
+  phase = jitter(tile.number, 4) * 40.0 + angle_of(facing) * 3.0 + time * 0.5
+  shine = max(0.0, phase.sin()).powi(120) * 18.0
+  glaze = tile.glaze
+  hsl(glaze.hue, glaze.saturation, glaze.lightness + jitter(tile.number, 5) * 5.0 + shine)
+}
+
+fn paint_face(pen: Pen, scarecrow: Scarecrow, time: F64) {
+  pull = scarecrow.offset(scarecrow.hold?.grip.limb.tip() else Limb.spine.tip())
+  alarm = min(1.0, pull.length() / 300.0)
+  gaze = limited(pull / -30.0 + point((time * 0.7).sin() * 2.5, 0.0), 4.0)
+  eyes = section_at(scarecrow, :spine, eye_row)
+  paint_eye(pen, eyes.beside(-2.1), 11.5 + alarm * 6.0, gaze)
+  paint_eye(pen, eyes.beside(2.1), 9.0 + alarm * 6.0, gaze)
+
+  if alarm < 0.2 { return }
+  mouth = section_at(scarecrow, :spine, mouth_row)
+  disc(pen, mouth.center, alarm * 17.0, ink)
+  disc(pen, mouth.center - mouth.outward * (alarm * 7.0), alarm * 8.0, "#ff7a93")
+}
+
+fn paint_eye(pen: Pen, center: Point, radius: F64, gaze: Point) {
+  disc(pen, center, radius + 2.0, ink)
+  disc(pen, center, radius, "white")
+  disc(pen, center + gaze, 5.0, ink)
+}

@@ -1,0 +1,70 @@
+// The few shapes that the whole picture is made of.
+import browser
+import math { tau }
+import ../rules/plane { Point }
+
+pub type Pen = CanvasRenderingContext2D
+
+pub const ink = "#1c1230"
+pub const cream = "#fff6df"
+pub const gold = "#ffc629"
+
+pub data Color { hue: F64, saturation: F64, lightness: F64 }
+
+pub fn hsl(hue: F64, saturation: F64, lightness: F64) -> Color {
+  Color { hue, saturation, lightness }
+}
+
+pub fn Color.lighter(self, amount: F64) -> Color {
+  Color { ..self, lightness: @lightness + amount }
+}
+
+pub fn Color.css(self) -> Text {
+  "hsl({@hue.round()},{@saturation.round()}%,{@lightness.round()}%)"
+}
+
+pub fn trace_path(pen: Pen, points: [Point]) {
+  pen.begin_path()
+  for corner in points { pen.line_to(corner.x, corner.y) }
+}
+
+pub fn polygon(pen: Pen, corners: [Point], color: Str) {
+  trace_path(pen, corners)
+  pen.fill_style = color
+  pen.fill()
+}
+
+pub fn line(pen: Pen, points: [Point], width: F64, color: Str) {
+  trace_path(pen, points)
+  pen.line_width = width
+  pen.stroke_style = color
+  pen.stroke()
+}
+
+pub fn disc(pen: Pen, center: Point, radius: F64, color: Str) {
+  oval(pen, center, radius, radius, color)
+}
+
+pub fn oval(pen: Pen, center: Point, across: F64, down: F64, color: Str) {
+  pen.begin_path()
+  pen.ellipse(center.x, center.y, across, down, 0, 0, tau)
+  pen.fill_style = color
+  pen.fill()
+}
+
+// A square, one of whose sides faces along `axis`, which has a length of one.
+pub fn square(pen: Pen, center: Point, axis: Point, size: F64, color: Str) {
+  corner = (axis + axis.perpendicular()) * (size / 2.0)
+  next = corner.perpendicular()
+  polygon(pen, [center + corner, center + next, center - corner, center - next], color)
+}
+
+// Runs `draw` with its origin at `at`, turned by `angle` and enlarged by `scale`.
+pub fn placed(pen: Pen, at: Point, angle: F64, scale: F64, draw: fn()) {
+  pen.save()
+  pen.translate(at.x, at.y)
+  pen.rotate(angle)
+  pen.scale(scale, scale)
+  draw()
+  pen.restore()
+}

@@ -1,0 +1,31 @@
+// Turns where a pointer is into a pull on the scarecrow. Points are measured from his foot.
+import ./plane { Point }
+import ./scarecrow { Scarecrow }
+import ./skeleton { Grip, homes }
+
+const grasp_radius = 72.0
+
+// `slip` is how far the hand was from the very tip when it took hold at `start`.
+pub data Hand { grip: Grip, start: Point, slip: Point }
+
+// Takes hold of the nearest limb, by any of its outer joints. So his face counts as his hat.
+pub fn Hand.grasping(scarecrow: Scarecrow, at: Point) -> Hand? {
+  grip = try Grip.all.min_by(grip => distance_to(scarecrow, grip, at))
+  if distance_to(scarecrow, grip, at) > grasp_radius { return none }
+  Hand { grip, start: at, slip: at - scarecrow.position(grip.limb.tip()) }
+}
+
+fn distance_to(scarecrow: Scarecrow, grip: Grip, at: Point) -> F64 {
+  var nearest = F64.infinity()
+  for joint in grip.limb.tip() - 3..=grip.limb.tip() {
+    nearest = min(nearest, (scarecrow.position(joint) - at).length())
+  }
+
+  nearest
+}
+
+// He doesn't jump when he's grabbed. Instead the tip slides into the hand as it pulls away.
+pub fn Hand.pull(self, at: Point) -> Point {
+  slip_left = max(0.0, 1.0 - (at - @start).length() / 500.0)
+  at - @slip * slip_left - homes[@grip.limb.tip()]
+}

@@ -1,0 +1,28 @@
+// Where things stand in a window of any shape. Everything is measured in the stage's own units.
+import ./plane { Point, point }
+
+const least_width = 720.0
+const least_height = 860.0
+
+// `zoom` is how many of the page's pixels there are to a unit.
+pub data Stage { width: F64, height: F64, zoom: F64 }
+
+pub fn Stage.fitting(pixels_across: F64, pixels_down: F64) -> Stage {
+  (across, down) = (max(pixels_across, 100.0), max(pixels_down, 100.0))
+  zoom = min(across / least_width, down / least_height)
+  Stage { width: across / zoom, height: down / zoom, zoom }
+}
+
+// A tall window has height to spare, which is shared between the sky and the field.
+pub fn Stage.spare(self) -> F64 { @height - least_height }
+
+// Where the scarecrow's post meets the ground.
+pub fn Stage.foot(self) -> Point { point(@width / 2.0, @height - 72.0 - @spare() * 0.36) }
+
+pub fn Stage.horizon(self) -> F64 { @foot().y - 205.0 }
+
+test "the scarecrow fits in any window" (across: u16, down: u16) {
+  stage = Stage.fitting(F64(across), F64(down))
+  expect stage.width > 719.0
+  expect 500.0 < stage.foot().y < stage.height
+}

@@ -1,0 +1,26 @@
+// Helpers for the page's tests. In this window a pixel is a unit of the stage, and the foot of the
+// scarecrow's post is at (640, 788).
+import test_tabs { BrowserTab, TestColor, css, open_tab, wait }
+
+pub fn open_field() -> BrowserTab {
+  tab = open_tab("/")
+  tab.resize(1280, 920)
+  tab.set_frame_rate(5)
+  wait(400ms)
+  tab
+}
+
+pub fn color_at(tab: BrowserTab, x: F64, y: F64) -> TestColor { tab.color_at(css("#cast"), x, y) }
+
+// Whether something solid is painted in front of the backdrop.
+pub fn is_painted(tab: BrowserTab, x: F64, y: F64) -> Bool { color_at(tab, x, y).a == 255 }
+
+pub fn press_at(tab: BrowserTab, x: F64, y: F64) {
+  tab.point_at(css("#cast"), x, y)
+  tab.pointer_down()
+}
+
+pub fn drag_to(tab: BrowserTab, x: F64, y: F64) {
+  tab.point_at(css("#cast"), x, y)
+  wait(600ms)
+}
