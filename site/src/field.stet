@@ -1,13 +1,17 @@
-// The canvas, and the loop that keeps it painted.
+// The two canvases, one for the landscape and one for all that moves, and the loop that paints
+// them.
 import browser
+import ./paint/backdrop
+import ./paint/landscape { Tessera }
 import ./paint/pen { Pen }
 import ./paint/scene
 import ./play
 
 // A canvas's size on the page, and how many of the screen's pixels it has to each of the page's.
-data Frame { width: F64 = 0.0, height: F64 = 0.0, sharpness: F64 = 1.0 }
+data Frame { width: F64 = 0.0, height: F64 = 0.0, sharpness: F64 = 0.0 }
 
 pub view Field() {
+  <canvas id="backdrop" aria-hidden="true"></canvas>
   <canvas
     id="cast"
     role="img"
@@ -23,7 +27,8 @@ pub view Field() {
 
 fn animate(canvas: HTMLCanvasElement) {
   pen = canvas.get_context("2d") else return
-  var fitted = Frame {}
+  backdrop_pen = document.element("canvas#backdrop").get_context("2d") else return
+  var fitted = Frame {}, layers = List<List<Tessera>>()
   var last_frame = await Window.next_frame()
   loop {
     frame = measure(canvas)
@@ -31,9 +36,13 @@ fn animate(canvas: HTMLCanvasElement) {
       fitted = frame
       play.resize(frame.width, frame.height)
       fit(pen, frame)
+      fit(backdrop_pen, frame)
+      layers = landscape.lay_out(play.stage)
+      backdrop.paint(backdrop_pen, layers)
     }
 
     pen.clear_rect(0, 0, play.stage.width, play.stage.height)
+    backdrop.paint_glitter(pen, layers, last_frame / 1000.0)
     scene.paint(pen, play.stage, play.festival)
 
     now = await Window.next_frame()

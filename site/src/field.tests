@@ -35,3 +35,22 @@ test "a second finger can't take him or drop him, and an interrupted touch lets 
   wait(5s)
   expect is_painted(tab, 645.0, 390.0) and not is_painted(tab, 1200.0, 450.0)
 }
+
+test "the mosaic fills a window of any shape, with blue sky above and a golden field below" {
+  tab = open_field()
+  for (width, height) in [(390, 800), (1900, 600)] {
+    tab.resize(width, height)
+    wait(400ms)
+    box = tab.bounding_box(css("#backdrop"))
+    for x in [1.0, box.width - 2.0] {
+      sky = tab.color_at(css("#backdrop"), x, 1.0)
+      ground = tab.color_at(css("#backdrop"), x, box.height - 2.0)
+      expect sky.b > sky.r + 40 and ground.r > ground.b + 40
+      for step in 0..20 {
+        expect tab.color_at(css("#backdrop"), x, box.height * F64(step) / 20.0).a > 250
+      }
+    }
+
+    expect not tab.overflows_horizontally(css("html"))
+  }
+}

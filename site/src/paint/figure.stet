@@ -5,7 +5,7 @@ import ../rules/mosaic { Row, Section, Tile, rows, section_at, tile_size }
 import ../rules/plane { Point, angle_of, limited, origin, point }
 import ../rules/scarecrow { Scarecrow }
 import ../rules/skeleton { Limb }
-import ./pen { Color, Pen, cream, disc, hsl, ink, line, oval, square }
+import ./pen { Color, Pen, cream, disc, hsl, ink, line, outline, oval, polygon, square }
 
 const eye_row = 11.6
 const mouth_row = 16.2
@@ -26,15 +26,22 @@ pub fn paint(pen: Pen, scarecrow: Scarecrow, time: F64) {
 
 // The rubber is as dark as grout at rest, and grows paler as it's stretched.
 fn paint_rubber(pen: Pen, scarecrow: Scarecrow, row: Row) {
-  (left, right) = (row.tiles[0].across - 0.5, row.tiles[row.tiles.size - 1].across + 0.5)
   top = section_at(scarecrow, row.limb, row.down - 0.5)
   bottom = section_at(scarecrow, row.limb, row.down + 0.5)
   strain = ((top.stretch - 1.0) / 3.0).clamp(0.0, 1.0)
   color = hsl(285.0, 45.0, 14.0 + 12.0 * strain).css()
-  corners = [top.beside(left), top.beside(right), bottom.beside(right), bottom.beside(left)]
-  line(pen, corners + [corners[0]], 5.0, color)
-  pen.fill_style = color
-  pen.fill()
+  var left = row.tiles[0].across - 0.5
+  for index, tile in row.tiles {
+    next = row.tiles.get(index + 1)?.across else F64.infinity()
+    if next == tile.across + 1.0 { continue }
+
+    // This is the end of a run of tiles with no gaps in it.
+    right = tile.across + 0.5
+    corners = [top.beside(left), top.beside(right), bottom.beside(right), bottom.beside(left)]
+    polygon(pen, corners, color)
+    outline(pen, 4.5, color)
+    left = next - 0.5
+  }
 }
 
 fn paint_tiles(pen: Pen, section: Section, tiles: [Tile], time: F64) {

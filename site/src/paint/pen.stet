@@ -1,7 +1,7 @@
 // The few shapes that the whole picture is made of.
 import browser
 import math { tau }
-import ../rules/plane { Point }
+import ../rules/plane { Point, heading }
 
 pub type Pen = CanvasRenderingContext2D
 
@@ -10,6 +10,7 @@ pub const cream = "#fff6df"
 pub const gold = "#ffc629"
 
 pub data Color { hue: F64, saturation: F64, lightness: F64 }
+Color is vector
 
 pub fn hsl(hue: F64, saturation: F64, lightness: F64) -> Color {
   Color { hue, saturation, lightness }
@@ -18,6 +19,8 @@ pub fn hsl(hue: F64, saturation: F64, lightness: F64) -> Color {
 pub fn Color.lighter(self, amount: F64) -> Color {
   Color { ..self, lightness: @lightness + amount }
 }
+
+pub fn Color.mix(self, other: Color, share: F64) -> Color { self + (other - self) * share }
 
 pub fn Color.css(self) -> Text {
   "hsl({@hue.round()},{@saturation.round()}%,{@lightness.round()}%)"
@@ -41,6 +44,14 @@ pub fn line(pen: Pen, points: [Point], width: F64, color: Str) {
   pen.stroke()
 }
 
+// Draws round the shape that was just painted.
+pub fn outline(pen: Pen, width: F64, color: Str) {
+  pen.close_path()
+  pen.line_width = width
+  pen.stroke_style = color
+  pen.stroke()
+}
+
 pub fn disc(pen: Pen, center: Point, radius: F64, color: Str) {
   oval(pen, center, radius, radius, color)
 }
@@ -57,6 +68,16 @@ pub fn square(pen: Pen, center: Point, axis: Point, size: F64, color: Str) {
   corner = (axis + axis.perpendicular()) * (size / 2.0)
   next = corner.perpendicular()
   polygon(pen, [center + corner, center + next, center - corner, center - next], color)
+}
+
+// `waist` is how far out its notches are, as a share of the radius.
+pub fn star(pen: Pen, center: Point, points: Int, radius: F64, waist: F64, color: Str) {
+  corners = List.filled_by(2 * points, corner => {
+    spoke = heading(tau * (F64(corner) / F64(2 * points) - 0.25))
+    center + spoke * (if corner % 2 == 0 { radius } else { radius * waist })
+  })
+
+  polygon(pen, corners, color)
 }
 
 // Runs `draw` with its origin at `at`, turned by `angle` and enlarged by `scale`.

@@ -42,7 +42,7 @@ const hat_face_and_coat = """
       sssoooooosss
       ssooooooooss
      ssooooooooooss
-     s.oooooooooo.s
+     ssooooooooooss
        obboonoobbo
        oxoonnnooxo
        ooxoooooxoo
@@ -66,11 +66,11 @@ const hat_face_and_coat = """
     """
 
 const sleeve = """
-    s.s.s.s
-     sssss
+     s.s.s
+     s.s.s
+    sssssss
       sss
      gggggg
-     RRrRRR
      RRrRR
      rrrrr
      RRrRR
@@ -90,7 +90,7 @@ const sleeve = """
 
 const trouser_leg = """
     s.s.s
-     sss
+    sssss
     DDDDD
     DDDD
     DDDD

@@ -1,0 +1,41 @@
+// Paints the landscape, which only changes when the window does, and the glitter that plays on it.
+import browser
+import math { pi }
+import ../rules/chance { jitter, pick }
+import ../rules/plane { direction }
+import ./landscape { Tessera }
+import ./pen { Color, Pen, polygon, star }
+
+const glint_count = 70
+
+pub fn paint(pen: Pen, layers: [List<Tessera>]) {
+  for layer in layers {
+    for tile in layer {
+      bed = tile.corners.map(corner => corner + direction(corner - tile.center()) * 3.0)
+      grout = Color { ..tile.color, saturation: tile.color.saturation * 0.6 }
+      polygon(pen, bed, grout.lighter(-17.0).css())
+    }
+
+    for seed, tile in layer {
+      glaze = Color { ..tile.color, hue: tile.color.hue + jitter(seed, 5) * 3.0 }
+      polygon(pen, tile.face(seed), glaze.lighter(jitter(seed, 6) * 3.5).css())
+    }
+  }
+}
+
+// Each glint swells and fades on one tile, and then moves to another.
+pub fn paint_glitter(pen: Pen, layers: [List<Tessera>], time: F64) {
+  for glint in 0..glint_count {
+    layer = layers[if glint % 3 == 0 { 0 } else { layers.size - 1 }]
+    life = time * 0.7 + F64(glint) / F64(glint_count)
+    seed = pick(layer.size, life.to_int_clamped(), glint)
+    brightness = ((life - life.floor()) * pi).sin().powi(3)
+    pen.global_alpha = brightness * 0.75
+    polygon(pen, layer[seed].face(seed), "#fffdf0")
+    if glint % 2 == 0 {
+      star(pen, layer[seed].center(), 4, 19.0 * brightness, 0.16, "white")
+    }
+  }
+
+  pen.global_alpha = 1
+}
