@@ -36,6 +36,17 @@ test "a second finger can't take him or drop him, and an interrupted touch lets 
   expect is_painted(tab, 645.0, 390.0) and not is_painted(tab, 1200.0, 450.0)
 }
 
+test "the bunting follows the pointer, and springs back" {
+  tab = open_field()
+  expect is_painted(tab, 256.0, 261.0) and not is_painted(tab, 256.0, 440.0)
+  press_at(tab, 256.0, 275.0)
+  drag_to(tab, 256.0, 440.0)
+  expect is_painted(tab, 256.0, 440.0) and not is_painted(tab, 256.0, 261.0)
+  tab.pointer_up()
+  wait(5s)
+  expect is_painted(tab, 256.0, 261.0) and not is_painted(tab, 256.0, 440.0)
+}
+
 test "the mosaic fills a window of any shape, with blue sky above and a golden field below" {
   tab = open_field()
   for (width, height) in [(390, 800), (1900, 600)] {

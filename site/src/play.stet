@@ -14,10 +14,11 @@ pub var festival = Festival()
 pub var stage = Stage.fitting(1280.0, 740.0)
 
 var grasp: Grasp? = none
+var plucking_pointer: Int? = none
 var is_over_handle = false
 var unspent_seconds = 0.0
 
-pub live cursor: Literal = if @grasp is not none {
+pub live cursor: Literal = if @grasp is not none or @plucking_pointer is not none {
   "grabbing"
 } else if @is_over_handle {
   "grab"
@@ -37,16 +38,26 @@ pub fn advance(seconds: F64) {
 
 fn on_stage(event: PointerEvent) -> Point { point(event.x, event.y) / @stage.zoom }
 
+fn hand_at(at: Point) -> Hand? { Hand.grasping(@festival.scarecrow, at - @stage.foot()) }
+
+// One pointer at a time can hold the scarecrow, while another holds the bunting.
 pub fn press(event: PointerEvent) {
-  if event.button != 0 or @grasp is not none { return }
-  hand = Hand.grasping(@festival.scarecrow, on_stage(event) - @stage.foot()) else return
-  @grasp = Grasp { pointer: event.id, hand }
-  @festival.grab(hand.grip)
+  if event.button != 0 { return }
+  at = on_stage(event)
+  if @stage.is_on_bunting(@festival.bunting, at) {
+    if @plucking_pointer is none { @plucking_pointer = event.id }
+  } else if @grasp is none and hand_at(at) is some(hand) {
+    @grasp = Grasp { pointer: event.id, hand }
+    @festival.grab(hand.grip)
+  }
+
+  move(event)
 }
 
 pub fn move(event: PointerEvent) {
   at = on_stage(event)
-  @is_over_handle = Hand.grasping(@festival.scarecrow, at - @stage.foot()) is not none
+  @is_over_handle = hand_at(at) is not none or @stage.is_on_bunting(@festival.bunting, at)
+  if @plucking_pointer == event.id { @festival.hold_bunting(@stage.pluck_at(at)) }
   if @grasp is some(grasp) and grasp.pointer == event.id {
     @festival.pull_to(grasp.hand.pull(at - @stage.foot()))
   }
@@ -54,17 +65,22 @@ pub fn move(event: PointerEvent) {
 
 pub fn lift(event: PointerEvent) {
   if @grasp?.pointer == event.id { release_scarecrow() }
+  if @plucking_pointer == event.id { release_bunting() }
 }
 
 fn release_scarecrow() {
-  @grasp = none
-  @festival.let_go()
+  if @grasp.take() is not none { @festival.let_go() }
+}
+
+fn release_bunting() {
+  if @plucking_pointer.take() is not none { @festival.release_bunting() }
 }
 
 // A button that's let go in another window may never be reported.
 task release_on_blur {
   loop {
     await Window.wait_for(["blur"])
-    if @grasp is not none { release_scarecrow() }
+    release_scarecrow()
+    release_bunting()
   }
 }

@@ -1,4 +1,5 @@
 // Where things stand in a window of any shape. Everything is measured in the stage's own units.
+import ./bunting { Bunting, Pluck, last_knot }
 import ./plane { Point, point }
 
 const least_width = 720.0
@@ -20,6 +21,24 @@ pub fn Stage.spare(self) -> F64 { @height - least_height }
 pub fn Stage.foot(self) -> Point { point(@width / 2.0, @height - 72.0 - @spare() * 0.36) }
 
 pub fn Stage.horizon(self) -> F64 { @foot().y - 205.0 }
+
+// Where one of the bunting's knots hangs at rest.
+pub fn Stage.knot(self, knot: Int) -> Point {
+  along = F64(knot) / F64(last_knot)
+  point(@width * along, 226.0 + @spare() * 0.42 + 220.0 * along * (1.0 - along))
+}
+
+// The pluck that would bring the bunting to this point.
+pub fn Stage.pluck_at(self, at: Point) -> Pluck {
+  knot = (at.x / @width * F64(last_knot)).round().to_int_clamped(1, last_knot - 1)
+  Pluck { knot, dip: at.y - @knot(knot).y }
+}
+
+// The flags below the string count, and so do the crows above it.
+pub fn Stage.is_on_bunting(self, string: Bunting, at: Point) -> Bool {
+  pluck = @pluck_at(at)
+  -70.0 < pluck.dip - string.dips[pluck.knot] < 55.0
+}
 
 test "the scarecrow fits in any window" (across: u16, down: u16) {
   stage = Stage.fitting(F64(across), F64(down))
