@@ -1,36 +1,118 @@
 // Everything in the field, and how each part sets off the others.
 import ./bunting { Bunting, Pluck }
+import ./critic { Critic, prelude_ticks }
+import ./fling { Fling, Recording, pose_of }
 import ./perch { Perch, perch_knots }
-import ./rumor { cast_size }
 import ./plane { Point }
+import ./rumor { Rumor, cast_size }
 import ./scarecrow { Scarecrow }
+import ./show { Performance, Show, last_rank }
 import ./skeleton { Grip }
+import ./ticks { second }
 
 pub type Festival {
   pub readonly now: Int = 0,
   pub readonly scarecrow: Scarecrow = Scarecrow(),
   pub readonly bunting: Bunting = Bunting(),
   pub readonly perches: [Perch; cast_size] = [Perch {}; cast_size],
+  pub readonly critic: Critic = Critic {},
+  pub readonly reviews: Int = 0,
+
+  // Several rumors can be on their way along the bunting at once. The oldest is first.
+  pub readonly shows: List<Show> = [],
+
+  // A fling is recorded, and then waits for the critic, who only remembers the latest.
+  recording: Recording? = none,
+  unreviewed: Fling? = none,
+
+  // The last crow hangs on through its own flailing until this tick, unless the bunting is plucked.
+  clinging_until: Int = 0,
 }
 
 pub fn Festival.new() -> Festival { Festival {} }
 
-pub fn Festival.grab(edit self, grip: Grip) { @scarecrow.grab(grip) }
+// Catching him while he's still lashing ends that fling there.
+pub fn Festival.grab(edit self, grip: Grip) {
+  @finish_recording()
+  @scarecrow.grab(grip)
+  @recording = Recording(grip)
+}
+
 pub fn Festival.pull_to(edit self, pull: Point) { @scarecrow.pull_to(pull) }
 pub fn Festival.let_go(edit self) { @scarecrow.let_go() }
 
 pub fn Festival.hold_bunting(edit self, pluck: Pluck) { @bunting.hold(pluck) }
-pub fn Festival.release_bunting(edit self) { @bunting.let_go() }
+
+pub fn Festival.release_bunting(edit self) {
+  @bunting.let_go()
+  @clinging_until = 0
+}
+
+// The show that this crow is performing in, if it is.
+pub fn Festival.show_of(self, rank: Int) -> read Show? {
+  @shows.first_where(show => show.turn_start(rank) <= @now < show.turn_end(rank))
+}
+
+pub fn Festival.performance(self, rank: Int) -> Performance? {
+  (try @show_of(rank)).performance(rank, @now)
+}
 
 pub fn Festival.tick(edit self) {
-  @now += 1
   @scarecrow.tick()
+  @record()
+  @review()
+  @perform()
   @shake_bunting()
+  @now += 1
 }
+
+fn Festival.record(edit self) {
+  edit recording = @recording else return
+  pose = pose_of(@scarecrow)
+  if @scarecrow.hold is none { recording.add_lashing(pose) } else { recording.add_held(pose) }
+  if recording.is_complete() { @finish_recording() }
+}
+
+fn Festival.finish_recording(edit self) {
+  recording = @recording.take() else return
+  if recording.finish() is some(fling) { @unreviewed = fling }
+}
+
+fn Festival.review(edit self) {
+  is_news = @unreviewed is not none or @recording is not none
+  @critic.tick(is_news and @show_of(0) is none)
+  if @critic.duty != :watching { return }
+
+  fling = @unreviewed.take() else return
+  @critic = Critic { duty: :judging }
+  @shows.push(Show { number: @reviews, rumor: Rumor(fling), start: @now + prelude_ticks + 1 })
+  @reviews += 1
+}
+
+fn Festival.perform(edit self) {
+  for show in @shows {
+    for rank, knot in perch_knots { @bunting.weigh_down(knot, stamping(show, rank, @now)) }
+    if @now == show.turn_start(last_rank) { @clinging_until = show.turn_end(last_rank) }
+    if @now == show.climax() { @bunting.strike(perch_knots[last_rank], twang_speed(show)) }
+  }
+
+  now = @now
+  @shows.retain(show => now < show.turn_end(last_rank))
+}
+
+// How far a crow's flailing pushes the bunting down. It only amounts to much near the end.
+fn stamping(show: Show, rank: Int, now: Int) -> F64 {
+  performance = show.performance(rank, now) else return 0.0
+  effort = min(performance.pose.at(show.rumor.fling.grip).reach(), 1500)
+  F64(effort) * performance.strength * (if rank == last_rank { 0.05 } else { 0.006 })
+}
+
+fn twang_speed(show: Show) -> F64 { -1300.0 - F64(min(show.rumor.fling.reach(), 700)) }
 
 fn Festival.shake_bunting(edit self) {
   @bunting.tick()
   for rank, knot in perch_knots {
-    @perches[rank].ride(@bunting.dips[knot], @bunting.speeds[knot], false)
+    is_clinging = rank == last_rank and @now < @clinging_until
+    @perches[rank].ride(@bunting.dips[knot], @bunting.speeds[knot], is_clinging)
   }
 }

@@ -1,0 +1,36 @@
+// The first crow, which watches each fling from a pumpkin, and then takes it up to the bunting.
+import ./ticks { second }
+
+const judging_ticks = 8 * second / 5
+const flight_ticks = 7 * second / 10
+
+// The time from raising its scorecard to landing on the bunting.
+pub const prelude_ticks = judging_ticks + flight_ticks
+
+pub type Duty = watching | judging | flying_up | on_bunting | flying_down
+
+pub data Critic { duty: Duty = :watching, elapsed: Int = 0 }
+
+pub fn Critic.tick(edit self, is_wanted_below: Bool) {
+  @elapsed += 1
+  next: Duty = match @duty {
+    :judging if @elapsed >= judging_ticks => :flying_up
+    :flying_up if @elapsed >= flight_ticks => :on_bunting
+    :on_bunting if is_wanted_below => :flying_down
+    :flying_down if @elapsed >= flight_ticks => :watching
+    else => return
+  }
+
+  self = Critic { duty: next }
+}
+
+// How far along its way it is, from 0 on the pumpkin to 1 on the bunting.
+pub fn Critic.ascent(self) -> F64 {
+  flown = F64(@elapsed) / F64(flight_ticks)
+  match @duty {
+    :watching | :judging => 0.0
+    :flying_up => flown
+    :on_bunting => 1.0
+    :flying_down => 1.0 - flown
+  }
+}

@@ -1,0 +1,114 @@
+import ./gestures { straight_to }
+import ./plane { point }
+import ./pose { Pose }
+
+fn Festival.run(edit self, ticks: Int) {
+  for _ in 0..ticks { @tick() }
+}
+
+fn Festival.fling(edit self, grip: Grip, x: F64, y: F64) {
+  @grab(grip)
+  for pull in straight_to(point(x, y)) {
+    @pull_to(pull)
+    @tick()
+  }
+
+  @let_go()
+}
+
+test "the critic performs just what the scarecrow did, tick for tick, from the bunting" (
+  grip: Grip,
+) {
+  var festival = Festival(), seen = List<Pose>(), performed = List<Pose>()
+  festival.grab(grip)
+  festival.pull_to(point(400.0, -100.0))
+  for tick in 0..8 * second {
+    if tick == 20 { festival.let_go() }
+    festival.tick()
+    seen.push(pose_of(festival.scarecrow))
+    performance = festival.performance(0) else continue
+    expect festival.critic.duty == :on_bunting
+    if performance.strength == 1.0 { performed.push(performance.pose) }
+  }
+
+  expect performed == seen[..200]
+  expect festival.reviews == 1
+}
+
+test "each crow performs its whole impression, behind the crow that it's copying" {
+  var festival = Festival(), performed = List.filled(cast_size, List<Pose>())
+  festival.fling(:hat, 500.0, 0.0)
+  festival.run(2 * second)
+  impressions = copy festival.shows[0].rumor.impressions
+  while not festival.shows.is_empty() {
+    festival.tick()
+    for rank in 0..cast_size {
+      performance = festival.performance(rank) else continue
+      if performance.strength < 1.0 { continue }
+      expect rank == 0 or performed[rank].size < performed[rank - 1].size
+      performed[rank].push(performance.pose)
+    }
+  }
+
+  expect performed == impressions
+}
+
+test "only the last crow twangs its neighbors into the sky, and it always does" (grip: Grip) {
+  (x, y) = each((15.0, 0.0), (20.0, 90.0), (0.0, -300.0), (-700.0, 100.0), (2500.0, 0.0))
+  var festival = Festival(), highest = [0.0; cast_size]
+  festival.fling(grip, x, y)
+  while festival.performance(5) is none {
+    festival.tick()
+    expect festival.perches.all(perch => perch.toss is none)
+  }
+
+  while festival.performance(5) is not none {
+    expect festival.perches[5].toss is none
+    festival.tick()
+    for rank, perch in festival.perches { highest[rank] = max(highest[rank], -perch.dip) }
+  }
+
+  expect highest[4] > 150.0 and highest[3] > 150.0
+  festival.run(6 * second)
+  expect festival.perches.all(perch => perch.toss is none)
+}
+
+test "a pluck bounces a crow in the middle of its performance, and it carries on" {
+  rank = each(0..cast_size)
+  var festival = Festival()
+  festival.fling(:hat, 500.0, 0.0)
+  while festival.performance(rank) is none { festival.tick() }
+  festival.hold_bunting(Pluck { knot: perch_knots[rank], dip: 150.0 })
+  festival.run(second / 4)
+  festival.release_bunting()
+  festival.run(second / 2)
+  expect festival.perches[rank].toss is not none and festival.performance(rank) is not none
+}
+
+test "a click between a fling and its review doesn't lose the fling" {
+  var festival = Festival()
+  festival.fling(:hat, 500.0, 0.0)
+  festival.grab(:hat)
+  festival.let_go()
+  festival.run(10 * second)
+  expect festival.reviews == 1
+}
+
+test "flings at any pace never give a crow two turns at once, and the last is reviewed" (
+  gaps: [u8; 4],
+) {
+  var festival = Festival()
+  for gap in gaps {
+    festival.fling(:hat, 300.0, 0.0)
+    for _ in 0..Int(gap) * 2 {
+      festival.tick()
+      for rank in 0..cast_size {
+        expect festival.shows.count(show => show.performance(rank, festival.now) is not none) <= 1
+      }
+    }
+  }
+
+  festival.fling(:left_sleeve, -300.0, 0.0)
+  festival.run(7 * second)
+  expect festival.shows.last()?.rumor.fling.grip == :left_sleeve
+}
