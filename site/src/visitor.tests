@@ -24,3 +24,16 @@ pub fn drag_to(tab: BrowserTab, x: F64, y: F64) {
   tab.point_at(css("#cast"), x, y)
   wait(600ms)
 }
+
+// Nothing else that's painted is this dark and this blue.
+pub fn is_crow(tab: BrowserTab, x: F64, y: F64) -> Bool {
+  color = color_at(tab, x, y)
+  color.a == 255 and color.r < 80 and color.b > color.r
+}
+
+// Pulls the tip of his hat this far, and lets go.
+pub fn fling(tab: BrowserTab, x: F64, y: F64) {
+  press_at(tab, 640.0, 356.0)
+  drag_to(tab, 640.0 + x, 356.0 + y)
+  tab.pointer_up()
+}

@@ -5,14 +5,14 @@ import ../rules/mosaic { Row, Section, Tile, rows, section_at, tile_size }
 import ../rules/plane { Point, angle_of, limited, origin, point }
 import ../rules/scarecrow { Scarecrow }
 import ../rules/skeleton { Limb }
-import ./pen { Color, Pen, cream, disc, hsl, ink, line, outline, oval, polygon, square }
+import ./pen { Color, Pen, cream, disc, hsl, ink, line, outline, oval, polygon, shadow, square }
 
 const eye_row = 11.6
 const mouth_row = 16.2
 
 pub fn paint(pen: Pen, scarecrow: Scarecrow, time: F64) {
   lean = scarecrow.offset(Limb.spine.tip()).x
-  oval(pen, point(lean * 0.3, 2.0), 80.0 + lean.abs() * 0.3, 13.0, "#4a1c2a55")
+  oval(pen, point(lean * 0.3, 2.0), 80.0 + lean.abs() * 0.3, 13.0, shadow)
 
   // Each row's rubber goes down a row early, so that its edge doesn't cover the tiles before it.
   paint_rubber(pen, scarecrow, rows[0])

@@ -1,13 +1,15 @@
 // The few shapes that the whole picture is made of.
 import browser
 import math { tau }
-import ../rules/plane { Point, heading }
+import ../rules/plane { Point, heading, point }
 
 pub type Pen = CanvasRenderingContext2D
 
 pub const ink = "#1c1230"
 pub const cream = "#fff6df"
 pub const gold = "#ffc629"
+pub const red = "#ee3450"
+pub const shadow = "#4a1c2a55"
 
 pub data Color { hue: F64, saturation: F64, lightness: F64 }
 Color is vector
@@ -50,6 +52,12 @@ pub fn outline(pen: Pen, width: F64, color: Str) {
   pen.line_width = width
   pen.stroke_style = color
   pen.stroke()
+}
+
+// A small shape with a line of ink round it.
+pub fn cutout(pen: Pen, corners: [(Int, Int)], color: Str) {
+  polygon(pen, corners.map(((x, y)) => point(F64(x), F64(y))), color)
+  outline(pen, 1.5, ink)
 }
 
 pub fn disc(pen: Pen, center: Point, radius: F64, color: Str) {

@@ -1,0 +1,68 @@
+// Paints the crows on the bunting, the first of which is the critic.
+import browser
+import ../rules/festival { Festival }
+import ../rules/perch { perch_knots }
+import ../rules/plane { Point, direction, point }
+import ../rules/rumor { cast_size }
+import ../rules/skeleton { Limb }
+import ../rules/stage { Stage }
+import ../rules/ticks { in_seconds }
+import ./crow { Puppet }
+import ./face { Face }
+import ./pen { Pen, placed }
+
+pub fn paint(pen: Pen, stage: Stage, festival: Festival) {
+  for rank in 0..cast_size {
+    feet = feet_of(stage, festival, rank)
+    puppet = idle_puppet(stage, festival, rank)
+    tumble = if is_away(festival, rank) { 0.0 } else { festival.perches[rank].tumble() }
+    placed(pen, feet + crow.belly, tumble, 1.0, () => {
+      pen.translate(0, -crow.belly.y)
+      crow.paint(pen, puppet)
+    })
+  }
+}
+
+fn is_away(festival: Festival, rank: Int) -> Bool {
+  rank == 0 and festival.critic.duty != :on_bunting
+}
+
+fn feet_of(stage: Stage, festival: Festival, rank: Int) -> Point {
+  perch = stage.knot(perch_knots[rank]) + point(0.0, festival.perches[rank].dip - 2.0)
+  if rank > 0 { return perch }
+
+  // The critic swoops in from the side and from above.
+  ascent = festival.critic.ascent()
+  swoop = point(-260.0, -300.0) * (ascent * (1.0 - ascent))
+  stage.pumpkin().mix(perch, ascent) + swoop
+}
+
+fn idle_puppet(stage: Stage, festival: Festival, rank: Int) -> Puppet {
+  time = in_seconds(festival.now) + F64(rank + 1) * 1.37
+  gaze = direction(center_of_attention(stage, festival, rank) - feet_of(stage, festival, rank))
+  var puppet = Puppet { face: Face { side: if gaze.x < 0.0 { -1.0 } else { 1.0 }, gaze, time } }
+  puppet.neck.tip += gaze * 4.0 + point(0.0, (time * 1.9).sin() * 1.5)
+  if time.floor_mod(4.3) < 0.14 { puppet.face.eyelids = 1.0 }
+  if rank == 0 { puppet.face.hat = :monocle }
+
+  if is_away(festival, rank) {
+    if festival.critic.ascent() > 0.0 { puppet.flap(time) }
+  } else if festival.perches[rank].toss is not none {
+    puppet.flap(time)
+    puppet.face = Face { ..puppet.face, gape: 1.0, eyelids: 0.0 }
+  }
+
+  puppet
+}
+
+// A crow watches the nearest performer before it, or else one after it, or else the scarecrow.
+fn center_of_attention(stage: Stage, festival: Festival, rank: Int) -> Point {
+  hat = stage.foot() + festival.scarecrow.position(Limb.spine.tip())
+  if is_away(festival, rank) { return hat }
+  for distance in 1..cast_size {
+    other = (rank - distance).floor_mod(cast_size)
+    if festival.show_of(other) is not none { return feet_of(stage, festival, other) }
+  }
+
+  hat
+}
