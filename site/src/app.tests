@@ -1,5 +1,5 @@
 import test_tabs { css, wait }
-import ./visitor { drag_to, fling, is_crow, open_field, press_at }
+import ./visitor { drag_to, fling, is_crow, is_painted, open_field, press_at }
 
 with test_tabs
 
@@ -12,6 +12,25 @@ test "the critic flies from its pumpkin to the bunting, and comes down for the n
   press_at(tab, 640.0, 356.0)
   wait(1s)
   expect is_crow(tab, 310.0, 690.0) and not is_crow(tab, 160.0, 212.0)
+}
+
+test "the first three crows crane their necks the way he was pulled, each a quarter further" {
+  tab = open_field()
+  press_at(tab, 640.0, 356.0)
+
+  // The hand trembles, so that this isn't a pause, and each crow holds the pose for a while.
+  for tremble in 0..7 {
+    tab.point_at(css("#cast"), 240.0 - F64(tremble), 356.0)
+    wait(200ms)
+  }
+
+  tab.pointer_up()
+  wait(2800ms)
+  for (x, y) in [(80.0, 172.0), (252.0, 192.0), (419.0, 202.0)] {
+    expect not is_painted(tab, x, y)
+    wait(1800ms)
+    expect is_painted(tab, x, y) and not is_painted(tab, x - 70.0, y - 70.0)
+  }
 }
 
 test "plucking the bunting throws a crow off its perch, and it comes back" {

@@ -28,8 +28,9 @@ pub fn paint(pen: Pen, scarecrow: Scarecrow, time: F64) {
 fn paint_rubber(pen: Pen, scarecrow: Scarecrow, row: Row) {
   top = section_at(scarecrow, row.limb, row.down - 0.5)
   bottom = section_at(scarecrow, row.limb, row.down + 0.5)
-  strain = ((top.stretch - 1.0) / 3.0).clamp(0.0, 1.0)
-  color = hsl(285.0, 45.0, 14.0 + 12.0 * strain).css()
+  strain = (top.stretch - 1.0).clamp(0.0, 1.0)
+  glaze = row.tiles[row.tiles.size / 3].glaze
+  color = hsl(glaze.hue, 50.0, 13.0 + glaze.lightness * 0.3 * strain).css()
   var left = row.tiles[0].across - 0.5
   for index, tile in row.tiles {
     next = row.tiles.get(index + 1)?.across else F64.infinity()

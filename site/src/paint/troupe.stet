@@ -7,20 +7,47 @@ import ../rules/rumor { cast_size }
 import ../rules/skeleton { Limb }
 import ../rules/stage { Stage }
 import ../rules/ticks { in_seconds }
+import ./acting { in_character, cushioned, kept_in_view, wake }
 import ./crow { Puppet }
 import ./face { Face }
-import ./pen { Pen, placed }
+import ./pen { Pen, gold, outline, placed, square }
 
+// Performers go in front of the crows that they flail across.
 pub fn paint(pen: Pen, stage: Stage, festival: Festival) {
   for rank in 0..cast_size {
-    feet = feet_of(stage, festival, rank)
-    puppet = idle_puppet(stage, festival, rank)
-    tumble = if is_away(festival, rank) { 0.0 } else { festival.perches[rank].tumble() }
-    placed(pen, feet + crow.belly, tumble, 1.0, () => {
-      pen.translate(0, -crow.belly.y)
-      crow.paint(pen, puppet)
-    })
+    if festival.show_of(rank) is none {
+      paint_crow(pen, stage, festival, rank, idle_puppet(stage, festival, rank))
+    }
   }
+
+  for rank in 0..cast_size { paint_performer(pen, stage, festival, rank) }
+}
+
+fn paint_performer(pen: Pen, stage: Stage, festival: Festival, rank: Int) {
+  show = festival.show_of(rank) else return
+  performance = show.performance(rank, festival.now) else return
+  (poses, feet) = (show.rumor.impressions[rank][..], feet_of(stage, festival, rank))
+  trail = wake(poses, performance.frame, show.rumor.fling.grip)
+  paint_trail(pen, trail.map(at => feet + cushioned(at, feet, stage)), performance.strength)
+  puppet = in_character(idle_puppet(stage, festival, rank), poses, performance, rank)
+  paint_crow(pen, stage, festival, rank, kept_in_view(puppet, feet, stage))
+}
+
+// Gold tiles hang in the air behind each performer, so that one's shape can be seen in the next.
+fn paint_trail(pen: Pen, trail: [Point], strength: F64) {
+  for age in 1..trail.size {
+    size = 11.0 * strength * (1.0 - F64(age) / F64(trail.size)).sqrt()
+    square(pen, trail[age], direction(trail[age] - trail[age - 1]), size, gold)
+    outline(pen, 1.0, "#b4500f")
+  }
+}
+
+fn paint_crow(pen: Pen, stage: Stage, festival: Festival, rank: Int, puppet: Puppet) {
+  tumble = if is_away(festival, rank) { 0.0 } else { festival.perches[rank].tumble() }
+  placed(pen, feet_of(stage, festival, rank) + crow.belly, tumble, 1.0, () => {
+    pen.translate(0, -crow.belly.y)
+    crow.paint(pen, puppet)
+  })
 }
 
 fn is_away(festival: Festival, rank: Int) -> Bool {

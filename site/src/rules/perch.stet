@@ -9,7 +9,7 @@ pub const perch_knots: [Knot; cast_size] = [5, 11, 17, 23, 29, 35]
 
 const gravity = 1300.0
 const slowest_throw = 330.0
-const fastest_throw = 780.0
+const fastest_throw = 720.0
 const fastest_fall = 380.0
 
 // `speed` is how fast it left the string.
