@@ -21,6 +21,7 @@ main {
 .stage {
   position: relative;
   overflow: hidden;
+  container-type: size;
   user-select: none;
   -webkit-user-select: none;
 }

@@ -1,6 +1,7 @@
 // The two canvases, one for the landscape and one for all that moves, and the loop that paints
 // them.
 import browser
+import ./gossip
 import ./paint/backdrop
 import ./paint/landscape { Tessera }
 import ./paint/pen { Pen }
@@ -10,8 +11,13 @@ import ./play
 // A canvas's size on the page, and how many of the screen's pixels it has to each of the page's.
 data Frame { width: F64 = 0.0, height: F64 = 0.0, sharpness: F64 = 0.0 }
 
+// The speech bubbles go between the canvases, so that they never hide a performer.
 pub view Field() {
+  live is_judging = play.festival.critic.duty is :judging | :flying_up
+
   <canvas id="backdrop" aria-hidden="true"></canvas>
+  <gossip.Bubbles stage={play.stage}/>
+  if @is_judging { <gossip.Review stage={play.stage}/> }
   <canvas
     id="cast"
     role="img"

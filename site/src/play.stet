@@ -1,4 +1,5 @@
 // The page's state, and what the pointers and the clock do to it.
+import ./gossip
 import ./rules/festival { Festival }
 import ./rules/hand { Hand }
 import ./rules/plane { Point, point }
@@ -33,6 +34,7 @@ pub fn advance(seconds: F64) {
   while @unspent_seconds >= tick_seconds {
     @unspent_seconds -= tick_seconds
     @festival.tick()
+    for cue in @festival.take_cues() { gossip.overhear(cue, @festival) }
   }
 }
 

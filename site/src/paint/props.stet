@@ -2,7 +2,20 @@
 import browser
 import ../rules/chance { jitter }
 import ../rules/plane { Point, point }
-import ./pen { Pen, hsl, ink, outline, oval, polygon, shadow }
+import ./pen { Pen, cream, cutout, gold, hsl, ink, line, outline, oval, polygon, shadow, star }
+
+// One star out of five. The origin is at the bottom of its stick.
+pub fn paint_scorecard(pen: Pen) {
+  line(pen, [point(0.0, 0.0), point(0.0, -60.0)], 5.0, "#7a3410")
+  cutout(pen, [(-80, -100), (80, -100), (80, -52), (-80, -52)], cream)
+  outline(pen, 3.0, ink)
+  star(pen, point(-55.0, -74.0), 5, 19.0, 0.48, gold)
+  outline(pen, 2.0, ink)
+  for place in 0..4 {
+    star(pen, point(-20.0 + 27.0 * F64(place), -74.0), 5, 12.0, 0.48, cream)
+    outline(pen, 1.3, "#a89a9a")
+  }
+}
 
 // The origin is at its top.
 pub fn paint_pumpkin(pen: Pen) {

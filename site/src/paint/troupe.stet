@@ -11,9 +11,13 @@ import ./acting { in_character, cushioned, kept_in_view, wake }
 import ./crow { Puppet }
 import ./face { Face }
 import ./pen { Pen, gold, outline, placed, square }
+import ./props
+
+const raised_wing = crow.spread_wing(1.0, 0.7)
 
 // Performers go in front of the crows that they flail across.
 pub fn paint(pen: Pen, stage: Stage, festival: Festival) {
+  if festival.critic.duty == :judging { paint_scorecard(pen, stage, festival.critic.elapsed) }
   for rank in 0..cast_size {
     if festival.show_of(rank) is none {
       paint_crow(pen, stage, festival, rank, idle_puppet(stage, festival, rank))
@@ -21,6 +25,19 @@ pub fn paint(pen: Pen, stage: Stage, festival: Festival) {
   }
 
   for rank in 0..cast_size { paint_performer(pen, stage, festival, rank) }
+}
+
+// The card springs up in the critic's right wing, and quivers to a stop.
+fn paint_scorecard(pen: Pen, stage: Stage, elapsed: Int) {
+  time = in_seconds(elapsed)
+  quiver = (time * 16.0).cos() * (time * -6.0).exp()
+  placed(
+    pen,
+    stage.pumpkin() + raised_wing.tip,
+    quiver,
+    1.0 - quiver * 0.9,
+    () => props.paint_scorecard(pen),
+  )
 }
 
 fn paint_performer(pen: Pen, stage: Stage, festival: Festival, rank: Int) {
@@ -74,6 +91,7 @@ fn idle_puppet(stage: Stage, festival: Festival, rank: Int) -> Puppet {
 
   if is_away(festival, rank) {
     if festival.critic.ascent() > 0.0 { puppet.flap(time) }
+    if festival.critic.duty == :judging { puppet.right = raised_wing }
   } else if festival.perches[rank].toss is not none {
     puppet.flap(time)
     puppet.face = Face { ..puppet.face, gape: 1.0, eyelids: 0.0 }

@@ -1,6 +1,7 @@
 // Everything in the field, and how each part sets off the others.
 import ./bunting { Bunting, Pluck }
 import ./critic { Critic, prelude_ticks }
+import ./cue { Cue }
 import ./fling { Fling, Recording, pose_of }
 import ./perch { Perch, perch_knots }
 import ./plane { Point }
@@ -27,6 +28,8 @@ pub type Festival {
 
   // The last crow hangs on through its own flailing until this tick, unless the bunting is plucked.
   clinging_until: Int = 0,
+
+  cues: List<Cue> = [],
 }
 
 pub fn Festival.new() -> Festival { Festival {} }
@@ -56,6 +59,9 @@ pub fn Festival.show_of(self, rank: Int) -> read Show? {
 pub fn Festival.performance(self, rank: Int) -> Performance? {
   (try @show_of(rank)).performance(rank, @now)
 }
+
+// What has happened since this was last called.
+pub fn Festival.take_cues(edit self) -> List<Cue> { replace(edit @cues, []) }
 
 pub fn Festival.tick(edit self) {
   @scarecrow.tick()
@@ -87,11 +93,16 @@ fn Festival.review(edit self) {
   @critic = Critic { duty: :judging }
   @shows.push(Show { number: @reviews, rumor: Rumor(fling), start: @now + prelude_ticks + 1 })
   @reviews += 1
+  @cues.push(:star_awarded)
 }
 
 fn Festival.perform(edit self) {
   for show in @shows {
-    for rank, knot in perch_knots { @bunting.weigh_down(knot, stamping(show, rank, @now)) }
+    for rank, knot in perch_knots {
+      if @now == show.turn_start(rank) { @cues.push(:turn_began(rank)) }
+      @bunting.weigh_down(knot, stamping(show, rank, @now))
+    }
+
     if @now == show.turn_start(last_rank) { @clinging_until = show.turn_end(last_rank) }
     if @now == show.climax() { @bunting.strike(perch_knots[last_rank], twang_speed(show)) }
   }

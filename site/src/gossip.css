@@ -1,0 +1,94 @@
+.gossip {
+  margin: 0;
+  padding: 0;
+  list-style: none;
+}
+
+/* A bubble is placed by its tail, which is --tail of the way along its bottom edge. */
+.bubble {
+  --tail: 50%;
+  --rise: 0px;
+  --paper: var(--cream);
+
+  position: absolute;
+  display: flex;
+  align-items: center;
+  gap: 0.35em;
+  width: max-content;
+  max-width: 14.4cqw;
+  margin: 0;
+  padding: 0.25em 0.6em 0.25em 0.35em;
+  border: 2px solid var(--ink);
+  border-radius: 0.8em;
+  background: var(--paper);
+  color: var(--ink);
+  font-size: max(10px, min(1.12cqw, 2.1cqh));
+  line-height: 1.15;
+  translate: calc(-1 * var(--tail)) calc(-100% - var(--rise));
+  transform-origin: var(--tail) 100%;
+  transition: opacity 0.6s;
+  animation: speak 0.3s cubic-bezier(0.3, 1.7, 0.6, 1);
+}
+
+.bubble::before,
+.bubble::after {
+  content: "";
+  position: absolute;
+  top: 100%;
+  left: var(--tail);
+  width: 16px;
+  height: calc(var(--rise) + 13px);
+  translate: -50% 0;
+  background: var(--ink);
+  clip-path: polygon(0 0, 100% 0, 50% 100%);
+}
+
+.bubble::after {
+  top: calc(100% - 1px);
+  width: 12px;
+  height: calc(var(--rise) * 0.8 + 10px);
+  background: var(--paper);
+}
+
+svg {
+  flex: none;
+  width: 3.5em;
+  height: 3.5em;
+  fill: none;
+  stroke: #c2213f;
+  stroke-width: 3;
+  stroke-linejoin: round;
+}
+
+.rank-2 { --paper: #ffedc2 }
+.rank-3 { --paper: #ffe19e }
+.rank-4 { --paper: #ffd066; font-weight: bold }
+.rank-5 { --paper: #c2213f; color: white; font-weight: bold }
+.rank-5 svg { stroke: #ffe19e }
+.stale { opacity: 0.55 }
+
+.review {
+  --tail: 25%;
+
+  z-index: 1;
+  max-width: 13em;
+  padding: 0.5em 0.8em;
+  font-size: max(14px, min(1.5cqw, 2.6cqh));
+  font-style: italic;
+  pointer-events: none;
+}
+
+/* An upright window has no room for six in a row, so every other bubble goes higher. */
+@container (aspect-ratio < 0.72) {
+  li.bubble { max-width: 29cqw; font-size: max(10px, 2.7cqw) }
+  svg { width: 2.7em; height: 2.7em }
+  .rank-1, .rank-3, .rank-5 { --rise: 5.2em }
+  .rank-0, .rank-2, .rank-4 { z-index: 1 }
+  .rank-0 { --tail: 40% }
+  .rank-5 { --tail: 60% }
+  .gossip { isolation: isolate; position: absolute; inset: 0 }
+}
+
+@keyframes speak {
+  from { scale: 0.3; opacity: 0 }
+}

@@ -1,0 +1,70 @@
+// The crows' speech bubbles. They stay up, so that a whole rumor can be read from left to right.
+import ./rules/cue { Cue }
+import ./rules/doodle { doodle_of }
+import ./rules/festival { Festival }
+import ./rules/manner { Manner }
+import ./rules/perch { perch_knots }
+import ./rules/rumor { cast_size }
+import ./rules/show { Show }
+import ./rules/stage { Stage }
+import ./rules/verdicts { Script, script_for }
+
+// `doodle` is the points of an SVG polyline.
+data Remark { show: Int, script: Script, doodle: Text }
+
+var times_told = Map<Manner, Int>()
+var newest_script: Script? = none
+var remarks: List<Remark?> = List.filled(cast_size, none)
+
+pub live review: Text? = @newest_script?.review
+
+pub fn overhear(cue: Cue, festival: Festival) {
+  if cue is :star_awarded and festival.shows.last() is some(show) {
+    edit told = @times_told.get_or_insert(show.rumor.manner, 0)
+    @newest_script = script_for(show.rumor.manner, told)
+    told += 1
+  } else if cue is :turn_began(rank) and festival.show_of(rank) is some(show) {
+    pass_on(show, rank)
+  }
+}
+
+// Each crow takes the story from the one before, which is still in the middle of telling it.
+fn pass_on(show: Show, rank: Int) {
+  script = (if rank == 0 { @newest_script } else { @remarks[rank - 1]?.script }) else return
+  points = doodle_of(show.rumor, rank).map(at => "{at.x.round_to(1)},{at.y.round_to(1)}")
+  @remarks[rank] = Remark { show: show.number, script, doodle: points.join(" ") }
+}
+
+pub view Bubbles(stage: Stage) {
+  <ol class="gossip" aria-label="What the crows are saying">
+    for rank, said in @remarks key rank {
+      remark = said else continue
+      <Bubble key={remark.show} remark={remark} rank={rank} stage={stage}/>
+    }
+  </ol>
+}
+
+view Bubble(remark: Remark, rank: Int, stage: Stage) {
+  perch = stage.knot(perch_knots[rank])
+
+  <li
+    class="bubble rank-{rank}"
+    class.stale={@remarks[0]?.show != remark.show}
+    style.left="{perch.x * stage.zoom}px"
+    style.top="{(perch.y - 128.0) * stage.zoom}px"
+  >
+    <svg viewBox="-56 -56 112 112" aria-hidden="true"><polyline points={remark.doodle}/></svg>
+    <span>{remark.script.lines[rank]}</span>
+  </li>
+}
+
+// This goes above the critic's scorecard.
+pub view Review(stage: Stage) {
+  <p
+    class="bubble review"
+    style.left="{stage.pumpkin().x * stage.zoom}px"
+    style.top="{(stage.pumpkin().y - 205.0) * stage.zoom}px"
+  >
+    {@review else ""}
+  </p>
+}

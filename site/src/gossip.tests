@@ -1,0 +1,51 @@
+import test_tabs { BrowserTab, TestColor, css, wait }
+import ./visitor { color_at, fling, open_field, press_at }
+
+with test_tabs
+
+// How wide and how tall one crow's doodle is.
+fn doodle_size(tab: BrowserTab, rank: Int) -> (F64, F64) {
+  box = tab.bounding_box(css(".rank-{rank} polyline"))
+  (box.width, box.height)
+}
+
+test "the critic awards one star out of five, and says why" {
+  tab = open_field()
+  fling(tab, 500.0, 0.0)
+  expect tab.count(css(".review")) == 0
+  wait(2800ms)
+  expect tab.texts(css(".review")) == ["Frankly, a stretch."]
+  stars = [301.0, 336.0, 363.0, 390.0, 417.0].map(x => color_at(tab, x, 579.0))
+  expect stars[0] == TestColor { r: 255, g: 198, b: 41, a: 255 }
+  expect stars[1..].all(star => star == TestColor { r: 255, g: 246, b: 223, a: 255 })
+}
+
+test "a droop spreads one rumor, and a lash then spreads another over it" {
+  set_time_limit(120s)
+  tab = open_field()
+  fling(tab, 0.0, 60.0)
+  wait(6s)
+  expect tab.texts(css(".gossip li")) == ["He drooped a bit.", "He sagged."]
+  expect doodle_size(tab, 1).1 > doodle_size(tab, 0).1 > 2.0 * doodle_size(tab, 0).0
+
+  fling(tab, 500.0, 0.0)
+  wait(6600ms)
+  expect tab.texts(css(".gossip li")) == [
+    "He went like this.",
+    "No, like this.",
+    "He simply wilted.",
+    "Fainted, I heard.",
+    "Melted! Sobbing!",
+    "HE IS SOUP NOW!",
+  ]
+  expect doodle_size(tab, 0).0 > 2.0 * doodle_size(tab, 0).1
+}
+
+test "a click on him isn't reviewed" {
+  tab = open_field()
+  press_at(tab, 640.0, 380.0)
+  wait(200ms)
+  tab.pointer_up()
+  wait(5s)
+  expect tab.count(css(".bubble")) == 0
+}
