@@ -33,6 +33,15 @@ test "the first three crows crane their necks the way he was pulled, each a quar
   }
 }
 
+test "the news draws a crowd into the field" {
+  tab = open_field()
+  places = List.filled_by(24, i => (780.0 + F64(i % 12) * 36.0, if i < 12 { 680.0 } else { 800.0 }))
+  expect not places.any(((x, y)) => is_crow(tab, x, y))
+  fling(tab, 400.0, 0.0)
+  wait(16s)
+  expect places.any(((x, y)) => is_crow(tab, x, y))
+}
+
 test "plucking the bunting throws a crow off its perch, and it comes back" {
   tab = open_field()
   expect is_crow(tab, 544.0, 242.0)

@@ -2,14 +2,12 @@
 // them.
 import browser
 import ./gossip
-import ./paint/backdrop
-import ./paint/landscape { Tessera }
 import ./paint/pen { Pen }
-import ./paint/scene
+import ./paint/scene { Scene }
 import ./play
 
 // A canvas's size on the page, and how many of the screen's pixels it has to each of the page's.
-data Frame { width: F64 = 0.0, height: F64 = 0.0, sharpness: F64 = 0.0 }
+data CanvasSize { width: F64, height: F64, sharpness: F64 }
 
 // The speech bubbles go between the canvases, so that they never hide a performer.
 pub view Field() {
@@ -34,39 +32,34 @@ pub view Field() {
 fn animate(canvas: HTMLCanvasElement) {
   pen = canvas.get_context("2d") else return
   backdrop_pen = document.element("canvas#backdrop").get_context("2d") else return
-  var fitted = Frame {}, layers = List<List<Tessera>>()
   var last_frame = await Window.next_frame()
   loop {
-    frame = measure(canvas)
-    if frame != fitted {
-      fitted = frame
-      play.resize(frame.width, frame.height)
-      fit(pen, frame)
-      fit(backdrop_pen, frame)
-      layers = landscape.lay_out(play.stage)
-      backdrop.paint(backdrop_pen, layers)
+    size = measure(canvas)
+    play.resize(size.width, size.height)
+    fit(pen, size)
+    fit(backdrop_pen, size)
+    scene = Scene(play.stage, play.stage.zoom * size.sharpness)
+    scene.paint_backdrop(backdrop_pen)
+
+    while measure(canvas) == size {
+      scene.paint(pen, play.festival)
+      now = await Window.next_frame()
+      play.advance((now - last_frame) / 1000.0)
+      last_frame = now
     }
-
-    pen.clear_rect(0, 0, play.stage.width, play.stage.height)
-    backdrop.paint_glitter(pen, layers, last_frame / 1000.0)
-    scene.paint(pen, play.stage, play.festival)
-
-    now = await Window.next_frame()
-    play.advance((now - last_frame) / 1000.0)
-    last_frame = now
   }
 }
 
-fn measure(canvas: HTMLCanvasElement) -> Frame {
+fn measure(canvas: HTMLCanvasElement) -> CanvasSize {
   sharpness = min(window.device_pixel_ratio, 2.0)
-  Frame { width: F64(canvas.client_width), height: F64(canvas.client_height), sharpness }
+  CanvasSize { width: F64(canvas.client_width), height: F64(canvas.client_height), sharpness }
 }
 
 // Sizes the pen's canvas, and sets the pen to draw in the stage's units.
-fn fit(pen: Pen, frame: Frame) {
-  pen.canvas.width = (frame.width * frame.sharpness).to_int_clamped(1, 16384)
-  pen.canvas.height = (frame.height * frame.sharpness).to_int_clamped(1, 16384)
-  pen.scale(play.stage.zoom * frame.sharpness, play.stage.zoom * frame.sharpness)
+fn fit(pen: Pen, size: CanvasSize) {
+  pen.canvas.width = (size.width * size.sharpness).to_int_clamped(1, 16384)
+  pen.canvas.height = (size.height * size.sharpness).to_int_clamped(1, 16384)
+  pen.scale(play.stage.zoom * size.sharpness, play.stage.zoom * size.sharpness)
   pen.line_cap = :round
   pen.line_join = :round
 }

@@ -68,24 +68,24 @@ svg {
 .stale { opacity: 0.55 }
 
 .review {
-  --tail: 25%;
+  --tail: 34%;
 
   z-index: 1;
-  max-width: 13em;
+  max-width: min(13em, 34cqw);
   padding: 0.5em 0.8em;
-  font-size: max(14px, min(1.5cqw, 2.6cqh));
+  font-size: max(13px, min(1.5cqw, 2.6cqh));
   font-style: italic;
   pointer-events: none;
 }
 
 /* An upright window has no room for six in a row, so every other bubble goes higher. */
 @container (aspect-ratio < 0.72) {
-  li.bubble { max-width: 29cqw; font-size: max(10px, 2.7cqw) }
-  svg { width: 2.7em; height: 2.7em }
+  li.bubble { max-width: 27cqw; font-size: max(10px, 2.5cqw) }
+  svg { width: 2.3em; height: 2.3em }
   .rank-1, .rank-3, .rank-5 { --rise: 5.2em }
   .rank-0, .rank-2, .rank-4 { z-index: 1 }
-  .rank-0 { --tail: 40% }
-  .rank-5 { --tail: 60% }
+  .rank-0 { --tail: 43% }
+  .rank-5 { --tail: 57% }
   .gossip { isolation: isolate; position: absolute; inset: 0 }
 }
 

@@ -66,6 +66,19 @@ pub fn paint_trunk(pen: Pen, puppet: Puppet) {
   paint_belly(pen, puppet.body)
 }
 
+// A quick neck and pair of wings with no tiles, for a crow whose trunk is a sprite.
+pub fn paint_bare_limbs(pen: Pen, puppet: Puppet) {
+  if (puppet.neck.tip - resting_head).length() > 5.0 {
+    line(pen, curve(belly, puppet.neck), 15.0, ink)
+  }
+
+  for (side, wing) in [(-1.0, puppet.left), (1.0, puppet.right)] {
+    if wing == folded_wing(side) { continue }
+    line(pen, curve(belly, wing), 15.0, ink)
+    paint_feathers(pen, wing.tip, direction(wing.tip - wing.elbow), 30.0)
+  }
+}
+
 fn paint_belly(pen: Pen, center: Point) {
   oval(pen, center, 25.0, 27.0, ink)
   for ring, count in [1, 6, 13] {

@@ -4,7 +4,7 @@ import math { pi, tau }
 import ../rules/plane { Point, heading, origin, point }
 import ./pen { Pen, cream, cutout, disc, gold, ink, line, outline, oval, placed, red }
 
-pub type Hat = bare | monocle | scarecrow_hat
+pub type Hat = bare | monocle | scarecrow_hat | top_hat | boater | beret | party_hat
 
 pub data Face {
   // This is -1 for a beak that points left, and 1 for one that points right.
@@ -91,6 +91,17 @@ fn paint_hat(pen: Pen, hat: Hat) {
       line(pen, [point(-14.0, 2.0), point(-20.0, 16.0), point(-17.0, 30.0)], 1.3, gold)
     }
     :scarecrow_hat => paint_brimmed_hat(pen, 33, 1, "#8a45c7", gold)
+    :top_hat => paint_brimmed_hat(pen, 27, 14, "#4a3f78", red)
+    :boater => paint_brimmed_hat(pen, 13, 12, cream, "#2f6fde")
+    :beret => {
+      line(pen, [point(-4.0, -24.0), point(-2.0, -32.0)], 3.0, ink)
+      oval(pen, point(-4.0, -20.0), 21.0, 8.0, red)
+      outline(pen, 1.5, ink)
+    }
+    :party_hat => {
+      cutout(pen, [(-16, -13), (-9, -46), (8, -18)], "#1fc1a1")
+      disc(pen, point(-9.0, -46.0), 4.5, cream)
+    }
   }
 }
 

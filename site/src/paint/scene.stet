@@ -1,18 +1,42 @@
-// Paints everything that moves, from back to front.
+// Puts the picture together.
 import browser
 import ../rules/festival { Festival }
+import ../rules/plane { point }
 import ../rules/stage { Stage }
 import ../rules/ticks { in_seconds }
+import ./audience { Audience }
+import ./backdrop
 import ./figure
 import ./flags
+import ./landscape { Tessera }
 import ./pen { Pen, placed }
 import ./props
+import ./sprite { Sprite }
 import ./troupe
 
-pub fn paint(pen: Pen, stage: Stage, festival: Festival) {
+// All that can be prepared once for a window, and used in every frame until it's resized.
+pub type Scene { stage: Stage, layers: List<List<Tessera>>, audience: Audience, pumpkin: Sprite }
+
+// `density` is how many of the screen's pixels there are to a unit.
+pub fn Scene.new(stage: Stage, density: F64) -> Scene {
+  Scene {
+    stage,
+    layers: landscape.lay_out(stage),
+    audience: Audience(stage, density),
+    pumpkin: Sprite(point(-60.0, -4.0), point(120.0, 84.0), density, props.paint_pumpkin),
+  }
+}
+
+pub fn Scene.paint_backdrop(self, pen: Pen) { backdrop.paint(pen, @layers) }
+
+// Paints everything that moves, from back to front.
+pub fn Scene.paint(self, pen: Pen, festival: Festival) {
   time = in_seconds(festival.now)
-  flags.paint(pen, stage, festival.bunting, time)
-  placed(pen, stage.pumpkin(), 0.0, 1.0, () => props.paint_pumpkin(pen))
-  troupe.paint(pen, stage, festival)
-  placed(pen, stage.foot(), 0.0, 1.0, () => figure.paint(pen, festival.scarecrow, time))
+  pen.clear_rect(0, 0, @stage.width, @stage.height)
+  backdrop.paint_glitter(pen, @layers, time)
+  @audience.paint(pen, @stage, festival)
+  @pumpkin.stamp(pen, @stage.pumpkin())
+  flags.paint(pen, @stage, festival.bunting, time)
+  troupe.paint(pen, @stage, festival)
+  placed(pen, @stage.foot(), 0.0, 1.0, () => figure.paint(pen, festival.scarecrow, time))
 }

@@ -1,6 +1,7 @@
 // Everything in the field, and how each part sets off the others.
 import ./bunting { Bunting, Pluck }
 import ./critic { Critic, prelude_ticks }
+import ./crowd { Crowd }
 import ./cue { Cue }
 import ./fling { Fling, Recording, pose_of }
 import ./perch { Perch, perch_knots }
@@ -17,7 +18,11 @@ pub type Festival {
   pub readonly bunting: Bunting = Bunting(),
   pub readonly perches: [Perch; cast_size] = [Perch {}; cast_size],
   pub readonly critic: Critic = Critic {},
+  pub readonly crowd: Crowd = Crowd(),
+
+  // How many flings have had their star, and the tick at which the last one did.
   pub readonly reviews: Int = 0,
+  pub readonly last_award: Int = 0,
 
   // Several rumors can be on their way along the bunting at once. The oldest is first.
   pub readonly shows: List<Show> = [],
@@ -68,6 +73,7 @@ pub fn Festival.tick(edit self) {
   @record()
   @review()
   @perform()
+  @spread_news()
   @shake_bunting()
   @now += 1
 }
@@ -93,6 +99,7 @@ fn Festival.review(edit self) {
   @critic = Critic { duty: :judging }
   @shows.push(Show { number: @reviews, rumor: Rumor(fling), start: @now + prelude_ticks + 1 })
   @reviews += 1
+  @last_award = @now
   @cues.push(:star_awarded)
 }
 
@@ -109,6 +116,17 @@ fn Festival.perform(edit self) {
 
   now = @now
   @shows.retain(show => now < show.turn_end(last_rank))
+}
+
+// Every impression draws more critics, and the worse his reputation, the more it draws.
+fn Festival.spread_news(edit self) {
+  for show in @shows {
+    for rank in 0..cast_size {
+      if @now == show.turn_start(rank) { @crowd.invite(1 + rank + 3 * show.number, @now) }
+    }
+
+    if @now == show.climax() { @crowd.chorus = Show { ..show, start: @now + second } }
+  }
 }
 
 // How far a crow's flailing pushes the bunting down. It only amounts to much near the end.

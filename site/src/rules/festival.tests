@@ -112,3 +112,14 @@ test "flings at any pace never give a crow two turns at once, and the last is re
   festival.run(7 * second)
   expect festival.shows.last()?.rumor.fling.grip == :left_sleeve
 }
+
+test "nobody comes until there's news, and three flings pack the field" {
+  var festival = Festival()
+  festival.run(20 * second)
+  expect festival.crowd.seated(festival.now) == 0
+  for expected in [21, 60, 100, 100] {
+    festival.fling(:hat, 300.0, 0.0)
+    festival.run(18 * second)
+    expect festival.crowd.seated(festival.now) == expected
+  }
+}

@@ -23,7 +23,9 @@ pub fn Stage.foot(self) -> Point { point(@width / 2.0, @height - 72.0 - @spare()
 pub fn Stage.horizon(self) -> F64 { @foot().y - 205.0 }
 
 // The top of the pumpkin that the critic watches from.
-pub fn Stage.pumpkin(self) -> Point { @foot() - point(min(@width * 0.37, 330.0), 62.0) }
+pub fn Stage.pumpkin(self) -> Point {
+  @foot() - point(min(@width * 0.37, 330.0), 62.0 - @spare() * 0.2)
+}
 
 // Where one of the bunting's knots hangs at rest.
 pub fn Stage.knot(self, knot: Int) -> Point {

@@ -1,0 +1,33 @@
+// The critics who hear the news and fly in to fill the field.
+import ./show { Show }
+import ./ticks { second }
+
+pub const capacity = 100
+const flight_ticks = 2 * second
+const ticks_between_guests = second / 9
+
+pub type Crowd {
+  // The tick at which each guest lands, which may be still to come.
+  pub readonly landings: List<Int> = [],
+
+  // The last rumor to have reached the end of the bunting, which everyone then joins in with.
+  pub chorus: Show? = none,
+}
+  claim @landings.size <= capacity
+
+pub fn Crowd.new() -> Crowd { Crowd {} }
+
+pub fn Crowd.invite(edit self, guests: Int, now: Int) {
+  claim @landings.size == min(old @landings.size + max(guests, 0), capacity)
+
+  for place in 0..min(guests, capacity - @landings.size) {
+    @landings.push(now + flight_ticks + place * ticks_between_guests)
+  }
+}
+
+pub fn Crowd.seated(self, now: Int) -> Int { @landings.count(landing => landing <= now) }
+
+// How much of its flight a guest has left. That's 0 once it has landed, and over 1 until it leaves.
+pub fn Crowd.flight_left(self, guest: Int, now: Int) -> F64 {
+  max(0.0, F64(@landings[guest] - now) / F64(flight_ticks))
+}
