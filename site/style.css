@@ -33,16 +33,3 @@ canvas {
   height: 100%;
   touch-action: none;
 }
-
-/* The footer's height is fixed, so that the field doesn't move when its words change. */
-footer {
-  display: flex;
-  align-items: center;
-  height: 3.75rem;
-  padding: 0 1rem;
-}
-
-h1 {
-  margin: 0;
-  font-size: 1.1rem;
-}

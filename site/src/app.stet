@@ -1,9 +1,10 @@
 // The One Star Scarecrow: fling him, and the crows pass on ever ruder impressions of it.
 import ./field { Field }
+import ./playbill { Playbill }
 
 view Page() {
   <main class="dark">
     <div class="stage"><Field/></div>
-    <footer><h1>"The One Star Scarecrow"</h1></footer>
+    <Playbill/>
   </main>
 }

@@ -79,7 +79,7 @@ svg {
 }
 
 /* An upright window has no room for six in a row, so every other bubble goes higher. */
-@container (aspect-ratio < 0.72) {
+@container (aspect-ratio < 0.76) {
   li.bubble { max-width: 27cqw; font-size: max(10px, 2.5cqw) }
   svg { width: 2.3em; height: 2.3em }
   .rank-1, .rank-3, .rank-5 { --rise: 5.2em }
@@ -87,6 +87,12 @@ svg {
   .rank-0 { --tail: 43% }
   .rank-5 { --tail: 57% }
   .gossip { isolation: isolate; position: absolute; inset: 0 }
+}
+
+/* In a small window that isn't upright, the words need all the room. */
+@container (aspect-ratio >= 0.76) and ((width < 760px) or (height < 460px)) {
+  svg { display: none }
+  li.bubble { padding: 0.25em 0.5em; text-align: center }
 }
 
 @keyframes speak {

@@ -1,21 +1,25 @@
 // The page's state, and what the pointers and the clock do to it.
 import ./gossip
+import ./rules/bunting { Pluck, last_knot }
 import ./rules/festival { Festival }
 import ./rules/hand { Hand }
 import ./rules/plane { Point, point }
 import ./rules/stage { Stage }
+import ./rules/stunt { Stunt }
 import ./rules/ticks { tick_seconds }
 
 // A hidden tab gets no frames, and shouldn't race to catch up when it's shown again.
 const longest_frame_seconds = 0.25
 
 data Grasp { pointer: Int, hand: Hand }
+data RunningStunt { stunt: Stunt, elapsed: Int = 0 }
 
 pub var festival = Festival()
 pub var stage = Stage.fitting(1280.0, 740.0)
 
 var grasp: Grasp? = none
 var plucking_pointer: Int? = none
+var running_stunt: RunningStunt? = none
 var is_over_handle = false
 var unspent_seconds = 0.0
 
@@ -33,9 +37,35 @@ pub fn advance(seconds: F64) {
   @unspent_seconds += min(seconds, longest_frame_seconds)
   while @unspent_seconds >= tick_seconds {
     @unspent_seconds -= tick_seconds
+    advance_stunt()
     @festival.tick()
     for cue in @festival.take_cues() { gossip.overhear(cue, @festival) }
   }
+}
+
+// A stunt doesn't interrupt a hand or another stunt, though a hand can take over from a stunt.
+pub fn start_stunt(stunt: Stunt) {
+  if @festival.scarecrow.hold is not none { return }
+  @running_stunt = RunningStunt { stunt }
+  @festival.grab(stunt.grip)
+}
+
+fn advance_stunt() {
+  RunningStunt { stunt, elapsed } = @running_stunt.take() else return
+  if elapsed == stunt.ticks { return @festival.let_go() }
+
+  // Stunts are smaller in a narrow window, so that he stays in sight.
+  @festival.pull_to(stunt.pull(elapsed + 1) * min(1.0, @stage.width / 1200.0))
+  @running_stunt = RunningStunt { stunt, elapsed: elapsed + 1 }
+}
+
+pub action pluck() {
+  skip if running
+
+  if @plucking_pointer is not none { return }
+  @festival.hold_bunting(Pluck { knot: last_knot / 2, dip: 120.0 })
+  await sleep(300ms)
+  if @plucking_pointer is none { @festival.release_bunting() }
 }
 
 fn on_stage(event: PointerEvent) -> Point { point(event.x, event.y) / @stage.zoom }
@@ -50,6 +80,7 @@ pub fn press(event: PointerEvent) {
     if @plucking_pointer is none { @plucking_pointer = event.id }
   } else if @grasp is none and hand_at(at) is some(hand) {
     @grasp = Grasp { pointer: event.id, hand }
+    @running_stunt = none
     @festival.grab(hand.grip)
   }
 

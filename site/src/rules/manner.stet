@@ -12,7 +12,8 @@ pub fn manner_of(fling: Fling) -> Manner {
   if math.sum(turns.filter(turn => not is_sharp(turn))).abs() > 1.5 * pi { return :spin }
   if turns.count(is_sharp) >= 3 { return :shake }
 
-  farthest = pull.max_by(offset => offset.reach()) else return :twitch
+  // He may have been caught in the middle of a wobble, so the start of the pull is left out.
+  farthest = pull[pull.size / 3..].max_by(offset => offset.reach()) else return :twitch
   if 3 * farthest.y > 2 * farthest.x.abs() { return :droop }
   if farthest.reach() < 110 { return :twitch }
   if -farthest.y > farthest.x.abs() { return :boing }

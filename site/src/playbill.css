@@ -1,0 +1,43 @@
+/* The height is fixed, so that the field doesn't move when the words change. */
+footer {
+  position: relative;
+  display: grid;
+  grid-template-columns: auto 1fr auto;
+  align-items: center;
+  gap: 0 1.25rem;
+  height: 3.75rem;
+  padding: 0 1rem;
+  border-top: 3px solid var(--gold);
+}
+
+hgroup { display: grid; gap: 0 }
+h1, p { margin: 0; line-height: 1.25 }
+h1 { font-size: 1.05rem }
+.rating { color: #cfc4e8; font-size: 0.85rem }
+.stars { color: var(--gold) }
+.hint { font-size: 1rem; font-style: italic; text-align: center }
+.buttons { display: flex; gap: 0.35rem }
+
+button {
+  min-height: 2.4rem;
+  padding: 0 0.8rem;
+  border: 1px solid #5b4b94;
+  border-radius: 0.3rem;
+  background: #35285e;
+  color: var(--cream);
+}
+
+button:hover { background: #4b3a85 }
+
+@media (width < 64rem) {
+  .hint { font-size: 0.8rem }
+}
+
+@media (width < 50rem) {
+  footer { grid-template-columns: minmax(0, 1fr); height: 6.6rem; padding: 0.25rem 0.6rem 0.4rem }
+  hgroup { display: flex; flex-direction: row; align-items: baseline; justify-content: space-between }
+  h1 { font-size: min(1rem, 3.4vw) }
+  .rating { font-size: min(0.85rem, 2.9vw) }
+  .hint { font-size: min(0.9rem, 3.3vw) }
+  button { flex: 1; min-width: 0; padding: 0; font-size: 0.85rem }
+}

@@ -1,0 +1,54 @@
+// The bar below the field, with his rating, a hint, and buttons that do what a pointer can.
+import ./gossip
+import ./play
+import ./rules/crowd
+import ./rules/stunt { Stunt }
+
+pub view Playbill() {
+  <footer>
+    <hgroup><h1>"The One Star Scarecrow"</h1><Rating/></hgroup>
+    <Hint/>
+    <div class="buttons" role="group" aria-label="Ready-made moves">
+      for stunt in Stunt.all {
+        <button on.click={play.start_stunt(stunt)}>{stunt.label}</button>
+      }
+      <button on.click={play.pluck()}>"Pluck"</button>
+    </div>
+    <p class="sr-only" role="status">
+      if gossip.review is some(review) { "One star. {review}" }
+    </p>
+  </footer>
+}
+
+view Rating() {
+  live is_reviewed = play.festival.reviews > 0
+  live seated = play.festival.crowd.seated(play.festival.now)
+
+  <p class="rating">
+    if @is_reviewed {
+      <span class="stars" role="img" aria-label="One star out of five">"★☆☆☆☆"</span>
+      " {attendance(@seated)}"
+    } else {
+      "No reviews yet"
+    }
+  </p>
+}
+
+fn attendance(seated: Int) -> Text {
+  if seated == 0 { return "Word is getting out" }
+  if seated == crowd.capacity { "Sold out: {seated} critics" } else { "{seated} in the crowd" }
+}
+
+view Hint() {
+  live reviews = play.festival.reviews
+
+  <p class="hint">{hint_after(@reviews)}</p>
+}
+
+table hint_after(reviews: Int) -> Str {
+  0    => "Grab his hat or a sleeve, stretch him, and let go."
+  1    => "Try a small droop next, or a wild spin."
+  2    => "Pluck the bunting to bounce them mid-performance."
+  3    => "Pull him straight up, or give him a good shake."
+  else => "Surely the next one will get two stars."
+}

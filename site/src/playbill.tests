@@ -1,0 +1,57 @@
+import test_tabs { css, role, wait }
+import ./visitor { drag_to, is_crow, is_painted, open_field, press_at }
+
+with test_tabs
+
+test "a spin from the keyboard earns one star, and a crowd of 21" {
+  set_time_limit(120s)
+  tab = open_field()
+  expect tab.texts(css(".rating")) == ["No reviews yet"]
+  tab.press_in("Spin", "enter")
+  wait(4s)
+  expect tab.has_text(role(:status), "One star. Goes round and round. Goes nowhere.")
+  expect tab.texts(css(".rating")) == ["★☆☆☆☆ Word is getting out"]
+  wait(14s)
+  expect tab.texts(css(".rating")) == ["★☆☆☆☆ 21 in the crowd"]
+  expect tab.texts(css(".gossip li")).last() == "HE DRILLED FOR OIL!"
+
+  // The whole rumor can be read on a phone, whichever way up it is, and on a tablet.
+  for (width, height) in [(360, 640), (844, 390), (768, 1024)] {
+    tab.resize(width, height)
+    wait(200ms)
+    boxes = tab.bounding_boxes(css(".gossip li, footer button"))
+    for index, box in boxes {
+      expect box.x >= 0.0 and box.y >= 0.0 and box.x + box.width <= F64(width)
+      expect not boxes[..index].any(other => other.overlaps(box))
+    }
+  }
+}
+
+test "a button that's pressed twice makes one fling" {
+  tab = open_field()
+  tab.click("Droop")
+  wait(400ms)
+  tab.click("Droop")
+  wait(9s)
+  expect tab.texts(css(".hint")) == ["Try a small droop next, or a wild spin."]
+}
+
+test "a hand can take over from a stunt, and a stunt can't take him from a hand" {
+  tab = open_field()
+  tab.click("Droop")
+  press_at(tab, 790.0, 562.0)
+  drag_to(tab, 1200.0, 450.0)
+  tab.press_in("Lash", "enter")
+  wait(3s)
+  expect is_painted(tab, 1180.0, 454.0)
+}
+
+test "Pluck bounces the crows" {
+  tab = open_field()
+  expect is_crow(tab, 544.0, 242.0)
+  tab.click("Pluck")
+  wait(1s)
+  expect not is_crow(tab, 544.0, 242.0)
+  wait(5s)
+  expect is_crow(tab, 544.0, 242.0)
+}
