@@ -3,6 +3,14 @@ import ./visitor { drag_to, fling, is_crow, is_painted, open_field, press_at }
 
 with test_tabs
 
+test "the title stands in the sky until the first review" {
+  tab = open_field()
+  fling(tab, 400.0, 0.0)
+  expect is_painted(tab, 360.0, 80.0)
+  wait(4s)
+  expect not is_painted(tab, 360.0, 80.0)
+}
+
 test "the critic flies from its pumpkin to the bunting, and comes down for the next fling" {
   tab = open_field()
   expect is_crow(tab, 310.0, 690.0) and not is_crow(tab, 160.0, 212.0)
@@ -50,7 +58,9 @@ test "plucking the bunting throws a crow off its perch, and it comes back" {
   tab.pointer_up()
   wait(800ms)
   expect not is_crow(tab, 544.0, 242.0)
-  expect [20.0, 60.0, 100.0, 140.0].any(y => is_crow(tab, 544.0, y))
+  expect [20.0, 50.0, 80.0, 110.0, 140.0].any(
+    y => [530.0, 537.0, 544.0, 551.0].all(x => is_crow(tab, x, y))
+  )
   wait(5s)
   expect is_crow(tab, 544.0, 242.0)
 }

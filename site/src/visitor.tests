@@ -25,7 +25,7 @@ pub fn drag_to(tab: BrowserTab, x: F64, y: F64) {
   wait(600ms)
 }
 
-// Nothing else that's painted is this dark and this blue.
+// Apart from thin outlines, nothing else that's painted is this dark and this blue.
 pub fn is_crow(tab: BrowserTab, x: F64, y: F64) -> Bool {
   color = color_at(tab, x, y)
   color.a == 255 and color.r < 80 and color.b > color.r

@@ -13,6 +13,7 @@ import ./pen { Pen, placed }
 import ./props
 import ./sprite { Sprite }
 import ./troupe
+import ./welcome
 
 // All that can be prepared once for a window, and used in every frame until it's resized.
 pub type Scene { stage: Stage, layers: List<List<Tessera>>, audience: Audience, pumpkin: Sprite }
@@ -34,9 +35,11 @@ pub fn Scene.paint(self, pen: Pen, festival: Festival) {
   time = in_seconds(festival.now)
   pen.clear_rect(0, 0, @stage.width, @stage.height)
   backdrop.paint_glitter(pen, @layers, time)
+  welcome.paint_title(pen, @stage, festival)
   @audience.paint(pen, @stage, festival)
   @pumpkin.stamp(pen, @stage.pumpkin())
   flags.paint(pen, @stage, festival.bunting, time)
   troupe.paint(pen, @stage, festival)
   placed(pen, @stage.foot(), 0.0, 1.0, () => figure.paint(pen, festival.scarecrow, time))
+  welcome.paint_handles(pen, @stage, festival, time)
 }
