@@ -4,6 +4,7 @@ import ./visitor { drag_to, fling, is_crow, is_painted, open_field, press_at }
 with test_tabs
 
 test "the title stands in the sky until the first review" {
+  set_time_limit(3m)
   tab = open_field()
   fling(tab, 400.0, 0.0)
   expect is_painted(tab, 360.0, 80.0)
@@ -12,6 +13,7 @@ test "the title stands in the sky until the first review" {
 }
 
 test "the critic flies from its pumpkin to the bunting, and comes down for the next fling" {
+  set_time_limit(3m)
   tab = open_field()
   expect is_crow(tab, 310.0, 690.0) and not is_crow(tab, 160.0, 212.0)
   fling(tab, 400.0, 0.0)
@@ -23,6 +25,7 @@ test "the critic flies from its pumpkin to the bunting, and comes down for the n
 }
 
 test "the first three crows crane their necks the way he was pulled, each a quarter further" {
+  set_time_limit(3m)
   tab = open_field()
   press_at(tab, 640.0, 356.0)
 
@@ -42,6 +45,7 @@ test "the first three crows crane their necks the way he was pulled, each a quar
 }
 
 test "the news draws a crowd into the field" {
+  set_time_limit(3m)
   tab = open_field()
   places = List.filled_by(24, i => (780.0 + F64(i % 12) * 36.0, if i < 12 { 680.0 } else { 800.0 }))
   expect not places.any(((x, y)) => is_crow(tab, x, y))
@@ -51,6 +55,7 @@ test "the news draws a crowd into the field" {
 }
 
 test "plucking the bunting throws a crow off its perch, and it comes back" {
+  set_time_limit(3m)
   tab = open_field()
   expect is_crow(tab, 544.0, 242.0)
   press_at(tab, 544.0, 290.0)

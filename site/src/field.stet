@@ -42,7 +42,7 @@ fn animate(canvas: HTMLCanvasElement) {
     scene.paint_backdrop(backdrop_pen)
 
     while measure(canvas) == size {
-      scene.paint(pen, play.festival)
+      scene.paint(pen, play.festival, play.recent)
       now = await Window.next_frame()
       play.advance((now - last_frame) / 1000.0)
       last_frame = now

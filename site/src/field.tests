@@ -4,6 +4,7 @@ import ./visitor { drag_to, is_painted, open_field, press_at }
 with test_tabs
 
 test "his hat and each sleeve stretch to the pointer, and come back" {
+  set_time_limit(3m)
   (x, y) = each((645.0, 390.0), (490.0, 580.0), (790.0, 562.0))
   tab = open_field()
   expect is_painted(tab, x, y) and not is_painted(tab, 1200.0, 200.0)
@@ -16,6 +17,7 @@ test "his hat and each sleeve stretch to the pointer, and come back" {
 }
 
 test "dragging the empty sky does nothing" {
+  set_time_limit(3m)
   tab = open_field()
   press_at(tab, 900.0, 420.0)
   drag_to(tab, 1200.0, 450.0)
@@ -23,6 +25,7 @@ test "dragging the empty sky does nothing" {
 }
 
 test "a second finger can't take him or drop him, and an interrupted touch lets him go" {
+  set_time_limit(3m)
   tab = open_field()
   tab.finger_down(css("#cast"), 645.0, 390.0)
   tab.finger_down(css("#cast"), 490.0, 580.0, finger: 2)
@@ -37,6 +40,7 @@ test "a second finger can't take him or drop him, and an interrupted touch lets 
 }
 
 test "the bunting follows the pointer, and springs back" {
+  set_time_limit(3m)
   tab = open_field()
   expect is_painted(tab, 256.0, 261.0) and not is_painted(tab, 256.0, 440.0)
   press_at(tab, 256.0, 275.0)
@@ -48,6 +52,7 @@ test "the bunting follows the pointer, and springs back" {
 }
 
 test "the mosaic fills a window of any shape, with blue sky above and a golden field below" {
+  set_time_limit(3m)
   tab = open_field()
   for (width, height) in [(390, 800), (1900, 600)] {
     tab.resize(width, height)

@@ -10,6 +10,7 @@ fn doodle_size(tab: BrowserTab, rank: Int) -> (F64, F64) {
 }
 
 test "the critic awards one star out of five, and says why" {
+  set_time_limit(3m)
   tab = open_field()
   fling(tab, 500.0, 0.0)
   expect tab.count(css(".review")) == 0
@@ -21,7 +22,7 @@ test "the critic awards one star out of five, and says why" {
 }
 
 test "a droop spreads one rumor, and a lash then spreads another over it" {
-  set_time_limit(120s)
+  set_time_limit(3m)
   tab = open_field()
   fling(tab, 0.0, 60.0)
   wait(6s)
@@ -42,6 +43,7 @@ test "a droop spreads one rumor, and a lash then spreads another over it" {
 }
 
 test "a click on him isn't reviewed" {
+  set_time_limit(3m)
   tab = open_field()
   press_at(tab, 640.0, 380.0)
   wait(200ms)

@@ -1,12 +1,13 @@
 // The page's state, and what the pointers and the clock do to it.
 import ./gossip
 import ./rules/bunting { Pluck, last_knot }
+import ./rules/cue { Happening }
 import ./rules/festival { Festival }
 import ./rules/hand { Hand }
 import ./rules/plane { Point, point }
 import ./rules/stage { Stage }
 import ./rules/stunt { Stunt }
-import ./rules/ticks { tick_seconds }
+import ./rules/ticks { second, tick_seconds }
 
 // A hidden tab gets no frames, and shouldn't race to catch up when it's shown again.
 const longest_frame_seconds = 0.25
@@ -16,6 +17,7 @@ data RunningStunt { stunt: Stunt, elapsed: Int = 0 }
 
 pub var festival = Festival()
 pub var stage = Stage.fitting(1280.0, 740.0)
+pub var recent = List<Happening>()
 
 var grasp: Grasp? = none
 var plucking_pointer: Int? = none
@@ -37,9 +39,19 @@ pub fn advance(seconds: F64) {
   @unspent_seconds += min(seconds, longest_frame_seconds)
   while @unspent_seconds >= tick_seconds {
     @unspent_seconds -= tick_seconds
-    advance_stunt()
-    @festival.tick()
-    for cue in @festival.take_cues() { gossip.overhear(cue, @festival) }
+    tick()
+  }
+
+  too_old = @festival.now - 4 * second
+  @recent.retain(happening => happening.at > too_old)
+}
+
+fn tick() {
+  advance_stunt()
+  @festival.tick()
+  for cue in @festival.take_cues() {
+    gossip.overhear(cue, @festival)
+    @recent.push(Happening { cue, at: @festival.now })
   }
 }
 

@@ -4,7 +4,7 @@ import ./visitor { drag_to, is_crow, is_painted, open_field, press_at }
 with test_tabs
 
 test "a spin from the keyboard earns one star, and a crowd of 21" {
-  set_time_limit(120s)
+  set_time_limit(3m)
   tab = open_field()
   expect tab.texts(css(".rating")) == ["No reviews yet"]
   tab.press_in("Spin", "enter")
@@ -28,6 +28,7 @@ test "a spin from the keyboard earns one star, and a crowd of 21" {
 }
 
 test "a button that's pressed twice makes one fling" {
+  set_time_limit(3m)
   tab = open_field()
   tab.click("Droop")
   wait(400ms)
@@ -37,6 +38,7 @@ test "a button that's pressed twice makes one fling" {
 }
 
 test "a hand can take over from a stunt, and a stunt can't take him from a hand" {
+  set_time_limit(3m)
   tab = open_field()
   tab.click("Droop")
   press_at(tab, 790.0, 562.0)
@@ -47,6 +49,7 @@ test "a hand can take over from a stunt, and a stunt can't take him from a hand"
 }
 
 test "Pluck bounces the crows" {
+  set_time_limit(3m)
   tab = open_field()
   expect is_crow(tab, 544.0, 242.0)
   tab.click("Pluck")

@@ -3,13 +3,14 @@ import browser
 import math { pi }
 import ../rules/chance { jitter, pick }
 import ../rules/plane { direction }
-import ./landscape { Tessera }
+import ../rules/stage { Stage }
+import ./landscape { Landscape }
 import ./pen { Color, Pen, polygon, star }
 
 const glint_count = 70
 
-pub fn paint(pen: Pen, layers: [List<Tessera>]) {
-  for layer in layers {
+pub fn paint(pen: Pen, land: Landscape) {
+  for layer in [land.sky[..], land.far_hills[..], land.near_hills[..], land.field[..]] {
     for tile in layer {
       bed = tile.corners.map(corner => corner + direction(corner - tile.center()) * 3.0)
       grout = Color { ..tile.color, saturation: tile.color.saturation * 0.6 }
@@ -24,11 +25,14 @@ pub fn paint(pen: Pen, layers: [List<Tessera>]) {
 }
 
 // Each glint swells and fades on one tile, and then moves to another.
-pub fn paint_glitter(pen: Pen, layers: [List<Tessera>], time: F64) {
+pub fn paint_glitter(pen: Pen, stage: Stage, land: Landscape, time: F64) {
   for glint in 0..glint_count {
-    layer = layers[if glint % 3 == 0 { 0 } else { layers.size - 1 }]
+    layer = if glint % 3 == 0 { land.sky[..] } else { land.field[..] }
     life = time * 0.7 + F64(glint) / F64(glint_count)
     seed = pick(layer.size, life.to_int_clamped(), glint)
+
+    // Above the bunting, a glint would get in front of the speech bubbles.
+    if layer[seed].center().y < stage.knot(0).y { continue }
     brightness = ((life - life.floor()) * pi).sin().powi(3)
     pen.global_alpha = brightness * 0.75
     polygon(pen, layer[seed].face(seed), "#fffdf0")

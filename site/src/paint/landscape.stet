@@ -18,14 +18,20 @@ pub fn Tessera.face(self, seed: Int) -> List<Point> {
   List.filled_by(4, i => @center().mix(@corners[i], 0.87 + 0.06 * jitter(seed, i)))
 }
 
-// The layers are in order from back to front, and the field is the last.
-pub fn lay_out(stage: Stage) -> List<List<Tessera>> {
-  [
-    sky(stage),
-    hills(stage, 58.0, 0.0061, hsl(286.0, 34.0, 55.0)),
-    hills(stage, 24.0, -0.0093, hsl(172.0, 46.0, 38.0)),
-    field(stage),
-  ]
+pub data Landscape {
+  sky: List<Tessera>,
+  far_hills: List<Tessera>,
+  near_hills: List<Tessera>,
+  field: List<Tessera>,
+}
+
+pub fn Landscape.new(stage: Stage) -> Landscape {
+  Landscape {
+    sky: sky(stage),
+    far_hills: hills(stage, 58.0, 0.0061, hsl(286.0, 34.0, 55.0)),
+    near_hills: hills(stage, 24.0, -0.0093, hsl(172.0, 46.0, 38.0)),
+    field: field(stage),
+  }
 }
 
 // The sun sets right behind the scarecrow's head, and gives him a halo that he hasn't earned.

@@ -1,14 +1,16 @@
 // Puts the picture together.
 import browser
+import ../rules/cue { Happening }
 import ../rules/festival { Festival }
 import ../rules/plane { point }
 import ../rules/stage { Stage }
 import ../rules/ticks { in_seconds }
 import ./audience { Audience }
 import ./backdrop
+import ./effects
 import ./figure
 import ./flags
-import ./landscape { Tessera }
+import ./landscape { Landscape }
 import ./pen { Pen, placed }
 import ./props
 import ./sprite { Sprite }
@@ -16,25 +18,31 @@ import ./troupe
 import ./welcome
 
 // All that can be prepared once for a window, and used in every frame until it's resized.
-pub type Scene { stage: Stage, layers: List<List<Tessera>>, audience: Audience, pumpkin: Sprite }
+pub type Scene { stage: Stage, landscape: Landscape, audience: Audience, pumpkin: Sprite }
 
 // `density` is how many of the screen's pixels there are to a unit.
 pub fn Scene.new(stage: Stage, density: F64) -> Scene {
   Scene {
     stage,
-    layers: landscape.lay_out(stage),
+    landscape: Landscape(stage),
     audience: Audience(stage, density),
     pumpkin: Sprite(point(-60.0, -4.0), point(120.0, 84.0), density, props.paint_pumpkin),
   }
 }
 
-pub fn Scene.paint_backdrop(self, pen: Pen) { backdrop.paint(pen, @layers) }
+pub fn Scene.paint_backdrop(self, pen: Pen) { backdrop.paint(pen, @landscape) }
 
 // Paints everything that moves, from back to front.
-pub fn Scene.paint(self, pen: Pen, festival: Festival) {
+pub fn Scene.paint(self, pen: Pen, festival: Festival, recent: [Happening]) {
   time = in_seconds(festival.now)
   pen.clear_rect(0, 0, @stage.width, @stage.height)
-  backdrop.paint_glitter(pen, @layers, time)
+  backdrop.paint_glitter(pen, @stage, @landscape, time)
+  for happening in recent {
+    :flung(strength) = happening.cue else continue
+    age = in_seconds(festival.now - happening.at)
+    effects.paint_ripple(pen, @stage, @landscape.field, strength, age)
+  }
+
   welcome.paint_title(pen, @stage, festival)
   @audience.paint(pen, @stage, festival)
   @pumpkin.stamp(pen, @stage.pumpkin())
@@ -42,4 +50,5 @@ pub fn Scene.paint(self, pen: Pen, festival: Festival) {
   troupe.paint(pen, @stage, festival)
   placed(pen, @stage.foot(), 0.0, 1.0, () => figure.paint(pen, festival.scarecrow, time))
   welcome.paint_handles(pen, @stage, festival, time)
+  for happening in recent { effects.paint_in_front(pen, @stage, festival, happening) }
 }

@@ -60,15 +60,11 @@ fn paint_trail(pen: Pen, trail: [Point], strength: F64) {
 }
 
 fn paint_crow(pen: Pen, stage: Stage, festival: Festival, rank: Int, puppet: Puppet) {
-  tumble = if is_away(festival, rank) { 0.0 } else { festival.perches[rank].tumble() }
+  tumble = if festival.is_away(rank) { 0.0 } else { festival.perches[rank].tumble() }
   placed(pen, feet_of(stage, festival, rank) + crow.belly, tumble, 1.0, () => {
     pen.translate(0, -crow.belly.y)
     crow.paint(pen, puppet)
   })
-}
-
-fn is_away(festival: Festival, rank: Int) -> Bool {
-  rank == 0 and festival.critic.duty != :on_bunting
 }
 
 fn feet_of(stage: Stage, festival: Festival, rank: Int) -> Point {
@@ -89,7 +85,7 @@ fn idle_puppet(stage: Stage, festival: Festival, rank: Int) -> Puppet {
   if time.floor_mod(4.3) < 0.14 { puppet.face.eyelids = 1.0 }
   if rank == 0 { puppet.face.hat = :monocle }
 
-  if is_away(festival, rank) {
+  if festival.is_away(rank) {
     if festival.critic.ascent() > 0.0 { puppet.flap(time) }
     if festival.critic.duty == :judging { puppet.right = raised_wing }
   } else if festival.perches[rank].toss is not none {
@@ -103,7 +99,7 @@ fn idle_puppet(stage: Stage, festival: Festival, rank: Int) -> Puppet {
 // A crow watches the nearest performer before it, or else one after it, or else the scarecrow.
 fn center_of_attention(stage: Stage, festival: Festival, rank: Int) -> Point {
   hat = stage.foot() + festival.scarecrow.position(Limb.spine.tip())
-  if is_away(festival, rank) { return hat }
+  if festival.is_away(rank) { return hat }
   for distance in 1..cast_size {
     other = (rank - distance).floor_mod(cast_size)
     if festival.show_of(other) is not none { return feet_of(stage, festival, other) }

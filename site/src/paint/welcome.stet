@@ -25,7 +25,12 @@ const last_word = """
     """
 
 pub fn paint_title(pen: Pen, stage: Stage, festival: Festival) {
-  fallen_for = if festival.reviews == 0 { 0.0 } else { in_seconds(festival.now - festival.last_award) }
+  fallen_for = if festival.reviews == 0 {
+    0.0
+  } else {
+    in_seconds(festival.now - festival.last_award)
+  }
+
   if festival.reviews > 1 or fallen_for > 3.0 { return }
 
   top = point(stage.width / 2.0, 22.0 + stage.spare() * 0.2)
@@ -54,7 +59,8 @@ fn paint_lettering(pen: Pen, pattern: Str, top: Point, size: F64, fallen_for: F6
 pub fn paint_handles(pen: Pen, stage: Stage, festival: Festival, time: F64) {
   if festival.reviews > 0 or festival.scarecrow.wobble_left > 0 { return }
   for grip in Grip.all {
-    center = stage.foot() + festival.scarecrow.position(grip.limb.tip()) - grip.limb.resting_bone() * 0.6
+    center =
+      stage.foot() + festival.scarecrow.position(grip.limb.tip()) - grip.limb.resting_bone() * 0.6
     disc(pen, center, 44.0 + 5.0 * (time * 4.0).sin(), "#ffffff28")
     outline(pen, 7.0, "#1c123055")
     outline(pen, 3.5, "#fffffff0")

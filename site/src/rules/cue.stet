@@ -1,2 +1,14 @@
 // Something that has just happened at the festival, for the page to show or to sound.
-pub type Cue = star_awarded | turn_began(rank: Int)
+
+// A strength is from 0 to 1.
+pub type Cue =
+  | flung(strength: F64)
+  | clacked(joint: Int)
+  | star_awarded
+  | turn_began(rank: Int)
+  | twanged
+  | plucked(strength: F64)
+  | tossed(rank: Int)
+
+// A cue, and the tick at which it came.
+pub data Happening { cue: Cue, at: Int }

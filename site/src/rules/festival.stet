@@ -4,6 +4,7 @@ import ./critic { Critic, prelude_ticks }
 import ./crowd { Crowd }
 import ./cue { Cue }
 import ./fling { Fling, Recording, pose_of }
+import ./mosaic { parted_joints }
 import ./perch { Perch, perch_knots }
 import ./plane { Point }
 import ./rumor { Rumor, cast_size }
@@ -47,14 +48,22 @@ pub fn Festival.grab(edit self, grip: Grip) {
 }
 
 pub fn Festival.pull_to(edit self, pull: Point) { @scarecrow.pull_to(pull) }
-pub fn Festival.let_go(edit self) { @scarecrow.let_go() }
+
+pub fn Festival.let_go(edit self) {
+  if @scarecrow.hold is some(hold) { @cues.push(:flung(min(1.0, hold.pull.length() / 600.0))) }
+  @scarecrow.let_go()
+}
 
 pub fn Festival.hold_bunting(edit self, pluck: Pluck) { @bunting.hold(pluck) }
 
 pub fn Festival.release_bunting(edit self) {
+  if @bunting.pluck is some(pluck) { @cues.push(:plucked(min(1.0, pluck.dip.abs() / 200.0))) }
   @bunting.let_go()
   @clinging_until = 0
 }
+
+// Only the critic ever leaves its perch.
+pub fn Festival.is_away(self, rank: Int) -> Bool { rank == 0 and @critic.duty != :on_bunting }
 
 // The show that this crow is performing in, if it is.
 pub fn Festival.show_of(self, rank: Int) -> read Show? {
@@ -69,13 +78,23 @@ pub fn Festival.performance(self, rank: Int) -> Performance? {
 pub fn Festival.take_cues(edit self) -> List<Cue> { replace(edit @cues, []) }
 
 pub fn Festival.tick(edit self) {
-  @scarecrow.tick()
+  @wobble()
   @record()
   @review()
   @perform()
   @spread_news()
   @shake_bunting()
   @now += 1
+}
+
+// Tiles clack when the gaps between them close.
+fn Festival.wobble(edit self) {
+  were_parted = parted_joints(@scarecrow)
+  @scarecrow.tick()
+  still_parted = parted_joints(@scarecrow)
+  for joint in were_parted {
+    if not still_parted.has(joint) { @cues.push(:clacked(joint)) }
+  }
 }
 
 fn Festival.record(edit self) {
@@ -111,7 +130,10 @@ fn Festival.perform(edit self) {
     }
 
     if @now == show.turn_start(last_rank) { @clinging_until = show.turn_end(last_rank) }
-    if @now == show.climax() { @bunting.strike(perch_knots[last_rank], twang_speed(show)) }
+    if @now == show.climax() {
+      @bunting.strike(perch_knots[last_rank], twang_speed(show))
+      @cues.push(:twanged)
+    }
   }
 
   now = @now
@@ -143,5 +165,6 @@ fn Festival.shake_bunting(edit self) {
   for rank, knot in perch_knots {
     is_clinging = rank == last_rank and @now < @clinging_until
     @perches[rank].ride(@bunting.dips[knot], @bunting.speeds[knot], is_clinging)
+    if @perches[rank].toss?.age == 1 and not @is_away(rank) { @cues.push(:tossed(rank)) }
   }
 }

@@ -123,3 +123,17 @@ test "nobody comes until there's news, and three flings pack the field" {
     expect festival.crowd.seated(festival.now) == expected
   }
 }
+
+test "his tiles clack as he lashes, and not while he's still" {
+  var festival = Festival()
+  festival.run(second)
+  expect festival.take_cues() == []
+  festival.fling(:hat, 600.0, 0.0)
+  expect festival.take_cues().last() == :flung(1.0)
+  festival.run(5 * second)
+  expect festival.take_cues().count(cue => cue is :clacked(_)) > 30
+  festival.run(15 * second)
+  later = festival.take_cues()
+  expect not later.any(cue => cue is :clacked(_))
+  expect later.count(cue => cue == :twanged) == 1 and later.has(:tossed(4))
+}
