@@ -44,13 +44,15 @@ test "the first three crows crane their necks the way he was pulled, each a quar
   }
 }
 
-test "the news draws a crowd into the field" {
+test "the news draws a crowd into the field, and a tent goes up" {
   set_time_limit(3m)
   tab = open_field()
   places = List.filled_by(24, i => (780.0 + F64(i % 12) * 36.0, if i < 12 { 680.0 } else { 800.0 }))
   expect not places.any(((x, y)) => is_crow(tab, x, y))
+  expect not is_painted(tab, 928.0, 510.0)
   fling(tab, 400.0, 0.0)
-  wait(16s)
+  wait(18s)
+  expect is_painted(tab, 928.0, 510.0)
   expect places.any(((x, y)) => is_crow(tab, x, y))
 }
 

@@ -9,11 +9,21 @@ import ../rules/perch { perch_knots }
 import ../rules/plane { Point, point }
 import ../rules/stage { Stage }
 import ../rules/ticks { in_seconds }
-import ./landscape { Tessera }
+import ./fairground { paint_firework }
+import ./landscape { Landscape, Tessera }
 import ./pen { Pen, cutout, placed, polygon, star }
 
+pub fn paint_behind(pen: Pen, stage: Stage, land: Landscape, now: Int, happening: Happening) {
+  age = in_seconds(now - happening.at)
+  match happening.cue {
+    :flung(strength) => paint_ripple(pen, stage, land.field, strength, age)
+    :twanged => paint_firework(pen, stage, happening.at, age)
+    else => return
+  }
+}
+
 // When he's let go, a ring of light runs out through the field's tiles from the foot of his post.
-pub fn paint_ripple(pen: Pen, stage: Stage, field: [Tessera], strength: F64, age: F64) {
+fn paint_ripple(pen: Pen, stage: Stage, field: [Tessera], strength: F64, age: F64) {
   brightness = (0.4 + 0.6 * strength) - age * 0.7
   if brightness <= 0.0 { return }
   foot = stage.foot()

@@ -8,6 +8,7 @@ import ../rules/ticks { in_seconds }
 import ./audience { Audience }
 import ./backdrop
 import ./effects
+import ./fairground { Fairground }
 import ./figure
 import ./flags
 import ./landscape { Landscape }
@@ -18,13 +19,14 @@ import ./troupe
 import ./welcome
 
 // All that can be prepared once for a window, and used in every frame until it's resized.
-pub type Scene { stage: Stage, landscape: Landscape, audience: Audience, pumpkin: Sprite }
+pub type Scene { stage: Stage, landscape: Landscape, fairground: Fairground, audience: Audience, pumpkin: Sprite }
 
 // `density` is how many of the screen's pixels there are to a unit.
 pub fn Scene.new(stage: Stage, density: F64) -> Scene {
   Scene {
     stage,
     landscape: Landscape(stage),
+    fairground: Fairground(density),
     audience: Audience(stage, density),
     pumpkin: Sprite(point(-60.0, -4.0), point(120.0, 84.0), density, props.paint_pumpkin),
   }
@@ -37,12 +39,8 @@ pub fn Scene.paint(self, pen: Pen, festival: Festival, recent: [Happening]) {
   time = in_seconds(festival.now)
   pen.clear_rect(0, 0, @stage.width, @stage.height)
   backdrop.paint_glitter(pen, @stage, @landscape, time)
-  for happening in recent {
-    :flung(strength) = happening.cue else continue
-    age = in_seconds(festival.now - happening.at)
-    effects.paint_ripple(pen, @stage, @landscape.field, strength, age)
-  }
-
+  @fairground.paint(pen, @stage, festival, time)
+  for happening in recent { effects.paint_behind(pen, @stage, @landscape, festival.now, happening) }
   welcome.paint_title(pen, @stage, festival)
   @audience.paint(pen, @stage, festival)
   @pumpkin.stamp(pen, @stage.pumpkin())
