@@ -51,6 +51,18 @@ test "the bunting follows the pointer, and springs back" {
   expect is_painted(tab, 256.0, 261.0) and not is_painted(tab, 256.0, 440.0)
 }
 
+test "one finger can take his hat while another holds the bunting down across it" {
+  set_time_limit(3m)
+  tab = open_field()
+  tab.finger_down(css("#cast"), 576.0, 285.0)
+  tab.finger_move(css("#cast"), 576.0, 400.0)
+  wait(600ms)
+  tab.finger_down(css("#cast"), 645.0, 390.0, finger: 2)
+  tab.finger_move(css("#cast"), 1200.0, 450.0, finger: 2)
+  wait(600ms)
+  expect is_painted(tab, 1200.0, 450.0) and is_painted(tab, 576.0, 400.0)
+}
+
 test "the mosaic fills a window of any shape, with blue sky above and a golden field below" {
   set_time_limit(3m)
   tab = open_field()

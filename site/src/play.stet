@@ -88,12 +88,12 @@ fn hand_at(at: Point) -> Hand? { Hand.grasping(@festival.scarecrow, at - @stage.
 pub fn press(event: PointerEvent) {
   if event.button != 0 { return }
   at = on_stage(event)
-  if @stage.is_on_bunting(@festival.bunting, at) {
-    if @plucking_pointer is none { @plucking_pointer = event.id }
-  } else if @grasp is none and hand_at(at) is some(hand) {
+  if @grasp is none and hand_at(at) is some(hand) {
     @grasp = Grasp { pointer: event.id, hand }
     @running_stunt = none
     @festival.grab(hand.grip)
+  } else if @plucking_pointer is none and @stage.is_on_bunting(@festival.bunting, at) {
+    @plucking_pointer = event.id
   }
 
   move(event)

@@ -33,7 +33,8 @@ pub fn Fairground.paint(self, pen: Pen, stage: Stage, festival: Festival, time: 
   pitch(pen, stage, festival, 55, -0.85, () => @red_tent.stamp(pen, origin))
 }
 
-// An attraction bounces up when this guest lands. `across` is from -1 at the left to 1 at the right.
+// An attraction bounces up when this guest lands. `across` is from -1 at the left to 1 at the
+// right.
 fn pitch(pen: Pen, stage: Stage, festival: Festival, guest: Int, across: F64, draw: fn()) {
   landing = festival.crowd.landings.get(guest) else return
   age = in_seconds(festival.now - landing)
@@ -45,18 +46,41 @@ fn pitch(pen: Pen, stage: Stage, festival: Festival, guest: Int, across: F64, dr
 fn paint_tent(pen: Pen, stripe: Color) {
   line(pen, [point(0.0, -110.0), point(0.0, -146.0)], 2.0, ink)
   cutout(pen, [(0, -146), (24, -138), (0, -130)], gold)
-  paint_striped(pen, 4, 11, stripe.lighter(-8.0), canvas_color.lighter(-8.0), (across, down) => point(across * (56.0 + 6.0 * down), 52.0 * (down - 1.0)))
-  paint_striped(pen, 5, 11, stripe, canvas_color, (across, down) => point(across * (3.0 + 67.0 * down.pow(1.6)), 68.0 * down - 118.0))
+  paint_striped(
+    pen,
+    4,
+    11,
+    stripe.lighter(-8.0),
+    canvas_color.lighter(-8.0),
+    (across, down) => point(across * (56.0 + 6.0 * down), 52.0 * (down - 1.0)),
+  )
+  paint_striped(
+    pen,
+    5,
+    11,
+    stripe,
+    canvas_color,
+    (across, down) => point(across * (3.0 + 67.0 * down.pow(1.6)), 68.0 * down - 118.0),
+  )
   cutout(pen, [(-15, 0), (0, -46), (15, 0)], girder_color)
 }
 
 fn paint_balloon(pen: Pen) {
-  line(pen, [point(-15.0, -42.0), point(-7.0, -16.0), point(7.0, -16.0), point(15.0, -42.0)], 1.5, ink)
+  line(
+    pen,
+    [point(-15.0, -42.0), point(-7.0, -16.0), point(7.0, -16.0), point(15.0, -42.0)],
+    1.5,
+    ink,
+  )
   cutout(pen, [(-11, -20), (11, -20), (8, -4), (-8, -4)], "#a86432")
   paint_striped(pen, 9, 9, hsl(272.0, 52.0, 54.0), hsl(290.0, 55.0, 68.0), (across, down) => {
     latitude = 0.2 + down * 2.45
-    point((across * pi / 2.0).sin() * latitude.sin() * (57.0 - 18.0 * down), -94.0 - 54.0 * latitude.cos())
+    point(
+      (across * pi / 2.0).sin() * latitude.sin() * (57.0 - 18.0 * down),
+      -94.0 - 54.0 * latitude.cos(),
+    )
   })
+
   star(pen, point(0.0, -98.0), 5, 28.0, 0.48, gold)
   outline(pen, 2.0, ink)
 }
@@ -72,7 +96,11 @@ fn paint_wheel(pen: Pen, time: F64) {
       cutout(pen, [(-3, -2), (-15, 3), (-3, 5)], gold)
       disc(pen, point(0.0, 2.0), 7.0, ink)
       disc(pen, point(-2.0, 0.0), 2.0, "white")
-      cutout(pen, [(-14, 8), (14, 8), (9, 21), (-9, 21)], if car % 2 == 0 { red } else { "#1fc1a1" })
+      cutout(
+        pen,
+        [(-14, 8), (14, 8), (9, 21), (-9, 21)],
+        if car % 2 == 0 { red } else { "#1fc1a1" },
+      )
     })
   }
 
@@ -84,7 +112,9 @@ fn paint_wheel(pen: Pen, time: F64) {
 pub fn paint_firework(pen: Pen, stage: Stage, seed: Int, age: F64) {
   launch = point(stage.width * (0.5 + 0.27 * jitter(seed, 0).sign()), stage.horizon())
   burst = launch - point(0.0, 165.0 + stage.spare() * 0.25)
-  if age < 0.6 { return star(pen, launch.mix(burst, (age / 0.6).sqrt()), 4, 16.0, 0.3, "white") }
+  if age < 0.6 {
+    return star(pen, launch.mix(burst, (age / 0.6).sqrt()), 4, 16.0, 0.3, "white")
+  }
 
   since = age - 0.6
   (radius, size) = (125.0 * (1.0 - (since * -6.0).exp()), 12.0 * min(1.0, 2.6 - since))
@@ -92,9 +122,17 @@ pub fn paint_firework(pen: Pen, stage: Stage, seed: Int, age: F64) {
   for spark in 0..100 {
     scale = if spark < 50 { 1.0 } else { 0.62 }
     fall = point(jitter(spark, 1), 1.0 + jitter(spark, 2)) * (max(0.0, since - 1.2).powi(2) * 45.0)
-    center = burst + star_point(spark / 5).mix(star_point(spark / 5 + 1), F64(spark % 5) / 5.0) * (radius * scale)
-    square(pen, center + fall, heading(F64(spark) + since * 3.0), size * scale, if spark < 50 { gold } else { "white" })
-    outline(pen, 1.2, "#b4500f")
+    center = burst
+      + star_point(spark / 5).mix(star_point(spark / 5 + 1), F64(spark % 5) / 5.0)
+        * (radius * scale)
+    square(
+      pen,
+      center + fall,
+      heading(F64(spark) + since * 3.0),
+      size * scale,
+      if spark < 50 { red } else { gold },
+    )
+    outline(pen, 1.2, ink)
   }
 }
 

@@ -2,7 +2,9 @@
 import browser
 import ../rules/chance { jitter }
 import ../rules/plane { Point, point }
-import ./pen { Color, Pen, cream, cutout, gold, hsl, ink, line, outline, oval, polygon, shadow, star }
+import ./pen {
+  Color, Pen, cream, cutout, gold, hsl, ink, line, outline, oval, polygon, shadow, star,
+}
 
 // One star out of five.
 pub fn paint_scorecard(pen: Pen) {
@@ -45,6 +47,7 @@ fn paint_placard(pen: Pen, half_width: Int, height: Int) {
 // The origin is at its top.
 pub fn paint_pumpkin(pen: Pen) {
   oval(pen, point(0.0, 66.0), 56.0, 10.0, shadow)
+  oval(pen, point(0.0, 34.0), 53.0, 36.5, ink)
   paint_striped(pen, 6, 9, hsl(24.0, 98.0, 57.0), hsl(16.0, 92.0, 50.0), (across, down) => {
     latitude = 0.4 + down * 2.34
     point(52.0 * latitude.sin() * (across * 1.3).sin(), 34.0 - 36.0 * latitude.cos())
@@ -53,13 +56,25 @@ pub fn paint_pumpkin(pen: Pen) {
 
 // Tiles a curved surface in upright stripes. `surface` takes a place across it, from -1 to 1, and a
 // place down it, from 0 to 1.
-pub fn paint_striped(pen: Pen, rows: Int, columns: Int, even: Color, odd: Color, surface: fn(F64, F64) -> Point) {
+pub fn paint_striped(
+  pen: Pen,
+  rows: Int,
+  columns: Int,
+  even: Color,
+  odd: Color,
+  surface: fn(F64, F64) -> Point,
+) {
   for row in 0..rows {
     (top, bottom) = (F64(row) / F64(rows), F64(row + 1) / F64(rows))
     for column in 0..columns {
       left = F64(2 * column) / F64(columns) - 1.0
       right = left + 2.0 / F64(columns)
-      corners = [surface(left, top), surface(right, top), surface(right, bottom), surface(left, bottom)]
+      corners = [
+        surface(left, top),
+        surface(right, top),
+        surface(right, bottom),
+        surface(left, bottom),
+      ]
       color = if column % 2 == 0 { even } else { odd }
       polygon(pen, corners, color.lighter(jitter(row, column) * 4.0).css())
       outline(pen, 1.1, "#4a2545")

@@ -19,7 +19,13 @@ import ./troupe
 import ./welcome
 
 // All that can be prepared once for a window, and used in every frame until it's resized.
-pub type Scene { stage: Stage, landscape: Landscape, fairground: Fairground, audience: Audience, pumpkin: Sprite }
+pub type Scene {
+  stage: Stage,
+  landscape: Landscape,
+  fairground: Fairground,
+  audience: Audience,
+  pumpkin: Sprite,
+}
 
 // `density` is how many of the screen's pixels there are to a unit.
 pub fn Scene.new(stage: Stage, density: F64) -> Scene {
@@ -40,7 +46,10 @@ pub fn Scene.paint(self, pen: Pen, festival: Festival, recent: [Happening]) {
   pen.clear_rect(0, 0, @stage.width, @stage.height)
   backdrop.paint_glitter(pen, @stage, @landscape, time)
   @fairground.paint(pen, @stage, festival, time)
-  for happening in recent { effects.paint_behind(pen, @stage, @landscape, festival.now, happening) }
+  for happening in recent {
+    effects.paint_behind(pen, @stage, @landscape, festival.now, happening)
+  }
+
   welcome.paint_title(pen, @stage, festival)
   @audience.paint(pen, @stage, festival)
   @pumpkin.stamp(pen, @stage.pumpkin())

@@ -33,15 +33,16 @@ pub fn paint_title(pen: Pen, stage: Stage, festival: Festival) {
 
   if festival.reviews > 1 or fallen_for > 3.0 { return }
 
-  top = point(stage.width / 2.0, 22.0 + stage.spare() * 0.2)
+  top = point(stage.width / 2.0, 27.0 + stage.spare() * 0.2)
   paint_lettering(pen, first_words, top, 8.5, fallen_for)
-  paint_lettering(pen, last_word, top + point(0.0, 58.0), 14.0, fallen_for)
+  paint_lettering(pen, last_word, top + point(0.0, 56.0), 14.0, fallen_for)
 }
 
 // The first review knocks the title out of the sky.
 fn paint_lettering(pen: Pen, pattern: Str, top: Point, size: F64, fallen_for: F64) {
   rows = pattern.lines()
   middle = F64(rows[rows.size - 1].size - 1) / 2.0
+  var tiles = List<(Point, Point, Str)>()
   for row, letters in rows {
     for column, letter in letters.bytes {
       if letter == ' ' { continue }
@@ -50,10 +51,12 @@ fn paint_lettering(pen: Pen, pattern: Str, top: Point, size: F64, fallen_for: F6
       drift = point(jitter(seed, 1) * 70.0, 800.0 * fall - 90.0) * fall
       center = top + point(F64(column) - middle, F64(row)) * size + drift
       axis = heading(jitter(seed, 2) * (0.1 + fall * 9.0))
-      square(pen, center, axis, size, if letter == '*' { gold } else { cream })
-      outline(pen, size / 6.0, ink)
+      tiles.push((center, axis, if letter == '*' { gold } else { cream }))
     }
   }
+
+  for (center, axis, _) in tiles { square(pen, center + point(0.0, 1.5), axis, size + 6.0, ink) }
+  for (center, axis, color) in tiles { square(pen, center, axis, size * 0.92, color) }
 }
 
 pub fn paint_handles(pen: Pen, stage: Stage, festival: Festival, time: F64) {
@@ -62,7 +65,7 @@ pub fn paint_handles(pen: Pen, stage: Stage, festival: Festival, time: F64) {
     center =
       stage.foot() + festival.scarecrow.position(grip.limb.tip()) - grip.limb.resting_bone() * 0.6
     disc(pen, center, 44.0 + 5.0 * (time * 4.0).sin(), "#ffffff28")
-    outline(pen, 7.0, "#1c123055")
+    outline(pen, 7.0, "#c2213fe0")
     outline(pen, 3.5, "#fffffff0")
   }
 }

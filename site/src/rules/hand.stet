@@ -3,12 +3,12 @@ import ./plane { Point }
 import ./scarecrow { Scarecrow }
 import ./skeleton { Grip, homes }
 
-const grasp_radius = 72.0
+const grasp_radius = 80.0
 
 // `slip` is how far the hand was from the very tip when it took hold at `start`.
 pub data Hand { grip: Grip, start: Point, slip: Point }
 
-// Takes hold of the nearest limb, by any of its outer joints. So his face counts as his hat.
+// Takes hold of the nearest limb, by any of the joints near its tip. So his face counts as his hat.
 pub fn Hand.grasping(scarecrow: Scarecrow, at: Point) -> Hand? {
   grip = try Grip.all.min_by(grip => distance_to(scarecrow, grip, at))
   if distance_to(scarecrow, grip, at) > grasp_radius { return none }
@@ -17,7 +17,7 @@ pub fn Hand.grasping(scarecrow: Scarecrow, at: Point) -> Hand? {
 
 fn distance_to(scarecrow: Scarecrow, grip: Grip, at: Point) -> F64 {
   var nearest = F64.infinity()
-  for joint in grip.limb.tip() - 3..=grip.limb.tip() {
+  for joint in grip.limb.tip() - 3..grip.limb.tip() {
     nearest = min(nearest, (scarecrow.position(joint) - at).length())
   }
 

@@ -27,7 +27,9 @@ fn any_place(stage: Stage, guest: Int, attempt: Int) -> Seat {
     margin + scatter(guest, 2 * attempt + 1) * (stage.width - 2.0 * margin),
     stage.horizon() + 16.0 + nearness * (stage.height - stage.horizon() - 4.0),
   )
-  Seat { guest, feet, scale: 0.46 + 0.44 * nearness }
+
+  // A narrow field needs smaller crows.
+  Seat { guest, feet, scale: (0.46 + 0.44 * nearness) * min(1.0, 0.5 + stage.width / 2600.0) }
 }
 
 fn elbow_room(stage: Stage, place: Seat, taken: [Seat]) -> F64 {
