@@ -6,6 +6,9 @@ import ./paint/pen { Pen }
 import ./paint/scene { Scene }
 import ./play
 
+// A large, dense screen gives up some sharpness to keep its frame rate.
+const most_pixels = 4_500_000.0
+
 // A canvas's size on the page, and how many of the screen's pixels it has to each of the page's.
 data CanvasSize { width: F64, height: F64, sharpness: F64 }
 
@@ -51,8 +54,9 @@ fn animate(canvas: HTMLCanvasElement) {
 }
 
 fn measure(canvas: HTMLCanvasElement) -> CanvasSize {
-  sharpness = min(window.device_pixel_ratio, 2.0)
-  CanvasSize { width: F64(canvas.client_width), height: F64(canvas.client_height), sharpness }
+  (width, height) = (F64(canvas.client_width), F64(canvas.client_height))
+  affordable = (most_pixels / max(width * height, 1.0)).sqrt().clamp(1.0, 2.0)
+  CanvasSize { width, height, sharpness: min(window.device_pixel_ratio, affordable) }
 }
 
 // Sizes the pen's canvas, and sets the pen to draw in the stage's units.

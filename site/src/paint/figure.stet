@@ -1,7 +1,8 @@
 // Paints the scarecrow, with the origin at the foot of his post.
 import browser
-import ../rules/chance { jitter }
+import ../rules/chance { jitter, scatter }
 import ../rules/mosaic { Row, Section, Tile, rows, section_at, tile_size }
+import ../rules/outfit { Glaze }
 import ../rules/plane { Point, angle_of, limited, origin, point }
 import ../rules/scarecrow { Scarecrow }
 import ../rules/skeleton { Limb }
@@ -9,6 +10,16 @@ import ./pen { Color, Pen, cream, disc, hsl, ink, line, outline, oval, polygon, 
 
 const eye_row = 11.6
 const mouth_row = 16.2
+
+// Each glaze's shades, from dark to light. A browser is slow to read a color that it hasn't just
+// seen.
+const shade_count = 10
+const shades: List<List<Text>> = Glaze.all.map(shades_of)
+
+fn shades_of(glaze: Glaze) -> List<Text> {
+  darkest = hsl(glaze.hue, glaze.saturation, glaze.lightness - 5.0)
+  List.filled_by(shade_count, shade => darkest.lighter(F64(shade) * 3.3).css())
+}
 
 pub fn paint(pen: Pen, scarecrow: Scarecrow, time: F64) {
   lean = scarecrow.offset(Limb.spine.tip()).x
@@ -49,16 +60,16 @@ fn paint_tiles(pen: Pen, section: Section, tiles: [Tile], time: F64) {
   for tile in tiles {
     place = section.place(tile)
     crooked = place.outward.rotate(point(1.0, jitter(tile.number, 3) * 0.08))
-    square(pen, place.center, crooked, tile_size - 1.1, glaze_of(tile, place.outward, time).css())
+    color = shades[Int(tile.glaze)][shade_of(tile, place.outward, time)]
+    square(pen, place.center, crooked, tile_size - 1.1, color)
   }
 }
 
 // Each tile catches the light now and then, and whenever it's turned to its own particular angle.
-fn glaze_of(tile: Tile, facing: Point, time: F64) -> Color {
-  phase = jitter(tile.number, 4) * 40.0 + angle_of(facing) * 3.0 + time * 0.5
-  shine = max(0.0, phase.sin()).powi(120) * 18.0
-  glaze = tile.glaze
-  hsl(glaze.hue, glaze.saturation, glaze.lightness + jitter(tile.number, 5) * 5.0 + shine)
+fn shade_of(tile: Tile, facing: Point, time: F64) -> Int {
+  phase = jitter(tile.number, 4) * 40.0 + (facing.x + facing.y) * 3.0 + time * 0.5
+  shine = max(0.0, phase.sin()).powi(120)
+  (scatter(tile.number, 5) * 4.0 + shine * 6.0).to_int_clamped(0, shade_count - 1)
 }
 
 fn paint_face(pen: Pen, scarecrow: Scarecrow, time: F64) {

@@ -73,9 +73,11 @@ pub fn oval(pen: Pen, center: Point, across: F64, down: F64, color: Str) {
 
 // A square, one of whose sides faces along `axis`, which has a length of one.
 pub fn square(pen: Pen, center: Point, axis: Point, size: F64, color: Str) {
-  corner = (axis + axis.perpendicular()) * (size / 2.0)
-  next = corner.perpendicular()
-  polygon(pen, [center + corner, center + next, center - corner, center - next], color)
+  pen.fill_style = color
+  pen.save()
+  pen.transform(axis.x, axis.y, -axis.y, axis.x, center.x, center.y)
+  pen.fill_rect(size / -2.0, size / -2.0, size, size)
+  pen.restore()
 }
 
 // `waist` is how far out its notches are, as a share of the radius.

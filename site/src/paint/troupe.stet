@@ -54,8 +54,9 @@ fn paint_performer(pen: Pen, stage: Stage, festival: Festival, rank: Int) {
 fn paint_trail(pen: Pen, trail: [Point], strength: F64) {
   for age in 1..trail.size {
     size = 11.0 * strength * (1.0 - F64(age) / F64(trail.size)).sqrt()
-    square(pen, trail[age], direction(trail[age] - trail[age - 1]), size, gold)
-    outline(pen, 1.0, "#b4500f")
+    axis = direction(trail[age] - trail[age - 1])
+    square(pen, trail[age], axis, size, "#b4500f")
+    square(pen, trail[age], axis, size * 0.8, gold)
   }
 }
 
