@@ -1,9 +1,15 @@
 // The One Star Scarecrow: fling him, and the crows pass on ever ruder impressions of it.
 import ./field { Field }
 import ./playbill { Playbill }
+import ./sound
 
 view Page() {
-  <main class="dark">
+  <main
+    class="dark"
+    on.pointerdown={sound.wake()}
+    on.pointerup={sound.wake()}
+    on.keydown={sound.wake()}
+  >
     <div class="stage"><Field/></div>
     <Playbill/>
   </main>

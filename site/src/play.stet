@@ -5,9 +5,11 @@ import ./rules/cue { Happening }
 import ./rules/festival { Festival }
 import ./rules/hand { Hand }
 import ./rules/plane { Point, point }
+import ./rules/score
 import ./rules/stage { Stage }
 import ./rules/stunt { Stunt }
 import ./rules/ticks { second, tick_seconds }
+import ./sound
 
 // A hidden tab gets no frames, and shouldn't race to catch up when it's shown again.
 const longest_frame_seconds = 0.25
@@ -48,9 +50,12 @@ pub fn advance(seconds: F64) {
 
 fn tick() {
   advance_stunt()
+  stretch = @festival.scarecrow.stretch()
   @festival.tick()
+  if score.creak(stretch, @festival.scarecrow.stretch()) is some(note) { sound.play(note) }
   for cue in @festival.take_cues() {
     gossip.overhear(cue, @festival)
+    for note in score.notes_for(cue, @festival) { sound.play(note) }
     @recent.push(Happening { cue, at: @festival.now })
   }
 }

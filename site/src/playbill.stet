@@ -1,18 +1,23 @@
 // The bar below the field, with his rating, a hint, and buttons that do what a pointer can.
+import icons { Icon }
 import ./gossip
 import ./play
 import ./rules/crowd
 import ./rules/stunt { Stunt }
+import ./sound
 
 pub view Playbill() {
   <footer>
     <hgroup><h1>"The One Star Scarecrow"</h1><Rating/></hgroup>
     <Hint/>
-    <div class="buttons" role="group" aria-label="Ready-made moves">
+    <div class="buttons">
       for stunt in Stunt.all {
         <button on.click={play.start_stunt(stunt)}>{stunt.label}</button>
       }
       <button on.click={play.pluck()}>"Pluck"</button>
+      <button aria-label="Sound" aria-pressed={sound.is_on} on.click={sound.toggle()}>
+        <Icon name={if sound.is_on { icons.volume_2 } else { icons.volume_x }}/>
+      </button>
     </div>
     <p class="sr-only" role="status">
       if gossip.review is some(review) { "One star. {review}" }

@@ -58,3 +58,16 @@ test "Pluck bounces the crows" {
   wait(5s)
   expect is_crow(tab, 544.0, 242.0)
 }
+
+test "the sound can be turned off and on in the middle of a fling" {
+  set_time_limit(3m)
+  tab = open_field()
+  tab.click("Lash")
+  for is_on in ["true", "false", "true"] {
+    expect tab.attribute("Sound", "aria-pressed") == is_on
+    wait(1s)
+    tab.click("Sound")
+  }
+
+  expect tab.texts(css(".review")) == ["Frankly, a stretch."]
+}

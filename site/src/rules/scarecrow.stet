@@ -33,6 +33,11 @@ pub fn Scarecrow.is_home(self) -> Bool {
 pub fn Scarecrow.offset(self, joint: Int) -> Point { @joints[joint].offset }
 pub fn Scarecrow.position(self, joint: Int) -> Point { rubber.position(@joints, joint) }
 
+// How far the part that's being held has been drawn from its home.
+pub fn Scarecrow.stretch(self) -> F64 {
+  @hold.map(hold => @offset(hold.grip.limb.tip()).length()) else 0.0
+}
+
 pub fn Scarecrow.grab(edit self, grip: Grip) {
   @hold = Hold { grip, pull: @offset(grip.limb.tip()) }
 }
