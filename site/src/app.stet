@@ -6,7 +6,7 @@ import ./sound
 view Page() {
   <main
     class="dark"
-    on.pointerdown={sound.wake()}
+    on.pointerdown={if not event.touch { sound.wake() }}
     on.pointerup={sound.wake()}
     on.keydown={sound.wake()}
   >

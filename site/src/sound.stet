@@ -10,7 +10,7 @@ const attack_seconds = 0.004
 pub var is_on = true
 var speaker: Speaker? = none
 
-// A browser allows sound only after a click, a touch or a key, so each of those calls this.
+// A browser allows sound only after a press, a key or a lifted finger, so each of those calls this.
 pub action wake() {
   overlap if running
 
