@@ -15,14 +15,15 @@ data CanvasSize { width: F64, height: F64, sharpness: F64 }
 // The speech bubbles go between the canvases, so that they never hide a performer.
 pub view Field() {
   live is_judging = play.festival.critic.duty is :judging | :flying_up
+  live shows_finished = play.festival.reviews - play.festival.shows.size
 
   <canvas id="backdrop" aria-hidden="true"></canvas>
-  <gossip.Bubbles stage={play.stage}/>
+  <gossip.Bubbles stage={play.stage} shows_finished={@shows_finished}/>
   if @is_judging { <gossip.Review stage={play.stage}/> }
   <canvas
     id="cast"
     role="img"
-    aria-label="A mosaic field with a rubbery scarecrow"
+    aria-label="A rubbery scarecrow in a mosaic field, below a line of bunting with crows on it"
     style.cursor={play.cursor}
     on.pointerdown={play.press(event)}
     on.pointermove={play.move(event)}
@@ -45,7 +46,8 @@ fn animate(canvas: HTMLCanvasElement) {
     scene.paint_backdrop(backdrop_pen)
 
     while measure(canvas) == size {
-      scene.paint(pen, play.festival, play.recent)
+      is_calm = Window.matches_media("(prefers-reduced-motion: reduce)")
+      scene.paint(pen, play.festival, if is_calm { [] } else { play.recent[..] }, is_calm)
       now = await Window.next_frame()
       play.advance((now - last_frame) / 1000.0)
       last_frame = now

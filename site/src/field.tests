@@ -1,5 +1,5 @@
 import test_tabs { css, wait }
-import ./visitor { drag_to, is_painted, open_field, press_at }
+import ./visitor { color_at, drag_to, is_painted, open_field, press_at }
 
 with test_tabs
 
@@ -80,5 +80,18 @@ test "the mosaic fills a window of any shape, with blue sky above and a golden f
     }
 
     expect not tab.overflows_horizontally(css("html"))
+  }
+}
+
+test "the flags stop fluttering for someone who asks for less motion" {
+  set_time_limit(3m)
+  tab = open_field()
+  for is_reduced in [false, true] {
+    tab.set_reduced_motion(is_reduced)
+    wait(200ms)
+    before = List.filled_by(16, x => color_at(tab, 632.0 + F64(x), 316.0))
+    wait(600ms)
+    after = List.filled_by(16, x => color_at(tab, 632.0 + F64(x), 316.0))
+    expect (before == after) == is_reduced
   }
 }

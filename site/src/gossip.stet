@@ -35,21 +35,23 @@ fn pass_on(show: Show, rank: Int) {
   @remarks[rank] = Remark { show: show.number, script, doodle: points.join(" ") }
 }
 
-pub view Bubbles(stage: Stage) {
+// A remark fades once its show is over, if a newer rumor has begun.
+pub view Bubbles(stage: Stage, shows_finished: Int) {
   <ol class="gossip" aria-label="What the crows are saying">
     for rank, said in @remarks key rank {
       remark = said else continue
-      <Bubble key={remark.show} remark={remark} rank={rank} stage={stage}/>
+      is_stale = remark.show < shows_finished and @remarks[0]?.show != remark.show
+      <Bubble key={remark.show} remark={remark} rank={rank} stage={stage} is_stale={is_stale}/>
     }
   </ol>
 }
 
-view Bubble(remark: Remark, rank: Int, stage: Stage) {
+view Bubble(remark: Remark, rank: Int, stage: Stage, is_stale: Bool) {
   perch = stage.knot(perch_knots[rank])
 
   <li
     class="bubble rank-{rank}"
-    class.stale={@remarks[0]?.show != remark.show}
+    class.stale={is_stale}
     style.left="{perch.x * stage.zoom}px"
     style.top="{(perch.y - 128.0) * stage.zoom}px"
   >

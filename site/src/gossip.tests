@@ -40,6 +40,11 @@ test "a droop spreads one rumor, and a lash then spreads another over it" {
     "HE IS SOUP NOW!",
   ]
   expect doodle_size(tab, 0).0 > 2.0 * doodle_size(tab, 0).1
+
+  // The droop's punch line isn't faded while it's still being performed.
+  expect tab.count(css(".stale")) == 0
+  wait(2800ms)
+  expect tab.texts(css(".stale")) == ["Melted! Sobbing!", "HE IS SOUP NOW!"]
 }
 
 test "a click on him isn't reviewed" {

@@ -52,7 +52,7 @@ view Hint() {
 
 table hint_after(reviews: Int) -> Str {
   0    => "Grab his hat or a sleeve, stretch him, and let go."
-  1    => "Try a small droop next, or a wild spin."
+  1    => "A small droop and a wild spin start different rumors."
   2    => "Pluck the bunting to bounce them mid-performance."
   3    => "Pull him straight up, or give him a good shake."
   else => "Surely the next one will get two stars."

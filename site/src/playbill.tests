@@ -34,7 +34,7 @@ test "a button that's pressed twice makes one fling" {
   wait(400ms)
   tab.click("Droop")
   wait(9s)
-  expect tab.texts(css(".hint")) == ["Try a small droop next, or a wild spin."]
+  expect tab.texts(css(".hint")) == ["A small droop and a wild spin start different rumors."]
 }
 
 test "a hand can take over from a stunt, and a stunt can't take him from a hand" {
