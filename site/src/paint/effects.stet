@@ -9,7 +9,7 @@ import ../rules/perch { perch_knots }
 import ../rules/plane { Point, point }
 import ../rules/stage { Stage }
 import ../rules/ticks { in_seconds }
-import ./fairground { paint_firework }
+import ./firework
 import ./landscape { Landscape, Tessera }
 import ./pen { Pen, cutout, placed, polygon, star }
 
@@ -17,7 +17,7 @@ pub fn paint_behind(pen: Pen, stage: Stage, land: Landscape, now: Int, happening
   age = in_seconds(now - happening.at)
   match happening.cue {
     :flung(strength) => paint_ripple(pen, stage, land.field, strength, age)
-    :twanged => paint_firework(pen, stage, happening.at, age)
+    :twanged => firework.paint(pen, stage, happening.at, age)
     else => return
   }
 }

@@ -1,12 +1,11 @@
 // The festival that springs up on the horizon as the crowd grows.
 import browser
 import math { pi, tau }
-import ../rules/chance { jitter }
 import ../rules/festival { Festival }
 import ../rules/plane { Point, heading, origin, point }
 import ../rules/stage { Stage }
 import ../rules/ticks { in_seconds }
-import ./pen { Color, Pen, cutout, disc, gold, hsl, ink, line, outline, placed, red, square, star }
+import ./pen { Color, Pen, cutout, disc, gold, hsl, ink, line, outline, placed, red, star }
 import ./props { paint_striped }
 import ./sprite { Sprite }
 
@@ -106,37 +105,4 @@ fn paint_wheel(pen: Pen, time: F64) {
 
   star(pen, hub, 5, 19.0, 0.48, gold)
   outline(pen, 2.0, ink)
-}
-
-// Even the firework awards him a single star.
-pub fn paint_firework(pen: Pen, stage: Stage, seed: Int, age: F64) {
-  launch = point(stage.width * (0.5 + 0.27 * jitter(seed, 0).sign()), stage.horizon())
-  burst = launch - point(0.0, 165.0 + stage.spare() * 0.25)
-  if age < 0.6 {
-    return star(pen, launch.mix(burst, (age / 0.6).sqrt()), 4, 16.0, 0.3, "white")
-  }
-
-  since = age - 0.6
-  (radius, size) = (125.0 * (1.0 - (since * -6.0).exp()), 12.0 * min(1.0, 2.6 - since))
-  if size <= 0.0 { return }
-  for spark in 0..100 {
-    scale = if spark < 50 { 1.0 } else { 0.62 }
-    fall = point(jitter(spark, 1), 1.0 + jitter(spark, 2)) * (max(0.0, since - 1.2).powi(2) * 45.0)
-    center = burst
-      + star_point(spark / 5).mix(star_point(spark / 5 + 1), F64(spark % 5) / 5.0)
-        * (radius * scale)
-    square(
-      pen,
-      center + fall,
-      heading(F64(spark) + since * 3.0),
-      size * scale,
-      if spark < 50 { red } else { gold },
-    )
-    outline(pen, 1.2, ink)
-  }
-}
-
-// The corners of a star whose radius is 1, which are tips and notches by turns.
-fn star_point(corner: Int) -> Point {
-  heading(tau * (F64(corner) / 10.0 - 0.25)) * (if corner % 2 == 0 { 1.0 } else { 0.46 })
 }

@@ -40,7 +40,8 @@ pub fn Scene.new(stage: Stage, density: F64) -> Scene {
 
 pub fn Scene.paint_backdrop(self, pen: Pen) { backdrop.paint(pen, @landscape) }
 
-// Paints everything that moves, from back to front. If it's calm, the glitter and the scenery keep still.
+// Paints everything that moves, from back to front. If it's calm, the glitter and the scenery keep
+// still.
 pub fn Scene.paint(self, pen: Pen, festival: Festival, recent: [Happening], is_calm: Bool) {
   time = if is_calm { 0.0 } else { in_seconds(festival.now) }
   pen.clear_rect(0, 0, @stage.width, @stage.height)
