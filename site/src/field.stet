@@ -9,6 +9,8 @@ import ./play
 // A large, dense screen gives up some sharpness to keep its frame rate.
 const most_pixels = 4_500_000.0
 
+const resize_pause_ms = 120.0
+
 // A canvas's size on the page, and how many of the screen's pixels it has to each of the page's.
 data CanvasSize { width: F64, height: F64, sharpness: F64 }
 
@@ -45,14 +47,21 @@ fn animate(canvas: HTMLCanvasElement) {
     scene = Scene(play.stage, play.stage.zoom * size.sharpness)
     scene.paint_backdrop(backdrop_pen)
 
-    while measure(canvas) == size {
-      is_calm = Window.matches_media("(prefers-reduced-motion: reduce)")
-      scene.paint(pen, play.festival, if is_calm { [] } else { play.recent[..] }, is_calm)
+    // Laying the mosaic is slow, so it waits until the window has stopped changing size.
+    var latest = size, resized_at = last_frame
+    while latest == size or last_frame - resized_at < resize_pause_ms {
+      paint(pen, scene)
       now = await Window.next_frame()
       play.advance((now - last_frame) / 1000.0)
       last_frame = now
+      if measure(canvas) != latest { (latest, resized_at) = (measure(canvas), now) }
     }
   }
+}
+
+fn paint(pen: Pen, scene: Scene) {
+  is_calm = Window.matches_media("(prefers-reduced-motion: reduce)")
+  scene.paint(pen, play.festival, if is_calm { [] } else { play.recent[..] }, is_calm)
 }
 
 fn measure(canvas: HTMLCanvasElement) -> CanvasSize {

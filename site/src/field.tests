@@ -68,7 +68,7 @@ test "the mosaic fills a window of any shape, with blue sky above and a golden f
   tab = open_field()
   for (width, height) in [(390, 800), (1900, 600)] {
     tab.resize(width, height)
-    wait(400ms)
+    wait(600ms)
     box = tab.bounding_box(css("#backdrop"))
     for x in [1.0, box.width - 2.0] {
       sky = tab.color_at(css("#backdrop"), x, 1.0)

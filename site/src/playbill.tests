@@ -18,7 +18,7 @@ test "a spin from the keyboard earns one star, and a crowd of 21" {
   // The whole rumor can be read on a phone, whichever way up it is, and on a tablet.
   for (width, height) in [(360, 640), (844, 390), (768, 1024)] {
     tab.resize(width, height)
-    wait(200ms)
+    wait(600ms)
     boxes = tab.bounding_boxes(css(".gossip li, footer button"))
     for index, box in boxes {
       expect box.x >= 0.0 and box.y >= 0.0 and box.x + box.width <= F64(width)

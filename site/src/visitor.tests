@@ -6,7 +6,7 @@ pub fn open_field() -> BrowserTab {
   tab = open_tab("/")
   tab.resize(1280, 920)
   tab.set_frame_rate(5)
-  wait(400ms)
+  wait(600ms)
   tab
 }
 
