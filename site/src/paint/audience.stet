@@ -32,32 +32,28 @@ pub type Audience {
   signs: List<Sprite>,
 }
 
+const standing = Puppet { face: Face { side: 1.0, gaze: point(0.8, 0.0) } }
+
 pub fn Audience.new(stage: Stage, density: F64) -> Audience {
-  standing = Puppet { face: Face { side: 1.0, gaze: point(0.8, 0.0) } }
   Audience {
     seats: seats_on(stage),
-    trunk: Sprite(
-      point(-52.0, -68.0),
-      point(90.0, 76.0),
-      density,
-      pen => crow.paint_trunk(pen, standing),
-    ),
-    heads: hats.map(
-      hat => Sprite(point(-30.0, -54.0), point(76.0, 78.0), density, pen => face.paint(pen, Face {
-        ..standing.face,
-        hat,
-      }))
-    ),
+    trunk: trunk_sprite(density),
+    heads: hats.map(hat => head_sprite(Face { ..standing.face, hat }, density)),
     star_card: Sprite(point(-28.0, -112.0), point(56.0, 116.0), density, props.paint_star_card),
-    signs: slogans.map(
-      slogan => Sprite(
-        point(-90.0, -125.0),
-        point(180.0, 130.0),
-        density,
-        pen => props.paint_sign(pen, slogan),
-      )
-    ),
+    signs: slogans.map(slogan => sign_sprite(slogan, density)),
   }
+}
+
+fn trunk_sprite(density: F64) -> Sprite {
+  Sprite(point(-52.0, -68.0), point(90.0, 76.0), density, pen => crow.paint_trunk(pen, standing))
+}
+
+fn head_sprite(look: Face, density: F64) -> Sprite {
+  Sprite(point(-30.0, -54.0), point(76.0, 78.0), density, pen => face.paint(pen, look))
+}
+
+fn sign_sprite(slogan: Str, density: F64) -> Sprite {
+  Sprite(point(-90.0, -125.0), point(180.0, 130.0), density, pen => props.paint_sign(pen, slogan))
 }
 
 pub fn Audience.paint(self, pen: Pen, stage: Stage, festival: Festival) {

@@ -55,6 +55,8 @@ fn paint_spark(pen: Pen, near: Point, seed: Int, age: F64) {
   star(pen, center, 4, 20.0 * (life * pi).sin(), 0.2, "white")
 }
 
+const feather_shape = [(-14, -3), (-2, 4), (8, 3), (14, -3), (2, -3)]
+
 fn paint_lost_feathers(pen: Pen, perch: Point, seed: Int, age: F64) {
   size = min(1.0, 2.5 - age)
   if size <= 0.0 { return }
@@ -62,12 +64,6 @@ fn paint_lost_feathers(pen: Pen, perch: Point, seed: Int, age: F64) {
     rock = (age * 4.0 + F64(feather) * 2.0).sin()
     puff = point(jitter(seed, feather) * 80.0, jitter(seed, feather + 3) * 30.0 - 70.0)
     at = perch + puff * (1.0 - (age * -6.0).exp()) + point(rock * 18.0, age * 70.0 - 30.0)
-    placed(
-      pen,
-      at,
-      rock * -0.6,
-      size,
-      () => cutout(pen, [(-14, -3), (-2, 4), (8, 3), (14, -3), (2, -3)], "#35306e"),
-    )
+    placed(pen, at, rock * -0.6, size, () => cutout(pen, feather_shape, "#35306e"))
   }
 }

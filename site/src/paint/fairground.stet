@@ -5,8 +5,8 @@ import ../rules/festival { Festival }
 import ../rules/plane { Point, heading, origin, point }
 import ../rules/stage { Stage }
 import ../rules/ticks { in_seconds }
-import ./pen { Color, Pen, cutout, disc, gold, hsl, ink, line, outline, placed, red, star }
-import ./props { paint_striped }
+import ./pen { Color, Pen, cutout, disc, gold, hsl, ink, line, placed, red }
+import ./props { paint_gold_star, paint_striped }
 import ./sprite { Sprite }
 
 const canvas_color = hsl(42.0, 90.0, 90.0)
@@ -45,43 +45,30 @@ fn pitch(pen: Pen, stage: Stage, festival: Festival, guest: Int, across: F64, dr
 fn paint_tent(pen: Pen, stripe: Color) {
   line(pen, [point(0.0, -110.0), point(0.0, -146.0)], 2.0, ink)
   cutout(pen, [(0, -146), (24, -138), (0, -130)], gold)
-  paint_striped(
-    pen,
-    4,
-    11,
-    stripe.lighter(-8.0),
-    canvas_color.lighter(-8.0),
-    (across, down) => point(across * (56.0 + 6.0 * down), 52.0 * (down - 1.0)),
-  )
-  paint_striped(
-    pen,
-    5,
-    11,
-    stripe,
-    canvas_color,
-    (across, down) => point(across * (3.0 + 67.0 * down.pow(1.6)), 68.0 * down - 118.0),
-  )
+  paint_striped(pen, 4, 11, stripe.lighter(-8.0), canvas_color.lighter(-8.0), on_tent_wall)
+  paint_striped(pen, 5, 11, stripe, canvas_color, on_tent_roof)
   cutout(pen, [(-15, 0), (0, -46), (15, 0)], girder_color)
 }
 
-fn paint_balloon(pen: Pen) {
-  line(
-    pen,
-    [point(-15.0, -42.0), point(-7.0, -16.0), point(7.0, -16.0), point(15.0, -42.0)],
-    1.5,
-    ink,
-  )
-  cutout(pen, [(-11, -20), (11, -20), (8, -4), (-8, -4)], "#a86432")
-  paint_striped(pen, 9, 9, hsl(272.0, 52.0, 54.0), hsl(290.0, 55.0, 68.0), (across, down) => {
-    latitude = 0.2 + down * 2.45
-    point(
-      (across * pi / 2.0).sin() * latitude.sin() * (57.0 - 18.0 * down),
-      -94.0 - 54.0 * latitude.cos(),
-    )
-  })
+fn on_tent_wall(across: F64, down: F64) -> Point {
+  point(across * (56.0 + 6.0 * down), 52.0 * (down - 1.0))
+}
 
-  star(pen, point(0.0, -98.0), 5, 28.0, 0.48, gold)
-  outline(pen, 2.0, ink)
+fn on_tent_roof(across: F64, down: F64) -> Point {
+  point(across * (3.0 + 67.0 * down.pow(1.6)), 68.0 * down - 118.0)
+}
+
+fn on_balloon(across: F64, down: F64) -> Point {
+  latitude = 0.2 + down * 2.45
+  girth = latitude.sin() * (57.0 - 18.0 * down)
+  point((across * pi / 2.0).sin() * girth, -94.0 - 54.0 * latitude.cos())
+}
+
+fn paint_balloon(pen: Pen) {
+  cutout(pen, [(-15, -44), (-7, -16), (7, -16), (15, -44)], "transparent")
+  cutout(pen, [(-11, -20), (11, -20), (8, -4), (-8, -4)], "#a86432")
+  paint_striped(pen, 9, 9, hsl(272.0, 52.0, 54.0), hsl(290.0, 55.0, 68.0), on_balloon)
+  paint_gold_star(pen, point(0.0, -98.0), 28.0)
 }
 
 fn paint_wheel(pen: Pen, time: F64) {
@@ -91,18 +78,16 @@ fn paint_wheel(pen: Pen, time: F64) {
   line(pen, rim + [rim[0]], 4.0, girder_color)
   for car, pivot in rim {
     line(pen, [hub, pivot], 2.0, girder_color)
-    placed(pen, pivot, 0.0, 1.0, () => {
-      cutout(pen, [(-3, -2), (-15, 3), (-3, 5)], gold)
-      disc(pen, point(0.0, 2.0), 7.0, ink)
-      disc(pen, point(-2.0, 0.0), 2.0, "white")
-      cutout(
-        pen,
-        [(-14, 8), (14, 8), (9, 21), (-9, 21)],
-        if car % 2 == 0 { red } else { "#1fc1a1" },
-      )
-    })
+    placed(pen, pivot, 0.0, 1.0, () => paint_car(pen, if car % 2 == 0 { red } else { "#1fc1a1" }))
   }
 
-  star(pen, hub, 5, 19.0, 0.48, gold)
-  outline(pen, 2.0, ink)
+  paint_gold_star(pen, hub, 19.0)
+}
+
+// Each car has a very small crow in it.
+fn paint_car(pen: Pen, color: Str) {
+  cutout(pen, [(-3, -2), (-15, 3), (-3, 5)], gold)
+  disc(pen, point(0.0, 2.0), 7.0, ink)
+  disc(pen, point(-2.0, 0.0), 2.0, "white")
+  cutout(pen, [(-14, 8), (14, 8), (9, 21), (-9, 21)], color)
 }

@@ -3,10 +3,10 @@ import browser
 import ../rules/chance { jitter, scatter }
 import ../rules/mosaic { Row, Section, Tile, rows, section_at, tile_size }
 import ../rules/outfit { Glaze }
-import ../rules/plane { Point, angle_of, limited, origin, point }
+import ../rules/plane { Point, limited, point }
 import ../rules/scarecrow { Scarecrow }
 import ../rules/skeleton { Limb }
-import ./pen { Color, Pen, cream, disc, hsl, ink, line, outline, oval, polygon, shadow, square }
+import ./pen { Pen, disc, hsl, ink, outline, oval, polygon, shadow, square }
 
 const eye_row = 11.6
 const mouth_row = 16.2

@@ -1,7 +1,7 @@
 // Paints the harvest bunting.
 import browser
 import ../rules/bunting { Bunting, last_knot }
-import ../rules/plane { Point, angle_of, point }
+import ../rules/plane { angle_of, point }
 import ../rules/stage { Stage }
 import ./pen { Color, Pen, cream, hsl, ink, line, outline, placed, polygon }
 

@@ -9,8 +9,7 @@ import ./pen {
 // One star out of five.
 pub fn paint_scorecard(pen: Pen) {
   paint_placard(pen, 80, 100)
-  star(pen, point(-55.0, -74.0), 5, 19.0, 0.48, gold)
-  outline(pen, 2.0, ink)
+  paint_gold_star(pen, point(-55.0, -74.0), 19.0)
   for place in 0..4 {
     star(pen, point(-20.0 + 27.0 * F64(place), -74.0), 5, 12.0, 0.48, cream)
     outline(pen, 1.3, "#a89a9a")
@@ -19,7 +18,11 @@ pub fn paint_scorecard(pen: Pen) {
 
 pub fn paint_star_card(pen: Pen) {
   paint_placard(pen, 24, 108)
-  star(pen, point(0.0, -82.0), 5, 19.0, 0.48, gold)
+  paint_gold_star(pen, point(0.0, -82.0), 19.0)
+}
+
+pub fn paint_gold_star(pen: Pen, center: Point, radius: F64) {
+  star(pen, center, 5, radius, 0.48, gold)
   outline(pen, 2.0, ink)
 }
 
@@ -34,13 +37,9 @@ pub fn paint_sign(pen: Pen, slogan: Str) {
 
 // A blank card on a stick, with the origin at the bottom of the stick.
 fn paint_placard(pen: Pen, half_width: Int, height: Int) {
-  (top, bottom) = (-height, 48 - height)
+  (left, right, top, bottom) = (-half_width, half_width, -height, 48 - height)
   line(pen, [point(0.0, 0.0), point(0.0, F64(bottom))], 5.0, "#7a3410")
-  cutout(
-    pen,
-    [(-half_width, top), (half_width, top), (half_width, bottom), (-half_width, bottom)],
-    cream,
-  )
+  cutout(pen, [(left, top), (right, top), (right, bottom), (left, bottom)], cream)
   outline(pen, 3.0, ink)
 }
 

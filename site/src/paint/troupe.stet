@@ -7,10 +7,10 @@ import ../rules/rumor { cast_size }
 import ../rules/skeleton { Limb }
 import ../rules/stage { Stage }
 import ../rules/ticks { in_seconds }
-import ./acting { in_character, cushioned, kept_in_view, wake }
+import ./acting { cushioned, in_character, kept_in_view, wake }
 import ./crow { Puppet }
 import ./face { Face }
-import ./pen { Pen, gold, outline, placed, square }
+import ./pen { Pen, gold, placed, square }
 import ./props
 
 const raised_wing = crow.spread_wing(1.0, 0.7)
@@ -31,13 +31,8 @@ pub fn paint(pen: Pen, stage: Stage, festival: Festival) {
 fn paint_scorecard(pen: Pen, stage: Stage, elapsed: Int) {
   time = in_seconds(elapsed)
   quiver = (time * 16.0).cos() * (time * -6.0).exp()
-  placed(
-    pen,
-    stage.pumpkin() + raised_wing.tip,
-    quiver,
-    1.0 - quiver * 0.9,
-    () => props.paint_scorecard(pen),
-  )
+  grip = stage.pumpkin() + raised_wing.tip
+  placed(pen, grip, quiver, 1.0 - quiver * 0.9, () => props.paint_scorecard(pen))
 }
 
 fn paint_performer(pen: Pen, stage: Stage, festival: Festival, rank: Int) {

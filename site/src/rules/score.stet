@@ -38,10 +38,11 @@ pub fn creak(from: F64, to: F64) -> Note? {
 }
 
 fn boing(pitch: F64, seconds: F64, volume: F64) -> Note {
-  pitches = List.filled_by(
-    60,
-    i => pitch * (1.0 + F64(i) / 90.0 + F64(i).cos() * 0.3 * (F64(i) / -30.0).exp()),
-  )
+  pitches = List.filled_by(60, step => {
+    wobble = F64(step).cos() * 0.3 * (F64(step) / -30.0).exp()
+    pitch * (1.0 + F64(step) / 90.0 + wobble)
+  })
+
   Note { timbre: :hollow, pitches, seconds, volume, sustain: 0.15 }
 }
 
