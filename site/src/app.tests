@@ -71,3 +71,9 @@ test "plucking the bunting throws a crow off its perch, and it comes back" {
   wait(5s)
   expect is_crow(tab, 544.0, 242.0)
 }
+
+test "pressing things at random never breaks the page" {
+  set_time_limit(3m)
+  tab = open_field()
+  tab.run_random_steps(25)
+}

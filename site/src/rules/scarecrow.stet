@@ -16,6 +16,7 @@ const grip_speed = 45.0
 pub data Hold { grip: Grip, pull: Point }
 
 pub type Scarecrow { joints: List<Joint>, pub readonly hold: Hold?, pub readonly wobble_left: Int }
+  claim @joints.size == homes.size
   claim 0 <= @wobble_left <= wobble_ticks
   claim if @wobble_left == 0 { @is_home() }
 
@@ -81,7 +82,7 @@ fn step(edit joints: [Joint], hold: Hold?, drag: F64) {
   joints[tip] = Joint { offset: start + velocity * seconds, velocity }
 }
 
-// Whatever has been done to him, he's home five seconds after he's let go.
+// Whatever has been done to him, he's home five seconds after he's let go. The page doesn't call this, which is here to state that rule.
 fn leave_alone(edit scarecrow: Scarecrow) {
   claim scarecrow.is_home()
 
