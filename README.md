@@ -44,7 +44,7 @@ It's written in Stet, whose pages are experimental. It has only been tried in Ch
   Flings are sorted into the right kinds, and no two kinds share a remark.
 
 **The crowd** is proved never to outgrow the field's 100 seats. That it fills them is only tested, and
-so are the single star, the last crow's twang, the plucking, and all that the pointers and buttons do.
+so are the single star, the last crow's twang, the plucking, and the pointers and buttons.
 The notes of the sound are tested for range, but nobody has listened to them.
 
 ## Choices that the brief left open
@@ -52,8 +52,8 @@ The notes of the sound are tested for range, but nobody has listened to them.
 - A click that hardly moves him isn't a fling.
 - Several rumors can be on the bunting at once. Of the flings that are made while the critic is busy,
   it reviews only the latest.
-- One pointer can hold the scarecrow while another holds the bunting. An interrupted touch, or leaving
-  the window, lets go.
+- One pointer can hold the scarecrow while another holds the bunting. An interrupted touch, or
+  switching to another window, lets go.
 - If the device asks for less motion, the glitter and the scenery keep still, and there are no sparks
   or fireworks. The scarecrow and the crows still move.
 - Nothing is saved, so a reload restores his reputation.

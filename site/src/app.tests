@@ -40,6 +40,9 @@ test "the first three crows crane their necks the way he was pulled, each a quar
   for (x, y) in [(80.0, 172.0), (252.0, 192.0), (419.0, 202.0)] {
     expect not is_painted(tab, x, y)
     wait(1800ms)
+
+    // A head is black between its eyes and its beak, which the trail of gold behind it isn't.
+    expect [-12.0, -6.0, 0.0, 6.0, 12.0].any(aside => is_crow(tab, x + aside, y))
     expect is_painted(tab, x, y) and not is_painted(tab, x - 70.0, y - 70.0)
   }
 }

@@ -82,7 +82,8 @@ fn step(edit joints: [Joint], hold: Hold?, drag: F64) {
   joints[tip] = Joint { offset: start + velocity * seconds, velocity }
 }
 
-// Whatever has been done to him, he's home five seconds after he's let go. The page doesn't call this, which is here to state that rule.
+// Whatever has been done to him, he's home five seconds after he's let go. The page doesn't call
+// this, which is here to state that rule.
 fn leave_alone(edit scarecrow: Scarecrow) {
   claim scarecrow.is_home()
 
