@@ -14,6 +14,11 @@ expect manner_of_pull(:hat, 40.0, -300.0) == :boing
 expect manner_of_pull(:hat, -600.0, 150.0) == :lash
 expect manner_of_pull(:right_sleeve, 400.0, -100.0) == :wave
 
+test "a haul to the far corner of the field is no droop" {
+  expect manner_of_pull(:hat, 560.0, 400.0) == :lash
+  expect manner_of_pull(:right_sleeve, 400.0, 280.0) == :wave
+}
+
 test "each stunt is taken for what it's called" (stunt: Stunt) {
   expect manner_of(fling_of(stunt)).name == stunt.name
 }
