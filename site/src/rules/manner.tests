@@ -19,6 +19,22 @@ test "a haul to the far corner of the field is no droop" {
   expect manner_of_pull(:right_sleeve, 400.0, 280.0) == :wave
 }
 
+type PullLength = Int where 20 <= it <= 1200
+type Slant = Int where -50 <= it <= 50
+
+test "a downward pull is a droop if it's under 220, and otherwise a lash or a wave" (
+  grip: Grip,
+  drawn_length: PullLength,
+  degrees_from_down: Slant,
+) {
+  // Poses are rounded, so a pull of just 220 could go either way.
+  for length in [219, 221, drawn_length].filter(length => length != 220) {
+    end = heading(F64(90 + degrees_from_down).to_radians()) * F64(length)
+    expected: Manner = if length < 220 { :droop } else if grip == :hat { :lash } else { :wave }
+    expect manner_of(fling_along(grip, straight_to(end) + List.filled(30, end))) == expected
+  }
+}
+
 test "each stunt is taken for what it's called" (stunt: Stunt) {
   expect manner_of(fling_of(stunt)).name == stunt.name
 }
