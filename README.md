@@ -49,6 +49,8 @@ The notes of the sound are tested for range, but nobody has listened to them.
 
 ## Choices that the brief left open
 
+- A downward pull is a droop only if it's shorter than about half his height, which is 220 pixels in
+  a window of 1280 by 920. A longer one is a lash by the hat, or a wave by a sleeve.
 - A click that hardly moves him isn't a fling.
 - Several rumors can be on the bunting at once. Of the flings that are made while the critic is busy,
   it reviews only the latest.

@@ -6,6 +6,9 @@ import ./pose { Offset }
 
 pub type Manner = twitch | droop | boing | lash | wave | shake | spin
 
+// A droop is shorter than this, which is about half his height.
+const droop_limit = 220.0
+
 pub fn manner_of(fling: Fling) -> Manner {
   pull = fling.pull()
   turns = turns_along(pull)
@@ -14,7 +17,8 @@ pub fn manner_of(fling: Fling) -> Manner {
 
   // He may have been caught in the middle of a wobble, so the start of the pull is left out.
   farthest = pull[pull.size / 3..].max_by(offset => offset.reach()) else return :twitch
-  if 3 * farthest.y > 2 * farthest.x.abs() { return :droop }
+  is_downward = 3 * farthest.y > 2 * farthest.x.abs()
+  if is_downward and farthest.to_point().length() < droop_limit { return :droop }
   if farthest.reach() < 110 { return :twitch }
   if -farthest.y > farthest.x.abs() { return :boing }
   if fling.grip == :hat { :lash } else { :wave }
