@@ -1,7 +1,39 @@
-import test_tabs { css, role, wait }
+import test_tabs { BrowserTab, css, role, wait }
 import ./visitor { drag_to, is_crow, is_painted, open_field, press_at }
 
 with test_tabs
+
+// All that's in the bar is whole, inside it and clear of the rest, and the bar is in the window.
+fn expect_bar_to_fit(tab: BrowserTab, width: Int, height: Int) {
+  tab.resize(width, height)
+  bar = tab.bounding_box(css("footer"))
+  expect bar.y + bar.height < F64(height) + 0.5
+  expect not tab.overflows_horizontally(css(".hint"))
+  boxes = tab.bounding_boxes(css("h1, .rating, .hint, footer button"))
+  for index, box in boxes {
+    expect box.x >= 0.0 and box.x + box.width <= F64(width)
+    expect box.y >= bar.y + 3.0 and box.y + box.height <= bar.y + bar.height  // 3 is its border.
+    expect not boxes[..index].any(other => other.overlaps(box))
+  }
+}
+
+fn with_each_hint(look: fn(BrowserTab)) {
+  tab = open_field()
+  for reviews in 0..5 {
+    expect tab.texts(css(".hint")) == ["{hint_after(reviews)}"]
+    look(tab)
+    tab.click("Lash")
+    wait(7s)
+  }
+}
+
+test "each hint is whole and inside the bar of a phone that's held sideways" {
+  set_time_limit(3m)
+  with_each_hint(tab => {
+    expect_bar_to_fit(tab, 800, 360)
+    expect_bar_to_fit(tab, 667, 375)
+  })
+}
 
 test "a spin from the keyboard earns one star, and a crowd of 21" {
   set_time_limit(3m)
