@@ -17,6 +17,7 @@ fn expect_bar_to_fit(tab: BrowserTab, width: Int, height: Int) {
   }
 }
 
+// The last look is at the longest rating.
 fn with_each_hint(look: fn(BrowserTab)) {
   tab = open_field()
   for reviews in 0..5 {
@@ -25,6 +26,9 @@ fn with_each_hint(look: fn(BrowserTab)) {
     tab.click("Lash")
     wait(7s)
   }
+
+  expect tab.texts(css(".rating")) == ["★☆☆☆☆ Sold out: 100 critics"]
+  look(tab)
 }
 
 test "each hint is whole and inside the bar of a phone that's held sideways" {
@@ -32,6 +36,17 @@ test "each hint is whole and inside the bar of a phone that's held sideways" {
   with_each_hint(tab => {
     expect_bar_to_fit(tab, 800, 360)
     expect_bar_to_fit(tab, 667, 375)
+  })
+}
+
+test "everything fits in the bar, whatever the hint and the window's width" {
+  set_time_limit(3m)
+  with_each_hint(tab => {
+    // A layout is tightest where it begins or ends, which is at a whole number of rems.
+    for rems in 20..=70 by 2 {
+      expect_bar_to_fit(tab, 16 * rems, 360)
+      expect_bar_to_fit(tab, 16 * rems + 31, 920)
+    }
   })
 }
 
