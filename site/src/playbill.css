@@ -29,8 +29,12 @@ button {
 
 button:hover { background: #4b3a85 }
 
-@media (width < 64rem) {
-  .hint { font-size: 0.8rem }
+/* The title and the buttons give up some width, since the bar only holds three lines of hint. */
+@media (50rem <= width < 64rem) {
+  footer { gap: 0 0.75rem; padding: 0 0.6rem }
+  h1 { font-size: 0.95rem }
+  .rating, .hint { font-size: 0.8rem }
+  button { padding: 0 0.6rem; font-size: 0.85rem }
 }
 
 @media (width < 50rem) {
