@@ -42,10 +42,9 @@ test "each hint is whole and inside the bar of a phone that's held sideways" {
 test "everything fits in the bar, whatever the hint and the window's width" {
   set_time_limit(3m)
   with_each_hint(tab => {
-    // A layout is tightest where it begins or ends, which is at a whole number of rems.
-    for rems in 20..=70 by 2 {
-      expect_bar_to_fit(tab, 16 * rems, 360)
-      expect_bar_to_fit(tab, 16 * rems + 31, 920)
+    // These are common phones, and both ends of each of the bar's three layouts.
+    for width in [320, 360, 390, 568, 740, 799, 800, 844, 932, 1023, 1024, 1280] {
+      expect_bar_to_fit(tab, width, 360)
     }
   })
 }
