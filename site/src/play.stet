@@ -5,6 +5,7 @@ import ./rules/cue { Happening }
 import ./rules/festival { Festival }
 import ./rules/hand { Hand }
 import ./rules/plane { Point, point }
+import ./rules/puppeteer { Puppeteer }
 import ./rules/score
 import ./rules/stage { Stage }
 import ./rules/stunt { Stunt }
@@ -14,20 +15,17 @@ import ./sound
 // A hidden tab gets no frames, and shouldn't race to catch up when it's shown again.
 const longest_frame_seconds = 0.25
 
-data Grasp { pointer: Int, hand: Hand }
-data RunningStunt { stunt: Stunt, elapsed: Int = 0 }
-
 pub var festival = Festival()
 pub var stage = Stage.fitting(1280.0, 740.0)
 pub var recent = List<Happening>()
 
-var grasp: Grasp? = none
+var puppeteer = Puppeteer()
+var grasping_pointer: Int? = none
 var plucking_pointer: Int? = none
-var running_stunt: RunningStunt? = none
 var is_over_handle = false
 var unspent_seconds = 0.0
 
-pub live cursor: Literal = if @grasp is not none or @plucking_pointer is not none {
+pub live cursor: Literal = if @grasping_pointer is not none or @plucking_pointer is not none {
   "grabbing"
 } else if @is_over_handle {
   "grab"
@@ -49,7 +47,7 @@ pub fn advance(seconds: F64) {
 }
 
 fn tick() {
-  advance_stunt()
+  @puppeteer.advance_stunt(edit @festival, @stage)
   stretch = @festival.scarecrow.stretch()
   @festival.tick()
   if score.creak(stretch, @festival.scarecrow.stretch()) is some(note) { sound.play(note) }
@@ -60,21 +58,7 @@ fn tick() {
   }
 }
 
-// A stunt doesn't interrupt a hand or another stunt, though a hand can take over from a stunt.
-pub fn start_stunt(stunt: Stunt) {
-  if @festival.scarecrow.hold is not none { return }
-  @running_stunt = RunningStunt { stunt }
-  @festival.grab(stunt.grip)
-}
-
-fn advance_stunt() {
-  RunningStunt { stunt, elapsed } = @running_stunt.take() else return
-  if elapsed == stunt.ticks { return @festival.let_go() }
-
-  // Stunts are smaller in a narrow window, so that he stays in sight.
-  @festival.pull_to(stunt.pull(elapsed + 1) * min(1.0, @stage.width / 1200.0))
-  @running_stunt = RunningStunt { stunt, elapsed: elapsed + 1 }
-}
+pub fn start_stunt(stunt: Stunt) { @puppeteer.start_stunt(edit @festival, stunt) }
 
 pub action pluck() {
   skip if running
@@ -93,10 +77,9 @@ fn hand_at(at: Point) -> Hand? { Hand.grasping(@festival.scarecrow, at - @stage.
 pub fn press(event: PointerEvent) {
   if event.button != 0 { return }
   at = on_stage(event)
-  if @grasp is none and hand_at(at) is some(hand) {
-    @grasp = Grasp { pointer: event.id, hand }
-    @running_stunt = none
-    @festival.grab(hand.grip)
+  if @grasping_pointer is none and hand_at(at) is some(hand) {
+    @grasping_pointer = event.id
+    @puppeteer.press(edit @festival, hand)
   } else if @plucking_pointer is none and @stage.is_on_bunting(@festival.bunting, at) {
     @plucking_pointer = event.id
   }
@@ -108,18 +91,17 @@ pub fn move(event: PointerEvent) {
   at = on_stage(event)
   @is_over_handle = hand_at(at) is not none or @stage.is_on_bunting(@festival.bunting, at)
   if @plucking_pointer == event.id { @festival.hold_bunting(@stage.pluck_at(at)) }
-  if @grasp is some(grasp) and grasp.pointer == event.id {
-    @festival.pull_to(grasp.hand.pull(at - @stage.foot()))
-  }
+  if @grasping_pointer == event.id { @puppeteer.move(edit @festival, at - @stage.foot()) }
 }
 
 pub fn lift(event: PointerEvent) {
-  if @grasp?.pointer == event.id { release_scarecrow() }
+  if @grasping_pointer == event.id { release_scarecrow() }
   if @plucking_pointer == event.id { release_bunting() }
 }
 
 fn release_scarecrow() {
-  if @grasp.take() is not none { @festival.let_go() }
+  @grasping_pointer = none
+  @puppeteer.lift(edit @festival)
 }
 
 fn release_bunting() {
