@@ -31,8 +31,8 @@ It's written in Stet, whose pages are experimental. It has only been tried in Ch
 
 - Proved: the first impression is the recorded fling, pose for pose.
 - Only tested: the recording, its playback and its drawing. A recording has the last three seconds of
-  the pull, with pauses cut short, and a second and a half of lashing unless he's caught sooner. It's
-  drawn at a fifth of the size, and squashes against the window's edges.
+  the pull, with pauses cut short, and a second and a half of lashing unless he's pulled again.
+  It's drawn at a fifth of the size, and squashes against the window's edges.
 
 **Each impression recognizably comes from the one before.**
 
@@ -43,6 +43,9 @@ It's written in Stet, whose pages are experimental. It has only been tried in Ch
   ready-made flings, the last impression is still like its own fling and unlike the other three.
   Flings are sorted into the right kinds, and no two kinds share a remark.
 
+**A click never costs you a fling.** It earns no review, and neither displaces a fling nor cuts one
+short. That's only tested, by playing the same flings with clicks and without.
+
 **The crowd** is proved never to outgrow the field's 100 seats. That it fills them is only tested, and
 so are the single star, the last crow's twang, the plucking, and the pointers and buttons.
 The notes of the sound are tested for range, but nobody has listened to them.
@@ -51,7 +54,8 @@ The notes of the sound are tested for range, but nobody has listened to them.
 
 - A downward pull is a droop only if it's shorter than about half his height, which is 220 pixels in
   a window of 1280 by 920. A longer one is a lash by the hat, or a wave by a sleeve.
-- A click that hardly moves him isn't a fling.
+- A press is a click until its pointer has moved 12 pixels across or up or down. It holds him still,
+  unless a button is pulling him, and only a real pull takes him from a button.
 - Several rumors can be on the bunting at once. Of the flings that are made while the critic is busy,
   it reviews only the latest.
 - One pointer can hold the scarecrow while another holds the bunting. An interrupted touch, or

@@ -91,7 +91,7 @@ pub fn move(event: PointerEvent) {
   at = on_stage(event)
   @is_over_handle = hand_at(at) is not none or @stage.is_on_bunting(@festival.bunting, at)
   if @plucking_pointer == event.id { @festival.hold_bunting(@stage.pluck_at(at)) }
-  if @grasping_pointer == event.id { @puppeteer.move(edit @festival, at - @stage.foot()) }
+  if @grasping_pointer == event.id { @puppeteer.move(edit @festival, @stage, at - @stage.foot()) }
 }
 
 pub fn lift(event: PointerEvent) {

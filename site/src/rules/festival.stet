@@ -32,6 +32,9 @@ pub type Festival {
   recording: Recording? = none,
   unreviewed: Fling? = none,
 
+  // This is false while he's only being held still.
+  is_winding_up: Bool = false,
+
   // The last crow hangs on through its own flailing until this tick, unless the bunting is plucked.
   clinging_until: Int = 0,
 
@@ -40,11 +43,15 @@ pub type Festival {
 
 pub fn Festival.new() -> Festival { Festival {} }
 
-// Catching him while he's still lashing ends that fling there.
+// Stops this part of him where it is, which neither begins a fling nor ends one.
+pub fn Festival.hold_still(edit self, grip: Grip) { @scarecrow.grab(grip) }
+
+// Begins a fling. If he's still lashing from the last, that one ends here.
 pub fn Festival.grab(edit self, grip: Grip) {
   @finish_recording()
   @scarecrow.grab(grip)
   @recording = Recording(grip)
+  @is_winding_up = true
 }
 
 pub fn Festival.pull_to(edit self, pull: Point) { @scarecrow.pull_to(pull) }
@@ -52,6 +59,7 @@ pub fn Festival.pull_to(edit self, pull: Point) { @scarecrow.pull_to(pull) }
 pub fn Festival.let_go(edit self) {
   if @scarecrow.hold is some(hold) { @cues.push(:flung(min(1.0, hold.pull.length() / 600.0))) }
   @scarecrow.let_go()
+  @is_winding_up = false
 }
 
 pub fn Festival.hold_bunting(edit self, pluck: Pluck) { @bunting.hold(pluck) }
@@ -100,7 +108,7 @@ fn Festival.wobble(edit self) {
 fn Festival.record(edit self) {
   edit recording = @recording else return
   pose = pose_of(@scarecrow)
-  if @scarecrow.hold is none { recording.add_lashing(pose) } else { recording.add_held(pose) }
+  if @is_winding_up { recording.add_held(pose) } else { recording.add_lashing(pose) }
   if recording.is_complete() { @finish_recording() }
 }
 
@@ -110,7 +118,7 @@ fn Festival.finish_recording(edit self) {
 }
 
 fn Festival.review(edit self) {
-  is_news = @unreviewed is not none or @recording is not none
+  is_news = @unreviewed is not none or @recording is not none or @scarecrow.hold is not none
   @critic.tick(is_news and @show_of(0) is none)
   if @critic.duty != :watching { return }
 

@@ -8,7 +8,7 @@ const longest_windup = 3 * second
 const longest_pause = second / 5
 const lash_ticks = 3 * second / 2
 
-// Anything shorter is a click that slipped.
+// Anything shorter leaves the crows nothing to copy.
 const shortest_pull = 12
 
 // There's a pose for each tick, and the first `windup` of them are from before he was let go.
@@ -47,7 +47,7 @@ pub fn Recording.add_lashing(edit self, pose: Pose) { @fling.poses.push(pose) }
 
 pub fn Recording.is_complete(self) -> Bool { @fling.poses.size >= @fling.windup + lash_ticks }
 
-// Returns none if he was only clicked.
+// Returns none if he hardly left home.
 pub fn Recording.finish(self) -> Fling? {
   if @fling.pull().any(offset => offset.reach() >= shortest_pull) { @fling } else { none }
 }

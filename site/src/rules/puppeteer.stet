@@ -6,9 +6,14 @@ import ./plane { Point }
 import ./stage { Stage }
 import ./stunt { Stunt }
 
+// A press is only a click until its pointer has gone this far. It's in pixels, since a finger
+// slips as far on a small screen as on a large one.
+const shortest_drag = 12.0
+
+data Press { hand: Hand, is_pulling: Bool = false }
 data RunningStunt { stunt: Stunt, elapsed: Int = 0 }
 
-pub type Puppeteer { hand: Hand? = none, running_stunt: RunningStunt? = none }
+pub type Puppeteer { pressing: Press? = none, running_stunt: RunningStunt? = none }
 
 pub fn Puppeteer.new() -> Puppeteer { Puppeteer {} }
 
@@ -28,17 +33,24 @@ pub fn Puppeteer.advance_stunt(edit self, edit festival: Festival, stage: Stage)
   @running_stunt = RunningStunt { stunt, elapsed: elapsed + 1 }
 }
 
+// A press may turn out to be a click, so it begins no fling, and leaves a stunt alone.
 pub fn Puppeteer.press(edit self, edit festival: Festival, hand: Hand) {
-  @hand = hand
-  @running_stunt = none
-  festival.grab(hand.grip)
+  @pressing = Press { hand }
+  if @running_stunt is none { festival.hold_still(hand.grip) }
 }
 
-pub fn Puppeteer.move(self, edit festival: Festival, at: Point) {
-  hand = @hand else return
-  festival.pull_to(hand.pull(at))
+pub fn Puppeteer.move(edit self, edit festival: Festival, stage: Stage, at: Point) {
+  edit press = @pressing else return
+  if not press.is_pulling {
+    if (at - press.hand.start).max_abs_component() * stage.zoom < shortest_drag { return }
+    press.is_pulling = true
+    @running_stunt = none
+    festival.grab(press.hand.grip)
+  }
+
+  festival.pull_to(press.hand.pull(at))
 }
 
 pub fn Puppeteer.lift(edit self, edit festival: Festival) {
-  if @hand.take() is not none { festival.let_go() }
+  if @pressing.take() is not none and @running_stunt is none { festival.let_go() }
 }

@@ -12,13 +12,14 @@ data Round { stunt: Stunt, pause: u8, grip: Grip, from: Percent, to: Percent, sl
 data Session {
   puppeteer: Puppeteer = Puppeteer(),
   festival: Festival = Festival(),
+  stage: Stage = Stage.fitting(1280.0, 860.0),
   reviewed: List<(Manner, Int)> = [],
 }
 
 // Notes the kind and the length of each fling that's reviewed.
 fn Session.run(edit self, ticks: Int) {
   for _ in 0..ticks {
-    @puppeteer.advance_stunt(edit @festival, Stage.fitting(1280.0, 860.0))
+    @puppeteer.advance_stunt(edit @festival, @stage)
     @festival.tick()
     if @festival.take_cues().has(:star_awarded) and @festival.shows.last() is some(show) {
       @reviewed.push((show.rumor.manner, show.rumor.fling.poses.size))
@@ -27,17 +28,21 @@ fn Session.run(edit self, ticks: Int) {
 }
 
 // Presses this grip wherever it is, moves the pointer, and lifts it after a while.
-fn Session.drag(edit self, grip: Grip, moved: Point, ticks: Int) {
+fn Session.drag(edit self, grip: Grip, pixels: Point, ticks: Int) {
   start = @festival.scarecrow.position(grip.limb.tip() - 1)
   hand = Hand.grasping(@festival.scarecrow, start) else panic("it missed him")
   @puppeteer.press(edit @festival, hand)
-  @puppeteer.move(edit @festival, start + moved)
+  @puppeteer.move(edit @festival, @stage, start + pixels / @stage.zoom)
   @run(ticks)
   @puppeteer.lift(edit @festival)
 }
 
-test "clicks make no difference to what's reviewed, whenever they come" (rounds: [Round; 3]) {
-  var quiet = Session {}, clicked = Session {}
+test "clicks make no difference to what's reviewed, whenever they come" (
+  rounds: [Round; 3],
+  is_on_phone: Bool,
+) {
+  stage = Stage.fitting(800.0, if is_on_phone { 300.0 } else { 860.0 })
+  var quiet = Session { stage }, clicked = Session { stage }
   for round in rounds {
     ticks = round.stunt.ticks + 1 + 2 * Int(round.pause)
     quiet.puppeteer.start_stunt(edit quiet.festival, round.stunt)
@@ -65,4 +70,12 @@ test "a real pull is a new fling, whenever he's caught" (stunt: Stunt, delay: u8
   session.drag(:hat, point(0.0, -1200.0), second / 2)
   session.run(8 * second)
   expect session.reviewed.last()?.0 == :boing
+}
+
+test "a click doesn't cancel a stunt that has just begun" {
+  var session = Session {}
+  session.puppeteer.start_stunt(edit session.festival, :droop)
+  session.drag(:hat, point(0.0, 0.0), 0)
+  session.run(8 * second)
+  expect session.reviewed == [(:droop, 310)]
 }
