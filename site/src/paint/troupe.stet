@@ -19,9 +19,7 @@ const raised_wing = crow.spread_wing(1.0, 0.7)
 pub fn paint(pen: Pen, stage: Stage, festival: Festival) {
   if festival.critic.duty == :judging { paint_scorecard(pen, stage, festival.critic.elapsed) }
   for rank in 0..cast_size {
-    if festival.show_of(rank) is none {
-      paint_crow(pen, stage, festival, rank, idle_puppet(stage, festival, rank))
-    }
+    if festival.show_of(rank) is none { paint_crow(pen, stage, festival, rank) }
   }
 
   for rank in 0..cast_size { paint_performer(pen, stage, festival, rank) }
@@ -41,8 +39,15 @@ fn paint_performer(pen: Pen, stage: Stage, festival: Festival, rank: Int) {
   (poses, feet) = (show.rumor.impressions[rank][..], feet_of(stage, festival, rank))
   trail = wake(poses, performance.frame, show.rumor.fling.grip)
   paint_trail(pen, trail.map(at => feet + cushioned(at, feet, stage)), performance.strength)
-  puppet = in_character(idle_puppet(stage, festival, rank), poses, performance, rank)
-  paint_crow(pen, stage, festival, rank, kept_in_view(puppet, feet, stage))
+  paint_crow(pen, stage, festival, rank)
+}
+
+fn puppet_of(stage: Stage, festival: Festival, rank: Int) -> Puppet {
+  idle = idle_puppet(stage, festival, rank)
+  show = festival.show_of(rank) else return idle
+  performance = show.performance(rank, festival.now) else return idle
+  puppet = in_character(idle, show.rumor.impressions[rank], performance, rank)
+  kept_in_view(puppet, feet_of(stage, festival, rank), stage)
 }
 
 // Gold tiles hang in the air behind each performer, so that one's shape can be seen in the next.
@@ -55,11 +60,11 @@ fn paint_trail(pen: Pen, trail: [Point], strength: F64) {
   }
 }
 
-fn paint_crow(pen: Pen, stage: Stage, festival: Festival, rank: Int, puppet: Puppet) {
+fn paint_crow(pen: Pen, stage: Stage, festival: Festival, rank: Int) {
   tumble = if festival.is_away(rank) { 0.0 } else { festival.perches[rank].tumble() }
   placed(pen, feet_of(stage, festival, rank) + crow.belly, tumble, 1.0, () => {
     pen.translate(0, -crow.belly.y)
-    crow.paint(pen, puppet)
+    crow.paint(pen, puppet_of(stage, festival, rank))
   })
 }
 
