@@ -1,14 +1,22 @@
 import ../rules/gestures { straight_to }
-import ../rules/skeleton { Grip }
+import ../rules/plane { heading }
+import ../rules/scarecrow
+import ../rules/skeleton { Grip, homes }
 
 // What's left of windows of 1280 by 920 and 390 by 800, above the bar.
 const desktop = Stage.fitting(1280.0, 860.0)
 const phone = Stage.fitting(390.0, 694.0)
 
-// What's seen of one crow's turn. `stretch` is the furthest that the part which was grabbed goes
-// the way of the pull, measured from the crow's own feet. `clearance` is the least room that its
-// face has from the window's edges, unless it has been thrown. `top` is as high as its head gets.
-data Sighting { stretch: F64 = 0.0, clearance: F64 = 1e9, top: F64 = 1e9 }
+// What's seen of one crow in the course of a show.
+data Sighting {
+  // The furthest that the part which was grabbed goes the way of the pull, from the crow's feet.
+  stretch: F64 = 0.0,
+  // The least room between its face and the window's edges, while it performs on the string.
+  clearance: F64 = 1e9,
+  // How near the top of the window its head gets, and how far it's thrown above its perch.
+  top: F64 = 1e9,
+  thrown: F64 = 0.0,
+}
 
 // The tip of its hat or of its tongue is the furthest from the middle of a face.
 fn radius_of(look: Face) -> F64 {
@@ -43,15 +51,14 @@ fn fling(edit festival: Festival, grip: Grip, path: [Point]) {
 // Pulls him, holds him a moment, lets go, and watches the whole show.
 fn watch(stage: Stage, grip: Grip, pull: Point) -> List<Sighting> {
   var festival = Festival(), sightings = List.filled(cast_size, Sighting {})
-  var heights = [0.0; cast_size]
   fling(edit festival, grip, straight_to(pull) + List.filled(60, pull))
   while festival.reviews == 0 or not festival.shows.is_empty() {
     festival.tick()
     for rank, perch in festival.perches {
-      heights[rank] = max(heights[rank], -perch.dip)
+      edit seen = sightings[rank]
+      seen.thrown = max(seen.thrown, -perch.dip)
       performance = festival.performance(rank) else continue
       if perch.toss is not none { continue }
-      edit seen = sightings[rank]
       seen.clearance = min(seen.clearance, clearance_of(stage, festival, rank))
 
       if performance.strength < 1.0 { continue }
@@ -62,8 +69,6 @@ fn watch(stage: Stage, grip: Grip, pull: Point) -> List<Sighting> {
     }
   }
 
-  // The last crow's neighbors are twanged into the sky.
-  expect heights[3] > 150.0 and heights[4] > 150.0
   sightings
 }
 
@@ -79,6 +84,7 @@ test "pulled 600 to either side, each head goes further than the one before, and
   sightings = watch(desktop, :hat, point(each(600.0, -600.0), 0.0))
   expect_to_build_up(sightings)
   expect sightings[0].stretch > 115.0 and sightings[5].stretch > 340.0
+  expect sightings[3].thrown > 150.0 and sightings[4].thrown > 150.0
 }
 
 test "pulled 340 up, each head goes higher than the one before, and stays in view" {
@@ -92,4 +98,56 @@ test "on a phone, pulled to the right edge, the last crow goes furthest, and sta
   sightings = watch(phone, :hat, point(360.0, 0.0))
   expect_to_build_up(sightings)
   expect sightings[0].stretch > 65.0 and sightings[5].stretch > 200.0
+}
+
+type Pixels = Int where 260 <= it <= 2600
+type Tenths = Int where 0 <= it <= 10
+
+// A place in the window. Tenths make its edges and corners likely.
+data Spot { across: Tenths, down: Tenths }
+
+// The window goes on below the stage, by as much as the tallest bar.
+fn pull_to_spot(stage: Stage, grip: Grip, spot: Spot) -> Point {
+  window_height = stage.height + 106.0 / stage.zoom
+  end = point(stage.width * F64(spot.across), window_height * F64(spot.down)) / 10.0
+  end - stage.foot() - homes[grip.limb.tip()]
+}
+
+test "a pull to anywhere in any window builds up along the line, in view and at a good size" (
+  size: (Pixels, Pixels),
+  grip: Grip,
+  spot: Spot,
+) {
+  stage = Stage.fitting(F64(size.0), F64(size.1))
+  pull = plane.limited(pull_to_spot(stage, grip, spot), scarecrow.longest_pull)
+  if pull.length() < 20.0 { return }
+  sightings = watch(stage, grip, pull)
+  expect_to_build_up(sightings)
+  expect sightings[0].stretch > min(50.0, pull.length() / 6.0)
+
+  // The last crow's neighbors are thrown at least their own height.
+  expect sightings[3].thrown > 100.0 and sightings[4].thrown > 100.0
+}
+
+// A pull to a spot, which then sweeps round him for up to two turns.
+data Sweep { grip: Grip, spot: Spot, ticks: u8, pause: u8 }
+
+test "every face stays in view, however wild the flings and however their shows overlap" (
+  size: (Pixels, Pixels),
+  sweeps: [Sweep; 3],
+) {
+  stage = Stage.fitting(F64(size.0), F64(size.1))
+  var festival = Festival()
+  for index, sweep in sweeps {
+    pull = pull_to_spot(stage, sweep.grip, sweep.spot)
+    circle = List.filled_by(sweep.ticks, tick => pull.rotate(heading(F64(tick) * 0.05)))
+    fling(edit festival, sweep.grip, straight_to(pull) + circle)
+    for _ in 0..(if index == 2 { 3000 } else { 4 * Int(sweep.pause) }) {
+      festival.tick()
+      for rank, perch in festival.perches {
+        if festival.show_of(rank) is none or perch.toss is not none { continue }
+        expect clearance_of(stage, festival, rank) >= 0.0
+      }
+    }
+  }
 }
