@@ -32,7 +32,6 @@ It's written in Stet, whose pages are experimental. It has only been tried in Ch
 - Proved: the first impression is the recorded fling, pose for pose.
 - Only tested: the recording, its playback and its drawing. A recording has the last three seconds of
   the pull, with pauses cut short, and a second and a half of lashing unless he's pulled again.
-  It's drawn at a fifth of the size, and squashes against the window's edges.
 
 **Each impression recognizably comes from the one before.**
 
@@ -42,6 +41,22 @@ It's written in Stet, whose pages are experimental. It has only been tried in Ch
 - Only tested: each crow gets its whole turn, after the crow that it copies has begun. For the four
   ready-made flings, the last impression is still like its own fling and unlike the other three.
   Flings are sorted into the right kinds, and no two kinds share a remark.
+
+**On the screen too, each crow goes further than the one before, with its face in view.**
+
+All six impressions are drawn at one scale, which is a fifth of the scarecrow's if that fits. To
+make room, the bunting is let down and hauled in from the sides, crows and all, until the show ends.
+
+- Only tested: for a straight pull that ends anywhere in a window of 260 to 2600 pixels each way,
+  each crow reaches at least 15% further that way from its own feet than the one before. Every
+  performer's face stays inside the window, in spins and overlapping shows too.
+- These limits remain:
+  - If the last crow still wouldn't fit, all six are scaled down together. In a window of 1280 by
+    920, a haul to a corner is drawn at about an eighth. A huge spin, or a pull that goes on beyond
+    the window, can be smaller still.
+  - A crow that's thrown into the sky may leave the window, and so may one that you carry there by
+    plucking the bunting.
+  - Performers can flail across each other. On an upright phone, the others huddle for the finale.
 
 **A click never costs you a fling.** It earns no review, and neither displaces a fling nor cuts one
 short. That's only tested, by playing the same flings with clicks and without.

@@ -1,5 +1,5 @@
-import test_tabs { css, wait }
-import ./visitor { drag_to, fling, is_crow, is_painted, open_field, press_at }
+import test_tabs { TestColor, css, wait }
+import ./visitor { color_at, drag_to, fling, is_crow, is_painted, open_field, press_at }
 
 with test_tabs
 
@@ -37,7 +37,9 @@ test "the first three crows crane their necks the way he was pulled, each a quar
 
   tab.pointer_up()
   wait(2800ms)
-  for (x, y) in [(80.0, 172.0), (252.0, 192.0), (419.0, 202.0)] {
+
+  // The bunting is let down by 35 for this show.
+  for (x, y) in [(80.0, 207.0), (252.0, 227.0), (419.0, 237.0)] {
     expect not is_painted(tab, x, y)
     wait(1800ms)
 
@@ -45,6 +47,36 @@ test "the first three crows crane their necks the way he was pulled, each a quar
     expect [-12.0, -6.0, 0.0, 6.0, 12.0].any(aside => is_crow(tab, x + aside, y))
     expect is_painted(tab, x, y) and not is_painted(tab, x - 70.0, y - 70.0)
   }
+}
+
+test "the last crow backs along the bunting, and cranes right with its whole face in view" {
+  set_time_limit(3m)
+  tab = open_field()
+  fling(tab, 600.0, 0.0)
+  wait(13s)
+
+  // These are its belly, its neck, an eye, its beak and its tongue.
+  expect is_crow(tab, 996.0, 377.0) and is_crow(tab, 1110.0, 333.0)
+  expect color_at(tab, 1184.0, 312.0) == TestColor { r: 255, g: 255, b: 255, a: 255 }
+  expect color_at(tab, 1200.0, 351.0) == TestColor { r: 255, g: 198, b: 41, a: 255 }
+  expect color_at(tab, 1216.0, 398.0) == TestColor { r: 255, g: 92, b: 133, a: 255 }
+
+  // Afterward it goes back to its usual place.
+  wait(7s)
+  expect is_crow(tab, 1120.0, 212.0)
+}
+
+test "the bunting can be caught where it's been let down to, and stays in the hand as it goes up" {
+  set_time_limit(3m)
+  tab = open_field()
+  fling(tab, 0.0, -340.0)
+  wait(6s)
+  expect not is_painted(tab, 256.0, 261.0) and not is_painted(tab, 256.0, 485.0)
+  press_at(tab, 256.0, 440.0)
+  drag_to(tab, 256.0, 485.0)
+  expect is_painted(tab, 256.0, 485.0)
+  wait(13s)
+  expect is_painted(tab, 256.0, 485.0)
 }
 
 test "the news draws a crowd into the field, and a tent goes up" {

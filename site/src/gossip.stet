@@ -6,7 +6,7 @@ import ./rules/manner { Manner }
 import ./rules/perch { perch_knots }
 import ./rules/rumor { cast_size }
 import ./rules/show { Show }
-import ./rules/stage { Stage }
+import ./rules/stage { Room, Stage }
 import ./rules/verdicts { Script, script_for }
 
 // `doodle` is the points of an SVG polyline.
@@ -47,7 +47,7 @@ pub view Bubbles(stage: Stage, shows_finished: Int) {
 }
 
 view Bubble(remark: Remark, rank: Int, stage: Stage, is_stale: Bool) {
-  perch = stage.knot(perch_knots[rank])
+  perch = stage.knot(perch_knots[rank], Room {})
 
   <li
     class="bubble rank-{rank}"

@@ -4,7 +4,7 @@ import ./rules/bunting { Pluck, last_knot }
 import ./rules/cue { Happening }
 import ./rules/festival { Festival }
 import ./rules/hand { Hand }
-import ./rules/plane { Point, point }
+import ./rules/plane { Point, origin, point }
 import ./rules/puppeteer { Puppeteer }
 import ./rules/score
 import ./rules/stage { Stage }
@@ -16,14 +16,16 @@ import ./sound
 const longest_frame_seconds = 0.25
 
 pub var festival = Festival()
-pub var stage = Stage.fitting(1280.0, 740.0)
 pub var recent = List<Happening>()
 
 var puppeteer = Puppeteer()
 var grasping_pointer: Int? = none
 var plucking_pointer: Int? = none
+var plucking_at = origin
 var is_over_handle = false
 var unspent_seconds = 0.0
+
+pub live stage = @festival.stage
 
 pub live cursor: Literal = if @grasping_pointer is not none or @plucking_pointer is not none {
   "grabbing"
@@ -33,7 +35,7 @@ pub live cursor: Literal = if @grasping_pointer is not none or @plucking_pointer
   "default"
 }
 
-pub fn resize(width: F64, height: F64) { @stage = Stage.fitting(width, height) }
+pub fn resize(width: F64, height: F64) { @festival.move_to(Stage.fitting(width, height)) }
 
 pub fn advance(seconds: F64) {
   @unspent_seconds += min(seconds, longest_frame_seconds)
@@ -47,7 +49,8 @@ pub fn advance(seconds: F64) {
 }
 
 fn tick() {
-  @puppeteer.advance_stunt(edit @festival, @stage)
+  @puppeteer.advance_stunt(edit @festival)
+  if @plucking_pointer is not none { hold_bunting() }
   stretch = @festival.scarecrow.stretch()
   @festival.tick()
   if score.creak(stretch, @festival.scarecrow.stretch()) is some(note) { sound.play(note) }
@@ -73,6 +76,14 @@ fn on_stage(event: PointerEvent) -> Point { point(event.x, event.y) / @stage.zoo
 
 fn hand_at(at: Point) -> Hand? { Hand.grasping(@festival.scarecrow, at - @stage.foot()) }
 
+fn is_on_bunting(at: Point) -> Bool { @stage.is_on_bunting(@festival.bunting, @festival.room, at) }
+
+// This is done at every tick too, since the bunting can be hauled from under a pointer that's
+// still.
+fn hold_bunting() {
+  @festival.hold_bunting(@stage.pluck_at(@plucking_at, @festival.room))
+}
+
 // One pointer at a time can hold the scarecrow, while another holds the bunting.
 pub fn press(event: PointerEvent) {
   if event.button != 0 { return }
@@ -80,7 +91,7 @@ pub fn press(event: PointerEvent) {
   if @grasping_pointer is none and hand_at(at) is some(hand) {
     @grasping_pointer = event.id
     @puppeteer.press(edit @festival, hand)
-  } else if @plucking_pointer is none and @stage.is_on_bunting(@festival.bunting, at) {
+  } else if @plucking_pointer is none and is_on_bunting(at) {
     @plucking_pointer = event.id
   }
 
@@ -89,9 +100,13 @@ pub fn press(event: PointerEvent) {
 
 pub fn move(event: PointerEvent) {
   at = on_stage(event)
-  @is_over_handle = hand_at(at) is not none or @stage.is_on_bunting(@festival.bunting, at)
-  if @plucking_pointer == event.id { @festival.hold_bunting(@stage.pluck_at(at)) }
-  if @grasping_pointer == event.id { @puppeteer.move(edit @festival, @stage, at - @stage.foot()) }
+  @is_over_handle = hand_at(at) is not none or is_on_bunting(at)
+  if @plucking_pointer == event.id {
+    @plucking_at = at
+    hold_bunting()
+  }
+
+  if @grasping_pointer == event.id { @puppeteer.move(edit @festival, at - @stage.foot()) }
 }
 
 pub fn lift(event: PointerEvent) {

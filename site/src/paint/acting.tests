@@ -7,10 +7,7 @@ test "a crow's head, wings and belly each follow their own part of the scarecrow
   }
 
   idle = Puppet { face: Face { side: 1.0 } }
-  puppet = in_character(idle, [pose], Performance { pose, frame: 0, strength: 1.0 }, 0)
+  puppet = in_character(idle, [pose], Performance { pose, frame: 0, strength: 1.0 }, 0, 0.2)
   expect puppet.neck.tip == point(100.0, -56.0) and puppet.body == point(20.0, -36.0)
   expect puppet.left.tip == point(-66.0, -6.0) and puppet.right.tip == point(86.0, -106.0)
 }
-
-expect softly_limited(50.0, 100.0) == 50.0
-expect 70.0 < softly_limited(90.0, 100.0) < softly_limited(200.0, 100.0) < 100.0

@@ -7,6 +7,7 @@ import ../rules/festival { Festival }
 import ../rules/plane { origin, point }
 import ../rules/seating { Seat, seats_on }
 import ../rules/stage { Stage }
+import ../rules/staging { miniature }
 import ../rules/ticks { in_seconds, second }
 import ./acting { in_character }
 import ./crow { Puppet }
@@ -84,7 +85,7 @@ fn puppet_of(guest: Int, side: F64, crowd: Crowd, now: Int) -> Puppet {
   idle.neck.tip += point((time * 1.3).sin() * 3.0, (time * 4.0).sin() * 2.5)
   chorus = crowd.chorus else return idle
   performance = chorus.performance(0, now) else return idle
-  whole = in_character(idle, chorus.rumor.impressions[0], performance, 0)
+  whole = in_character(idle, chorus.rumor.impressions[0], performance, 0, miniature)
 
   // In a crowd there's only room to do the part that was grabbed.
   match chorus.rumor.fling.grip {

@@ -3,7 +3,7 @@ import browser
 import math { pi }
 import ../rules/chance { jitter, pick }
 import ../rules/plane { direction }
-import ../rules/stage { Stage }
+import ../rules/stage { Room, Stage }
 import ./landscape { Landscape }
 import ./pen { Color, Pen, polygon, star }
 
@@ -32,7 +32,7 @@ pub fn paint_glitter(pen: Pen, stage: Stage, land: Landscape, time: F64) {
     seed = pick(layer.size, life.to_int_clamped(), glint)
 
     // Above the bunting, a glint would get in front of the speech bubbles.
-    if layer[seed].center().y < stage.knot(0).y { continue }
+    if layer[seed].center().y < stage.knot(0, Room {}).y { continue }
     brightness = ((life - life.floor()) * pi).sin().powi(3)
     pen.global_alpha = brightness * 0.75
     polygon(pen, layer[seed].face(seed), "#fffdf0")

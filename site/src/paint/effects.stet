@@ -43,7 +43,8 @@ pub fn paint_in_front(pen: Pen, stage: Stage, festival: Festival, happening: Hap
   match happening.cue {
     :clacked(joint) =>
       paint_spark(pen, stage.foot() + festival.scarecrow.position(joint), happening.at + joint, age)
-    :tossed(rank) => paint_lost_feathers(pen, stage.knot(perch_knots[rank]), happening.at, age)
+    :tossed(rank) =>
+      paint_lost_feathers(pen, stage.knot(perch_knots[rank], festival.room), happening.at, age)
     else => return
   }
 }

@@ -2,7 +2,7 @@
 import browser
 import ../rules/bunting { Bunting, last_knot }
 import ../rules/plane { angle_of, point }
-import ../rules/stage { Stage }
+import ../rules/stage { Room, Stage }
 import ./pen { Color, Pen, cream, hsl, ink, line, outline, placed, polygon }
 
 const flag_colors = [
@@ -13,8 +13,9 @@ const flag_colors = [
   hsl(168.0, 72.0, 38.0),
 ]
 
-pub fn paint(pen: Pen, stage: Stage, string: Bunting, time: F64) {
-  knots = List.filled_by(last_knot + 1, knot => stage.knot(knot) + point(0.0, string.dips[knot]))
+pub fn paint(pen: Pen, stage: Stage, string: Bunting, room: Room, time: F64) {
+  knots =
+    List.filled_by(last_knot + 1, knot => stage.knot(knot, room) + point(0.0, string.dips[knot]))
   spacing = if stage.width < 1200.0 { 2 } else { 1 }
   for knot in 1..last_knot by spacing {
     slope = angle_of(knots[knot + 1] - knots[knot - 1])

@@ -54,9 +54,10 @@ pub fn Scene.paint(self, pen: Pen, festival: Festival, recent: [Happening], is_c
   welcome.paint_title(pen, @stage, festival)
   @audience.paint(pen, @stage, festival)
   @pumpkin.stamp(pen, @stage.pumpkin())
-  flags.paint(pen, @stage, festival.bunting, time)
-  troupe.paint(pen, @stage, festival)
+  flags.paint(pen, @stage, festival.bunting, festival.room, time)
+  troupe.paint_onlookers(pen, @stage, festival)
   placed(pen, @stage.foot(), 0.0, 1.0, () => figure.paint(pen, festival.scarecrow, time))
+  troupe.paint_performers(pen, @stage, festival)
   welcome.paint_handles(pen, @stage, festival, time)
   for happening in recent { effects.paint_in_front(pen, @stage, festival, happening) }
 }

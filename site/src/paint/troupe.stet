@@ -7,7 +7,7 @@ import ../rules/rumor { cast_size }
 import ../rules/skeleton { Limb }
 import ../rules/stage { Stage }
 import ../rules/ticks { in_seconds }
-import ./acting { cushioned, in_character, kept_in_view, wake }
+import ./acting { in_character, wake }
 import ./crow { Puppet }
 import ./face { Face }
 import ./pen { Pen, gold, placed, square }
@@ -15,13 +15,15 @@ import ./props
 
 const raised_wing = crow.spread_wing(1.0, 0.7)
 
-// Performers go in front of the crows that they flail across.
-pub fn paint(pen: Pen, stage: Stage, festival: Festival) {
+pub fn paint_onlookers(pen: Pen, stage: Stage, festival: Festival) {
   if festival.critic.duty == :judging { paint_scorecard(pen, stage, festival.critic.elapsed) }
   for rank in 0..cast_size {
     if festival.show_of(rank) is none { paint_crow(pen, stage, festival, rank) }
   }
+}
 
+// Performers go in front of whoever they flail across, even the scarecrow.
+pub fn paint_performers(pen: Pen, stage: Stage, festival: Festival) {
   for rank in 0..cast_size { paint_performer(pen, stage, festival, rank) }
 }
 
@@ -37,8 +39,8 @@ fn paint_performer(pen: Pen, stage: Stage, festival: Festival, rank: Int) {
   show = festival.show_of(rank) else return
   performance = show.performance(rank, festival.now) else return
   (poses, feet) = (show.rumor.impressions[rank][..], feet_of(stage, festival, rank))
-  trail = wake(poses, performance.frame, show.rumor.fling.grip)
-  paint_trail(pen, trail.map(at => feet + cushioned(at, feet, stage)), performance.strength)
+  trail = wake(poses, performance.frame, show.rumor.fling.grip, show.staging.scale)
+  paint_trail(pen, trail.map(at => feet + at), performance.strength)
   paint_crow(pen, stage, festival, rank)
 }
 
@@ -46,8 +48,7 @@ fn puppet_of(stage: Stage, festival: Festival, rank: Int) -> Puppet {
   idle = idle_puppet(stage, festival, rank)
   show = festival.show_of(rank) else return idle
   performance = show.performance(rank, festival.now) else return idle
-  puppet = in_character(idle, show.rumor.impressions[rank], performance, rank)
-  kept_in_view(puppet, feet_of(stage, festival, rank), stage)
+  in_character(idle, show.rumor.impressions[rank], performance, rank, show.staging.scale)
 }
 
 // Gold tiles hang in the air behind each performer, so that one's shape can be seen in the next.
@@ -69,7 +70,8 @@ fn paint_crow(pen: Pen, stage: Stage, festival: Festival, rank: Int) {
 }
 
 fn feet_of(stage: Stage, festival: Festival, rank: Int) -> Point {
-  perch = stage.knot(perch_knots[rank]) + point(0.0, festival.perches[rank].dip - 2.0)
+  perch =
+    stage.knot(perch_knots[rank], festival.room) + point(0.0, festival.perches[rank].dip - 2.0)
   if rank > 0 { return perch }
 
   // The critic swoops in from the side and from above.

@@ -51,6 +51,7 @@ fn fling(edit festival: Festival, grip: Grip, path: [Point]) {
 // Pulls him, holds him a moment, lets go, and watches the whole show.
 fn watch(stage: Stage, grip: Grip, pull: Point) -> List<Sighting> {
   var festival = Festival(), sightings = List.filled(cast_size, Sighting {})
+  festival.move_to(stage)
   fling(edit festival, grip, straight_to(pull) + List.filled(60, pull))
   while festival.reviews == 0 or not festival.shows.is_empty() {
     festival.tick()
@@ -100,6 +101,18 @@ test "on a phone, pulled to the right edge, the last crow goes furthest, and sta
   expect sightings[0].stretch > 65.0 and sightings[5].stretch > 200.0
 }
 
+test "a show that has begun is fitted again if the window changes" {
+  var festival = Festival()
+  festival.move_to(desktop)
+  fling(edit festival, :hat, straight_to(point(600.0, 0.0)))
+  while festival.show_of(5) is none { festival.tick() }
+  festival.move_to(phone)
+  while festival.show_of(5) is not none {
+    expect clearance_of(phone, festival, 5) >= 0.0
+    festival.tick()
+  }
+}
+
 type Pixels = Int where 260 <= it <= 2600
 type Tenths = Int where 0 <= it <= 10
 
@@ -138,6 +151,7 @@ test "every face stays in view, however wild the flings and however their shows 
 ) {
   stage = Stage.fitting(F64(size.0), F64(size.1))
   var festival = Festival()
+  festival.move_to(stage)
   for index, sweep in sweeps {
     pull = pull_to_spot(stage, sweep.grip, sweep.spot)
     circle = List.filled_by(sweep.ticks, tick => pull.rotate(heading(F64(tick) * 0.05)))

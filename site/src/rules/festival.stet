@@ -11,12 +11,16 @@ import ./rumor { Rumor, cast_size }
 import ./scarecrow { Scarecrow }
 import ./show { Performance, Show, last_rank }
 import ./skeleton { Grip }
+import ./stage { Room, Stage }
+import ./staging { Staging }
 import ./ticks { second }
 
 pub type Festival {
   pub readonly now: Int = 0,
+  pub readonly stage: Stage = Stage.fitting(1280.0, 740.0),
   pub readonly scarecrow: Scarecrow = Scarecrow(),
   pub readonly bunting: Bunting = Bunting(),
+  pub readonly room: Room = Room {},
   pub readonly perches: [Perch; cast_size] = [Perch {}; cast_size],
   pub readonly critic: Critic = Critic {},
   pub readonly crowd: Crowd = Crowd(),
@@ -42,6 +46,13 @@ pub type Festival {
 }
 
 pub fn Festival.new() -> Festival { Festival {} }
+
+pub fn Festival.move_to(edit self, stage: Stage) {
+  @stage = stage
+  for edit show in @shows { show.staging = Staging.fitting(show.rumor, stage) }
+  @room = Room {}
+  @make_room()
+}
 
 // Stops this part of him where it is, which neither begins a fling nor ends one.
 pub fn Festival.hold_still(edit self, grip: Grip) { @scarecrow.grab(grip) }
@@ -93,6 +104,7 @@ pub fn Festival.tick(edit self) {
   @spread_news()
   @shake_bunting()
   @now += 1
+  @make_room()
 }
 
 // Tiles clack when the gaps between them close.
@@ -124,7 +136,9 @@ fn Festival.review(edit self) {
 
   fling = @unreviewed.take() else return
   @critic = Critic { duty: :judging }
-  @shows.push(Show { number: @reviews, rumor: Rumor(fling), start: @now + prelude_ticks + 1 })
+  rumor = Rumor(fling)
+  staging = Staging.fitting(rumor, @stage)
+  @shows.push(Show { number: @reviews, rumor, start: @now + prelude_ticks + 1, staging })
   @reviews += 1
   @last_award = @now
   @cues.push(:star_awarded)
@@ -148,6 +162,11 @@ fn Festival.perform(edit self) {
   @shows.retain(show => now < show.turn_end(last_rank))
 }
 
+fn Festival.make_room(edit self) {
+  @room = @room.relaxed()
+  for show in @shows { @room = @room.max(show.room_needed(@now)) }
+}
+
 // Every impression draws more critics, and the worse his reputation, the more it draws.
 fn Festival.spread_news(edit self) {
   for show in @shows {
@@ -163,7 +182,11 @@ fn Festival.spread_news(edit self) {
 fn stamping(show: Show, rank: Int, now: Int) -> F64 {
   performance = show.performance(rank, now) else return 0.0
   effort = min(performance.pose.at(show.rumor.fling.grip).reach(), 1500)
-  F64(effort) * performance.strength * (if rank == last_rank { 0.05 } else { 0.006 })
+
+  // In a boing the last crow treads lightly, or it would sink by as much as it outreached the
+  // fifth.
+  is_heavy = rank == last_rank and show.rumor.manner != :boing
+  F64(effort) * performance.strength * (if is_heavy { 0.05 } else { 0.006 })
 }
 
 fn twang_speed(show: Show) -> F64 { -1300.0 - F64(min(show.rumor.fling.reach(), 700)) }

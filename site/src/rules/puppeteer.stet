@@ -3,7 +3,6 @@
 import ./festival { Festival }
 import ./hand { Hand }
 import ./plane { Point }
-import ./stage { Stage }
 import ./stunt { Stunt }
 
 // A press is only a click until its pointer has gone this far. It's in pixels, since a finger
@@ -24,12 +23,12 @@ pub fn Puppeteer.start_stunt(edit self, edit festival: Festival, stunt: Stunt) {
   festival.grab(stunt.grip)
 }
 
-pub fn Puppeteer.advance_stunt(edit self, edit festival: Festival, stage: Stage) {
+pub fn Puppeteer.advance_stunt(edit self, edit festival: Festival) {
   RunningStunt { stunt, elapsed } = @running_stunt.take() else return
   if elapsed == stunt.ticks { return festival.let_go() }
 
   // Stunts are smaller in a narrow window, so that he stays in sight.
-  festival.pull_to(stunt.pull(elapsed + 1) * min(1.0, stage.width / 1200.0))
+  festival.pull_to(stunt.pull(elapsed + 1) * min(1.0, festival.stage.width / 1200.0))
   @running_stunt = RunningStunt { stunt, elapsed: elapsed + 1 }
 }
 
@@ -39,10 +38,10 @@ pub fn Puppeteer.press(edit self, edit festival: Festival, hand: Hand) {
   if @running_stunt is none { festival.hold_still(hand.grip) }
 }
 
-pub fn Puppeteer.move(edit self, edit festival: Festival, stage: Stage, at: Point) {
+pub fn Puppeteer.move(edit self, edit festival: Festival, at: Point) {
   edit press = @pressing else return
   if not press.is_pulling {
-    if (at - press.hand.start).max_abs_component() * stage.zoom < shortest_drag { return }
+    if (at - press.hand.start).max_abs_component() * festival.stage.zoom < shortest_drag { return }
     press.is_pulling = true
     @running_stunt = none
     festival.grab(press.hand.grip)

@@ -1,6 +1,7 @@
 import ./manner { Manner }
 import ./plane { point }
 import ./skeleton { Grip }
+import ./stage { Stage }
 import ./ticks { second }
 
 type Percent = Int where 0 <= it < 100
@@ -12,14 +13,13 @@ data Round { stunt: Stunt, pause: u8, grip: Grip, from: Percent, to: Percent, sl
 data Session {
   puppeteer: Puppeteer = Puppeteer(),
   festival: Festival = Festival(),
-  stage: Stage = Stage.fitting(1280.0, 860.0),
   reviewed: List<(Manner, Int)> = [],
 }
 
 // Notes the kind and the length of each fling that's reviewed.
 fn Session.run(edit self, ticks: Int) {
   for _ in 0..ticks {
-    @puppeteer.advance_stunt(edit @festival, @stage)
+    @puppeteer.advance_stunt(edit @festival)
     @festival.tick()
     if @festival.take_cues().has(:star_awarded) and @festival.shows.last() is some(show) {
       @reviewed.push((show.rumor.manner, show.rumor.fling.poses.size))
@@ -32,7 +32,7 @@ fn Session.drag(edit self, grip: Grip, pixels: Point, ticks: Int) {
   start = @festival.scarecrow.position(grip.limb.tip() - 1)
   hand = Hand.grasping(@festival.scarecrow, start) else panic("it missed him")
   @puppeteer.press(edit @festival, hand)
-  @puppeteer.move(edit @festival, @stage, start + pixels / @stage.zoom)
+  @puppeteer.move(edit @festival, start + pixels / @festival.stage.zoom)
   @run(ticks)
   @puppeteer.lift(edit @festival)
 }
@@ -42,7 +42,9 @@ test "clicks make no difference to what's reviewed, whenever they come" (
   is_on_phone: Bool,
 ) {
   stage = Stage.fitting(800.0, if is_on_phone { 300.0 } else { 860.0 })
-  var quiet = Session { stage }, clicked = Session { stage }
+  var quiet = Session {}, clicked = Session {}
+  quiet.festival.move_to(stage)
+  clicked.festival.move_to(stage)
   for round in rounds {
     ticks = round.stunt.ticks + 1 + 2 * Int(round.pause)
     quiet.puppeteer.start_stunt(edit quiet.festival, round.stunt)

@@ -1,6 +1,9 @@
 // The timetable by which one rumor travels along the bunting.
+import ./critic { prelude_ticks }
 import ./pose { Pose }
 import ./rumor { Rumor, cast_size }
+import ./stage { Room }
+import ./staging { Staging }
 import ./ticks { second }
 
 // Each crow starts this long after the one before, so it only ever copies what it has seen.
@@ -12,7 +15,7 @@ const easing_ticks = second / 5
 pub const last_rank = cast_size - 1
 
 // Shows are numbered from 0, and `start` is the tick at which the first crow begins.
-pub data Show { number: Int, rumor: Rumor, start: Int }
+pub data Show { number: Int, rumor: Rumor, start: Int, staging: Staging = Staging {} }
 
 // `frame` is the pose's place in the impression, and `strength` is 1 except while easing in or out.
 pub data Performance { pose: Pose, frame: Int, strength: F64 }
@@ -25,6 +28,21 @@ pub fn Show.turn_end(self, rank: Int) -> Int {
 
 // The bunting twangs when the last crow gets to the part where the scarecrow was let go.
 pub fn Show.climax(self) -> Int { @turn_start(last_rank) + easing_ticks + @rumor.fling.windup }
+
+// Room is made while the critic is judging. But only the last crows need any on the right, so that
+// comes slowly and late, and the first ones aren't crowded.
+pub fn Show.room_needed(self, now: Int) -> Room {
+  early = progress(@start - prelude_ticks, @start, now)
+  late = progress(@turn_start(2), @turn_start(last_rank), now)
+  room = @staging.room
+  Room { left: room.left * early, right: room.right * late, drop: room.drop * early }
+}
+
+// This goes smoothly from 0 to 1 between two ticks.
+fn progress(from: Int, to: Int, now: Int) -> F64 {
+  done = (F64(now - from) / F64(to - from)).clamp(0.0, 1.0)
+  done * done * (3.0 - 2.0 * done)
+}
 
 // Returns none unless it's this crow's turn.
 pub fn Show.performance(self, rank: Int, now: Int) -> Performance? {

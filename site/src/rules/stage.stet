@@ -1,5 +1,6 @@
 // Where things stand in a window of any shape. Everything is measured in the stage's own units.
-import ./bunting { Bunting, Pluck, last_knot }
+import ./bunting { Bunting, Knot, Pluck, last_knot }
+import ./perch { perch_knots }
 import ./plane { Point, point }
 
 const least_width = 720.0
@@ -27,21 +28,54 @@ pub fn Stage.pumpkin(self) -> Point {
   @foot() - point(min(@width * 0.37, 330.0), 62.0 - @spare() * 0.2)
 }
 
-// Where one of the bunting's knots hangs at rest.
-pub fn Stage.knot(self, knot: Int) -> Point {
-  along = F64(knot) / F64(last_knot)
-  point(@width * along, 226.0 + @spare() * 0.42 + 220.0 * along * (1.0 - along))
+// How far the bunting has been hauled to make room for a show. `left` and `right` are how far its
+// first and last perches have come in from the sides, and `drop` is how far it has been let down.
+pub data Room { left: F64 = 0.0, right: F64 = 0.0, drop: F64 = 0.0 }
+
+pub fn Room.max(self, other: Room) -> Room {
+  Room {
+    left: max(@left, other.left),
+    right: max(@right, other.right),
+    drop: max(@drop, other.drop),
+  }
+}
+
+// What's left after a tick of easing back.
+pub fn Room.relaxed(self) -> Room {
+  Room { left: eased_off(@left), right: eased_off(@right), drop: eased_off(@drop) }
+}
+
+fn eased_off(distance: F64) -> F64 { max(0.0, distance * 0.99 - 0.2) }
+
+// Where one of the bunting's knots hangs while the string is still. It gathers between the outer
+// perches, and stretches beyond them.
+pub fn Stage.knot(self, knot: Int, room: Room) -> Point {
+  (first, last) = (perch_knots[0], perch_knots[perch_knots.size - 1])
+  shift = if knot < first {
+    room.left * F64(knot) / F64(first)
+  } else if knot > last {
+    -room.right * F64(last_knot - knot) / F64(last_knot - last)
+  } else {
+    room.left - (room.left + room.right) * F64(knot - first) / F64(last - first)
+  }
+
+  along = F64(knot) / F64(last_knot) + shift / @width
+  point(@width * along, 226.0 + @spare() * 0.42 + 220.0 * along * (1.0 - along) + room.drop)
 }
 
 // The pluck that would bring the bunting to this point.
-pub fn Stage.pluck_at(self, at: Point) -> Pluck {
-  knot = (at.x / @width * F64(last_knot)).round().to_int_clamped(1, last_knot - 1)
-  Pluck { knot, dip: at.y - @knot(knot).y }
+pub fn Stage.pluck_at(self, at: Point, room: Room) -> Pluck {
+  var knot: Knot = 1
+  for other in 2..last_knot {
+    if (@knot(other, room).x - at.x).abs() < (@knot(knot, room).x - at.x).abs() { knot = other }
+  }
+
+  Pluck { knot, dip: at.y - @knot(knot, room).y }
 }
 
 // The flags below the string count, and so do the crows above it.
-pub fn Stage.is_on_bunting(self, string: Bunting, at: Point) -> Bool {
-  pluck = @pluck_at(at)
+pub fn Stage.is_on_bunting(self, string: Bunting, room: Room, at: Point) -> Bool {
+  pluck = @pluck_at(at, room)
   -70.0 < pluck.dip - string.dips[pluck.knot] < 55.0
 }
 
