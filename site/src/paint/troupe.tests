@@ -101,6 +101,11 @@ test "on a phone, pulled to the right edge, the last crow goes furthest, and sta
   expect sightings[0].stretch > 65.0 and sightings[5].stretch > 200.0
 }
 
+test "a huge haul across a very wide window still twangs the fifth crow into the sky" {
+  sightings = watch(Stage.fitting(1377.0, 260.0), :hat, point(-2277.0, -356.0))
+  expect sightings[4].thrown > 150.0
+}
+
 test "a show that has begun is fitted again if the window changes" {
   var festival = Festival()
   festival.move_to(desktop)
