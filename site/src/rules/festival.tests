@@ -73,6 +73,27 @@ test "only the last crow twangs its neighbors into the sky, and it always does" 
   expect festival.perches.all(perch => perch.toss is none)
 }
 
+test "however suddenly he's yanked, every crow is still on the string when it twangs" (
+  grip: Grip,
+  x: i8,
+  y: i8,
+  held: u8,
+) {
+  if x == 0 and y == 0 { return }
+  var festival = Festival()
+  festival.grab(grip)
+  festival.pull_to(point(F64(x), F64(y)) * 15.0)
+  festival.run(10 + Int(held))
+  festival.let_go()
+  while not festival.take_cues().has(:twanged) {
+    expect festival.perches.all(perch => perch.toss is none)
+    festival.tick()
+  }
+
+  festival.run(second / 3)
+  expect festival.perches[3].toss is not none and festival.perches[4].toss is not none
+}
+
 test "a pluck bounces a crow in the middle of its performance, and it carries on" {
   rank = each(0..cast_size)
   var festival = Festival()
