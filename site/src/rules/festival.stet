@@ -39,8 +39,8 @@ pub type Festival {
   // This is false while he's only being held still.
   is_winding_up: Bool = false,
 
-  // The last crow hangs on through its own flailing until this tick, unless the bunting is plucked.
-  clinging_until: Int = 0,
+  // Each crow hangs on until its tick here, unless the bunting is plucked.
+  clinging_until: [Int; cast_size] = [0; cast_size],
 
   cues: List<Cue> = [],
 }
@@ -78,7 +78,7 @@ pub fn Festival.hold_bunting(edit self, pluck: Pluck) { @bunting.hold(pluck) }
 pub fn Festival.release_bunting(edit self) {
   if @bunting.pluck is some(pluck) { @cues.push(:plucked(min(1.0, pluck.dip.abs() / 200.0))) }
   @bunting.let_go()
-  @clinging_until = 0
+  @clinging_until.fill(0)
 }
 
 // Only the critic ever leaves its perch.
@@ -151,7 +151,13 @@ fn Festival.perform(edit self) {
       @bunting.weigh_down(knot, stamping(show, rank, @now))
     }
 
-    if @now == show.turn_start(last_rank) { @clinging_until = show.turn_end(last_rank) }
+    // The last crow rides out its own flailing. The rest wait for the twang, which would miss them
+    // if they had already been shaken off.
+    if @now == show.turn_start(last_rank) {
+      @clinging_until.fill(show.climax())
+      @clinging_until[last_rank] = show.turn_end(last_rank)
+    }
+
     if @now == show.climax() {
       @bunting.strike(perch_knots[last_rank], twang_speed(show))
       @cues.push(:twanged)
@@ -194,7 +200,7 @@ fn twang_speed(show: Show) -> F64 { -1300.0 - F64(min(show.rumor.fling.reach(), 
 fn Festival.shake_bunting(edit self) {
   @bunting.tick()
   for rank, knot in perch_knots {
-    is_clinging = rank == last_rank and @now < @clinging_until
+    is_clinging = @now < @clinging_until[rank]
     @perches[rank].ride(@bunting.dips[knot], @bunting.speeds[knot], is_clinging)
     if @perches[rank].toss?.age == 1 and not @is_away(rank) { @cues.push(:tossed(rank)) }
   }
