@@ -101,6 +101,13 @@ test "on a phone, pulled to the right edge, the last crow goes furthest, and sta
   expect sightings[0].stretch > 65.0 and sightings[5].stretch > 200.0
 }
 
+test "even a twitch builds up along the line, from a full fifth of its size" {
+  across = each(20.0, -20.0, -86.0)
+  sightings = watch(desktop, :hat, point(across, 0.0))
+  expect_to_build_up(sightings)
+  expect sightings[0].stretch > across.abs() * 0.19
+}
+
 test "a huge haul across a very wide window still twangs the fifth crow into the sky" {
   sightings = watch(Stage.fitting(1377.0, 260.0), :hat, point(-2277.0, -356.0))
   expect sightings[4].thrown > 150.0
