@@ -3,7 +3,7 @@ import ../rules/plane { Point, point }
 import ../rules/pose { Offset, Pose }
 import ../rules/show { Performance, last_rank }
 import ../rules/skeleton { Grip }
-import ./crow { Puppet, Reach, belly, resting_head, spread_wing }
+import ./crow { Puppet, Reach, belly, resting_head, resting_neck, spread_wing }
 import ./face { Face }
 
 // The middle of a neck or a wing trails its tip by this many ticks, which makes it whip.
@@ -25,7 +25,7 @@ pub fn in_character(
   strength = performance.strength
   Puppet {
     body: belly + now.body.to_point() * scale * strength,
-    neck: eased(idle.neck, idle.neck + moved(now.body, before.head, now.head) * scale, strength),
+    neck: eased(idle.neck, resting_neck + moved(now.body, before.head, now.head) * scale, strength),
     left: eased(idle.left, left_arm + moved(now.body, before.left, now.left) * scale, strength),
     right: eased(
       idle.right,

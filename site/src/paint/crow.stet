@@ -16,9 +16,11 @@ pub const resting_head = point(0.0, -76.0)
 pub data Reach { elbow: Point, tip: Point }
 pub Reach is vector
 
+pub const resting_neck = Reach { elbow: point(0.0, -62.0), tip: resting_head }
+
 pub data Puppet {
   body: Point = belly,
-  neck: Reach = Reach { elbow: point(0.0, -62.0), tip: resting_head },
+  neck: Reach = resting_neck,
   left: Reach = folded_wing(-1.0),
   right: Reach = folded_wing(1.0),
   face: Face,
