@@ -17,10 +17,11 @@ data CanvasSize { width: F64, height: F64, sharpness: F64 }
 // The speech bubbles go between the canvases, so that they never hide a performer.
 pub view Field() {
   live is_judging = play.festival.critic.duty is :judging | :flying_up
+  live room = play.festival.room
   live shows_finished = play.festival.reviews - play.festival.shows.size
 
   <canvas id="backdrop" aria-hidden="true"></canvas>
-  <gossip.Bubbles stage={play.stage} shows_finished={@shows_finished}/>
+  <gossip.Bubbles stage={play.stage} room={@room} shows_finished={@shows_finished}/>
   if @is_judging { <gossip.Review stage={play.stage}/> }
   <canvas
     id="cast"

@@ -4,10 +4,14 @@
   list-style: none;
 }
 
-/* A bubble is placed by its tail, which is --tail of the way along its bottom edge. */
+/* A bubble is placed by its tail, which is --tail of the way along its bottom edge. The tail's tip
+   follows a crow that has moved --aside and --lower. */
 .bubble {
   --tail: 50%;
   --rise: 0px;
+  --aside: 0px;
+  --lower: 0px;
+  --length: calc(var(--rise) + var(--lower) + 13px);
   --paper: var(--cream);
 
   position: absolute;
@@ -37,8 +41,10 @@
   top: 100%;
   left: var(--tail);
   width: 16px;
-  height: calc(var(--rise) + 13px);
+  height: var(--length);
   translate: -50% 0;
+  transform: skewX(atan2(var(--aside), var(--length)));
+  transform-origin: top;
   background: var(--ink);
   clip-path: polygon(0 0, 100% 0, 50% 100%);
 }
@@ -46,7 +52,7 @@
 .bubble::after {
   top: calc(100% - 1px);
   width: 12px;
-  height: calc(var(--rise) * 0.8 + 10px);
+  height: calc(var(--length) * 0.8);
   background: var(--paper);
 }
 

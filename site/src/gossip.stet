@@ -36,24 +36,35 @@ fn pass_on(show: Show, rank: Int) {
 }
 
 // A remark fades once its show is over, if a newer rumor has begun.
-pub view Bubbles(stage: Stage, shows_finished: Int) {
+pub view Bubbles(stage: Stage, room: Room, shows_finished: Int) {
   <ol class="gossip" aria-label="What the crows are saying">
     for rank, said in @remarks key rank {
       remark = said else continue
       is_stale = remark.show < shows_finished and @remarks[0]?.show != remark.show
-      <Bubble key={remark.show} remark={remark} rank={rank} stage={stage} is_stale={is_stale}/>
+      <Bubble
+        key={remark.show}
+        remark={remark}
+        rank={rank}
+        stage={stage}
+        room={room}
+        is_stale={is_stale}
+      />
     }
   </ol>
 }
 
-view Bubble(remark: Remark, rank: Int, stage: Stage, is_stale: Bool) {
+// Bubbles would overlap if they huddled as the crows do, so only their tails follow.
+view Bubble(remark: Remark, rank: Int, stage: Stage, room: Room, is_stale: Bool) {
   perch = stage.knot(perch_knots[rank], Room {})
+  moved = (stage.knot(perch_knots[rank], room) - perch) * stage.zoom
 
   <li
     class="bubble rank-{rank}"
     class.stale={is_stale}
     style.left="{perch.x * stage.zoom}px"
     style.top="{(perch.y - 128.0) * stage.zoom}px"
+    style.--aside="{moved.x}px"
+    style.--lower="{moved.y}px"
   >
     <svg viewBox="-56 -56 112 112" aria-hidden="true"><polyline points={remark.doodle}/></svg>
     <span>{remark.script.lines[rank]}</span>

@@ -47,6 +47,24 @@ test "a droop spreads one rumor, and a lash then spreads another over it" {
   expect tab.texts(css(".stale")) == ["Melted! Sobbing!", "HE IS SOUP NOW!"]
 }
 
+// How far the tip of one bubble's tail has moved across.
+fn tail_shift(tab: BrowserTab, rank: Int) -> F64? {
+  style = try tab.attribute(css(".rank-{rank}"), "style")
+  (try style.cut_text("--aside: ").1).cut_text("px").0.to_float()
+}
+
+test "a bubble's tail follows its crow along the bunting, and back" {
+  set_time_limit(3m)
+  tab = open_field()
+  fling(tab, 600.0, 0.0)
+  wait(13s)
+
+  // The fifth crow has gone from 928 to about 690.
+  expect tail_shift(tab, 4) is some(shift) and -250.0 < shift < -230.0
+  wait(7s)
+  expect tail_shift(tab, 4) == 0.0
+}
+
 test "a click on him isn't reviewed" {
   set_time_limit(3m)
   tab = open_field()
