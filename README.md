@@ -46,6 +46,7 @@ It's written in Stet, whose pages are experimental. It has only been tried in Ch
 
 All six impressions are drawn at one scale, which is a fifth of the scarecrow's if that fits. To
 make room, the bunting is let down and hauled in from the sides, crows and all, until the show ends.
+The speech bubbles stay where they are, and their tails follow.
 
 - Only tested: for a straight pull that ends anywhere in a window of 260 to 2600 pixels each way,
   each crow reaches at least 15% further that way from its own feet than the one before. Every
@@ -62,15 +63,16 @@ make room, the bunting is let down and hauled in from the sides, crows and all, 
 short. That's only tested, by playing the same flings with clicks and without.
 
 **The crowd** is proved never to outgrow the field's 100 seats. That it fills them is only tested, and
-so are the single star, the last crow's twang, the plucking, and the pointers and buttons.
+so are the single star, the last crow's twang, the plucking, the pointers and buttons, and that
+every hint and button fits in the bar of a window that's 320 pixels wide or more.
 The notes of the sound are tested for range, but nobody has listened to them.
 
 ## Choices that the brief left open
 
 - A downward pull is a droop only if it's shorter than about half his height, which is 220 pixels in
   a window of 1280 by 920. A longer one is a lash by the hat, or a wave by a sleeve.
-- A press is a click until its pointer has moved 12 pixels across or up or down. It holds him still,
-  unless a button is pulling him, and only a real pull takes him from a button.
+- A press is a click until its pointer has moved 12 pixels across or up or down. A click holds him
+  still while it lasts, but it takes a real pull to interrupt one of the buttons' flings.
 - Several rumors can be on the bunting at once. Of the flings that are made while the critic is busy,
   it reviews only the latest.
 - One pointer can hold the scarecrow while another holds the bunting. An interrupted touch, or
@@ -81,9 +83,10 @@ The notes of the sound are tested for range, but nobody has listened to them.
 
 ## The code
 
-In site/src, rules/ has the simulation, with no vars or views. Start at festival.stet. paint/ draws
-it, starting at scene.stet. play.stet holds the state and handles the pointers, and field.stet,
-gossip.stet and playbill.stet are the views.
+In site/src, rules/ has the simulation, with no vars or views. Start at festival.stet. There too,
+puppeteer.stet turns presses and buttons into pulls, and staging.stet fits a show into the window.
+paint/ draws it all, starting at scene.stet. play.stet holds the state and handles the pointers, and
+field.stet, gossip.stet and playbill.stet are the views.
 
 The page uses Stet's look and icons. It leaves out extra/gestures, which is for panning and zooming,
 toasts and tooltips, since the speech bubbles stay up and sit behind the performers, and shortcuts,
