@@ -63,6 +63,43 @@ test "one finger can take his hat while another holds the bunting down across it
   expect is_painted(tab, 1200.0, 450.0) and is_painted(tab, 576.0, 400.0)
 }
 
+test "switching to another window lets go of him and the bunting, every time" {
+  set_time_limit(3m)
+  tab = open_field()
+  for _ in 0..2 {
+    tab.finger_down(css("#cast"), 645.0, 390.0)
+    tab.finger_move(css("#cast"), 1200.0, 450.0)
+    tab.finger_down(css("#cast"), 256.0, 275.0, finger: 2)
+    tab.finger_move(css("#cast"), 256.0, 440.0, finger: 2)
+    wait(1s)
+    expect is_painted(tab, 1200.0, 450.0) and is_painted(tab, 256.0, 440.0)
+
+    // The fingers are still down afterward, and moving them doesn't take hold again.
+    tab.hide()
+    tab.show()
+    tab.finger_move(css("#cast"), 1201.0, 450.0)
+    tab.finger_move(css("#cast"), 257.0, 440.0, finger: 2)
+    wait(5s)
+    expect is_painted(tab, 645.0, 390.0) and not is_painted(tab, 1200.0, 450.0)
+    expect not is_painted(tab, 256.0, 440.0)
+    expect tab.texts(css(".rank-0")).size == 1
+    tab.finger_up()
+    tab.finger_up(finger: 2)
+  }
+}
+
+test "a mouse that's lifted beyond the field lets him go" {
+  set_time_limit(3m)
+  tab = open_field()
+  press_at(tab, 645.0, 390.0)
+  tab.point_at(css("footer"), 100.0, 30.0)
+  wait(1s)
+  expect not is_painted(tab, 645.0, 390.0)
+  tab.pointer_up()
+  wait(5s)
+  expect is_painted(tab, 645.0, 390.0)
+}
+
 test "the mosaic fills a window of any shape, with blue sky above and a golden field below" {
   set_time_limit(3m)
   tab = open_field()
