@@ -72,7 +72,8 @@ The notes of the sound are tested for range, but nobody has listened to them.
 - A downward pull is a droop only if it's shorter than about half his height, which is 220 pixels in
   a window of 1280 by 920. A longer one is a lash by the hat, or a wave by a sleeve.
 - A press is a click until its pointer has moved 12 pixels across or up or down. A click holds him
-  still while it lasts, but it takes a real pull to interrupt one of the buttons' flings.
+  still while it lasts, but it takes a real pull to interrupt one of the buttons' flings, or to
+  bring the critic down.
 - Several rumors can be on the bunting at once. Of the flings that are made while the critic is busy,
   it reviews only the latest.
 - One pointer can hold the scarecrow while another holds the bunting. An interrupted touch, or

@@ -21,6 +21,9 @@ test "the critic flies from its pumpkin to the bunting, and comes down for the n
   expect is_crow(tab, 160.0, 212.0) and not is_crow(tab, 310.0, 690.0)
   press_at(tab, 640.0, 356.0)
   wait(1s)
+  expect is_crow(tab, 160.0, 250.0) and not is_crow(tab, 310.0, 690.0)
+  drag_to(tab, 700.0, 356.0)
+  wait(400ms)
   expect is_crow(tab, 310.0, 690.0) and not is_crow(tab, 160.0, 212.0)
 }
 

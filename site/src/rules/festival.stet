@@ -130,7 +130,8 @@ fn Festival.finish_recording(edit self) {
 }
 
 fn Festival.review(edit self) {
-  is_news = @unreviewed is not none or @recording is not none or @scarecrow.hold is not none
+  // A click isn't news. If it brought the critic down early, that might catch a different fling.
+  is_news = @unreviewed is not none or @recording is not none
   @critic.tick(is_news and @show_of(0) is none)
   if @critic.duty != :watching { return }
 

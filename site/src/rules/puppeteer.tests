@@ -1,6 +1,7 @@
+import ./fling { Fling }
 import ./manner { Manner }
-import ./plane { point }
-import ./skeleton { Grip }
+import ./plane { heading, origin, point }
+import ./skeleton { Grip, homes }
 import ./stage { Stage }
 import ./ticks { second }
 
@@ -10,10 +11,13 @@ type Slip = Int where -11 <= it <= 11
 // A stunt, a pause, and a click that begins and ends anywhere in the two.
 data Round { stunt: Stunt, pause: u8, grip: Grip, from: Percent, to: Percent, slip: (Slip, Slip) }
 
+data Award { at: Int, grip: Grip, windup: Int, length: Int }
+
 data Session {
   puppeteer: Puppeteer = Puppeteer(),
   festival: Festival = Festival(),
   reviewed: List<(Manner, Int)> = [],
+  awards: List<Award> = [],
 }
 
 // Notes the kind and the length of each fling that's reviewed.
@@ -22,7 +26,9 @@ fn Session.run(edit self, ticks: Int) {
     @puppeteer.advance_stunt(edit @festival)
     @festival.tick()
     if @festival.take_cues().has(:star_awarded) and @festival.shows.last() is some(show) {
-      @reviewed.push((show.rumor.manner, show.rumor.fling.poses.size))
+      Fling { grip, poses, windup } = show.rumor.fling
+      @reviewed.push((show.rumor.manner, poses.size))
+      @awards.push(Award { at: @festival.now, grip, windup, length: poses.size })
     }
   }
 }
@@ -80,4 +86,67 @@ test "a click doesn't cancel a stunt that has just begun" {
   session.drag(:hat, point(0.0, 0.0), 0)
   session.run(8 * second)
   expect session.reviewed == [(:droop, 310)]
+}
+
+test "a click doesn't change which of three quick flings the critic catches" {
+  var session = Session {}
+  session.puppeteer.start_stunt(edit session.festival, :spin)
+  session.run(20 * second)
+  if each(false, true) { session.drag(:hat, point(0.0, 0.0), 10) } else { session.run(10) }
+  session.run(10 * second)
+  for pixels in [point(400.0, 0.0), point(-400.0, -400.0), point(0.0, 500.0)] {
+    session.drag(:hat, pixels, second / 3)
+  }
+
+  session.run(10 * second)
+  expect session.reviewed.map(review => review.0) == [:spin, :boing, :lash]
+}
+
+// A pause with a click somewhere in it, and then a curved pull by hand. Lengths of time are
+// squared, so that flicks in quick succession are as likely as long waits.
+data Haul { pause: u8, click: Click, grip: Grip, angle: u8, curl: i8, ticks: u8 }
+data Click { grip: Grip, from: Percent, to: Percent, slip: (Slip, Slip) }
+
+// The path doesn't depend on where he's caught, which a click may have changed.
+fn Session.haul(edit self, haul: Haul) {
+  tip = haul.grip.limb.tip()
+  start = @festival.scarecrow.position(tip)
+  @puppeteer.press(edit @festival, Hand { grip: haul.grip, start, slip: origin })
+  @puppeteer.move(edit @festival, start + point(50.0, 0.0))
+  for tick in 0..=Int(haul.ticks).pow(2) / 150 {
+    way = heading(F64(haul.angle) + F64(haul.curl) * F64(tick) / 1000.0)
+    @puppeteer.move(edit @festival, homes[tip] + way * (2000.0 - 4.0 * F64(tick)))
+    @run(1)
+  }
+
+  @puppeteer.lift(edit @festival)
+}
+
+test "with clicks or without, the same flings by hand are reviewed, whole and at the same ticks" (
+  hauls: [Haul; 4],
+) {
+  // The critic starts on the bunting, where it spends most of its time.
+  var quiet = Session {}
+  quiet.puppeteer.start_stunt(edit quiet.festival, :lash)
+  quiet.run(7 * second)
+  var clicked = copy quiet
+  for haul in hauls {
+    pause = Int(haul.pause).pow(2) / 50
+    quiet.run(pause)
+    quiet.haul(haul)
+
+    Click { grip, from, to, slip } = haul.click
+    (pressed, lifted) = (pause * min(from, to) / 100, pause * max(from, to) / 100)
+    clicked.run(pressed)
+    clicked.drag(grip, point(F64(slip.0), F64(slip.1)), lifted - pressed)
+    clicked.run(pause - lifted)
+    clicked.haul(haul)
+  }
+
+  quiet.run(12 * second)
+  clicked.run(12 * second)
+  expect quiet.awards.last() is some(last) and last.length == last.windup + 180
+  expect quiet.awards.last()?.grip == hauls[3].grip
+  expect clicked.awards == quiet.awards
+  expect clicked.festival.scarecrow.is_home()
 }
