@@ -26,3 +26,16 @@ test "only the last three seconds of a long pull are kept" {
   expect fling.windup == 360
   expect 630 < fling.poses[0].head.x <= 640
 }
+
+test "a pose has his hat, his sleeves and his chest, each to the nearest unit" (grip: Grip) {
+  var scarecrow = Scarecrow()
+  scarecrow.grab(grip)
+  scarecrow.pull_to(point(400.0, -250.0))
+  for _ in 0..second { scarecrow.tick() }
+
+  pose = pose_of(scarecrow)
+  expect pose.at(grip) == Offset { x: 400, y: -250 }
+  for (part, joint) in [(pose.head, 12), (pose.left, 17), (pose.right, 22), (pose.body, 6)] {
+    expect (part.to_point() - scarecrow.offset(joint)).max_abs_component() <= 0.5
+  }
+}
