@@ -14,6 +14,7 @@ pub type Rumor {
   pub readonly impressions: List<List<Pose>>,
 }
   claim @impressions.size == cast_size
+  claim every impression in @impressions { impression.size == @fling.poses.size }
   // The first crow performs the exact fling.
   claim @impressions[0] == @fling.poses
   // Each impression recognizably comes from the one before.

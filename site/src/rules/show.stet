@@ -1,5 +1,6 @@
 // The timetable by which one rumor travels along the bunting.
 import ./critic { prelude_ticks }
+import ./mimicry { is_overdone_pose }
 import ./pose { Pose }
 import ./rumor { Rumor, cast_size }
 import ./stage { Room }
@@ -44,13 +45,58 @@ fn progress(from: Int, to: Int, now: Int) -> F64 {
   done * done * (3.0 - 2.0 * done)
 }
 
+// Which of its poses a crow is due to strike. It eases in before the first, and out after the last.
+pub spec fn Show.frame_due(self, rank: Int, now: Int) -> Int {
+  now - @start - rank * handover_ticks - easing_ticks
+}
+
+pub spec fn Show.turn_length(self) -> Int { @rumor.fling.poses.size + 2 * easing_ticks }
+
+pub spec fn Show.is_turn_of(self, rank: Int, now: Int) -> Bool {
+  0 <= @frame_due(rank, now) + easing_ticks < @turn_length()
+}
+
 // Returns none unless it's this crow's turn.
 pub fn Show.performance(self, rank: Int, now: Int) -> Performance? {
+  require 0 <= rank < cast_size
+  spec due = @frame_due(rank, now)
+  spec impression = @rumor.impressions[rank]
+  claim (result is not none) == (@is_turn_of(rank, now) and impression.size > 0)
+
+  // It strikes every pose of its own impression at full strength, in order and one to a tick.
+  claim if 0 <= due < impression.size {
+    result == Performance { pose: impression[due], frame: due, strength: 1.0 }
+  }
+
+  // It holds the first pose while it eases in, and the last while it eases out.
+  claim if result is some(struck) {
+    struck.frame == max(0, min(due, impression.size - 1))
+      and struck.pose == impression[struck.frame]
+  }
+
   margin = min(now - @turn_start(rank), @turn_end(rank) - 1 - now)
   if margin < 0 { return none }
 
   poses = @rumor.impressions[rank]
   frame = max(0, min(now - @turn_start(rank) - easing_ticks, poses.size - 1))
-  strength = min(1.0, F64(margin) / F64(easing_ticks))
+  strength = if margin < easing_ticks { F64(margin) / F64(easing_ticks) } else { 1.0 }
   Performance { pose: try poses.get(frame), frame, strength }
+}
+
+// The first crow performs the recorded fling, pose for pose.
+pub proof fn performs_the_fling(show: Show, now: Int) {
+  spec due = show.frame_due(0, now)
+  spec poses = show.rumor.fling.poses
+  claim if 0 <= due < poses.size { show.performance(0, now)?.pose == poses[due] }
+}
+
+// Each of the others overdoes what the crow before it performed a second and three quarters
+// earlier.
+pub proof fn overdoes_what_it_saw(show: Show, rank: Int, earlier: Int, now: Int) {
+  require 0 < rank < cast_size and now - earlier == 7 * second / 4
+  claim match (show.performance(rank - 1, earlier), show.performance(rank, now)) {
+    (some(seen), some(copied)) => is_overdone_pose(seen.pose, copied.pose)
+    (none, none) => true
+    else => false
+  }
 }
