@@ -34,3 +34,12 @@ pub fn Critic.ascent(self) -> F64 {
     :flying_down => 1.0 - flown
   }
 }
+
+// How long it will be until the critic lands on the bunting, if it's taking a fling there.
+pub spec fn Critic.ticks_to_landing(self) -> Int {
+  (if @duty == :judging { prelude_ticks } else { flight_ticks }) - @elapsed
+}
+
+pub spec fn Critic.is_overdue(self) -> Bool {
+  @duty == :judging and @elapsed >= judging_ticks or @duty == :flying_up and @elapsed >= flight_ticks
+}

@@ -44,6 +44,28 @@ pub type Festival {
 
   cues: List<Cue> = [],
 }
+  // No crow is ever given two turns at once.
+  claim every one in @shows {
+    every other in @shows {
+      identical(one, other) or is_ahead(one, other) or is_ahead(other, one)
+    }
+  }
+  claim every show in @shows { is_in_time(@critic, show, @now) }
+  claim not @critic.is_overdue()
+
+spec fn is_ahead(first: Show, next: Show) -> Bool {
+  first.start + first.turn_length() <= next.start
+}
+
+// The critic lands just as its turn begins, and stays until that's over.
+spec fn is_in_time(critic: Critic, show: Show, now: Int) -> Bool {
+  if show.start + show.turn_length() <= now { return true }
+  match critic.duty {
+    :judging | :flying_up => show.start == now + critic.ticks_to_landing()
+    :on_bunting => show.start <= now
+    :flying_down | :watching => false
+  }
+}
 
 pub fn Festival.new() -> Festival { Festival {} }
 
@@ -82,10 +104,21 @@ pub fn Festival.release_bunting(edit self) {
 }
 
 // Only the critic ever leaves its perch.
-pub fn Festival.is_away(self, rank: Int) -> Bool { rank == 0 and @critic.duty != :on_bunting }
+pub fn Festival.is_away(self, rank: Int) -> Bool {
+  claim every show in @shows { not (result and show.is_turn_of(rank, @now)) }
+
+  rank == 0 and @critic.duty != :on_bunting
+}
 
 // The show that this crow is performing in, if it is.
 pub fn Festival.show_of(self, rank: Int) -> read Show? {
+  claim if result is some(show) { show.is_turn_of(rank, @now) }
+
+  // No show hides another's turn.
+  claim every show in @shows {
+    if show.is_turn_of(rank, @now) { result is some(found) and identical(found, show) }
+  }
+
   @shows.first_where(show => show.turn_start(rank) <= @now < show.turn_end(rank))
 }
 
@@ -99,11 +132,12 @@ pub fn Festival.take_cues(edit self) -> List<Cue> { replace(edit @cues, []) }
 pub fn Festival.tick(edit self) {
   @wobble()
   @record()
-  @review()
   @perform()
   @spread_news()
   @shake_bunting()
+  @critic.tick(@is_critic_wanted())
   @now += 1
+  @review()
   @make_room()
 }
 
@@ -129,17 +163,19 @@ fn Festival.finish_recording(edit self) {
   if recording.finish() is some(fling) { @unreviewed = fling }
 }
 
+// A click isn't news. If it brought the critic down early, that might catch a different fling.
+fn Festival.is_critic_wanted(self) -> Bool {
+  (@unreviewed is not none or @recording is not none) and @show_of(0) is none
+}
+
 fn Festival.review(edit self) {
-  // A click isn't news. If it brought the critic down early, that might catch a different fling.
-  is_news = @unreviewed is not none or @recording is not none
-  @critic.tick(is_news and @show_of(0) is none)
   if @critic.duty != :watching { return }
 
   fling = @unreviewed.take() else return
   @critic = Critic { duty: :judging }
   rumor = Rumor(fling)
   staging = Staging.fitting(rumor, @stage)
-  @shows.push(Show { number: @reviews, rumor, start: @now + prelude_ticks + 1, staging })
+  @shows.push(Show { number: @reviews, rumor, start: @now + prelude_ticks, staging })
   @reviews += 1
   @last_award = @now
   @cues.push(:star_awarded)
