@@ -41,5 +41,6 @@ pub spec fn Critic.ticks_to_landing(self) -> Int {
 }
 
 pub spec fn Critic.is_overdue(self) -> Bool {
-  @duty == :judging and @elapsed >= judging_ticks or @duty == :flying_up and @elapsed >= flight_ticks
+  @duty == :judging and @elapsed >= judging_ticks
+    or @duty == :flying_up and @elapsed >= flight_ticks
 }

@@ -3,7 +3,7 @@ import ./bunting { Bunting, Pluck }
 import ./critic { Critic, prelude_ticks }
 import ./crowd { Crowd }
 import ./cue { Cue }
-import ./fling { Fling, Recording, pose_of }
+import ./fling { Fling, Recording, adds_to_lashing, adds_to_pull, pose_of }
 import ./mosaic { parted_joints }
 import ./perch { Perch, perch_knots }
 import ./plane { Point }
@@ -37,7 +37,7 @@ pub type Festival {
   unreviewed: Fling? = none,
 
   // This is false while he's only being held still.
-  is_winding_up: Bool = false,
+  pub readonly is_winding_up: Bool = false,
 
   // Each crow hangs on until its tick here, unless the bunting is plucked.
   clinging_until: [Int; cast_size] = [0; cast_size],
@@ -52,20 +52,11 @@ pub type Festival {
   }
   claim every show in @shows { is_in_time(@critic, show, @now) }
   claim not @critic.is_overdue()
-
-spec fn is_ahead(first: Show, next: Show) -> Bool {
-  first.start + first.turn_length() <= next.start
-}
-
-// The critic lands just as its turn begins, and stays until that's over.
-spec fn is_in_time(critic: Critic, show: Show, now: Int) -> Bool {
-  if show.start + show.turn_length() <= now { return true }
-  match critic.duty {
-    :judging | :flying_up => show.start == now + critic.ticks_to_landing()
-    :on_bunting => show.start <= now
-    :flying_down | :watching => false
+  claim if @is_winding_up {
+    @recording is some(recording) and recording.fling.lashing() == 0
   }
-}
+  // Only a new pull or the clock can do anything to a fling.
+  claim every pub method except [grab, tick] { has_same_flings(old self, self) }
 
 pub fn Festival.new() -> Festival { Festival {} }
 
@@ -81,6 +72,15 @@ pub fn Festival.hold_still(edit self, grip: Grip) { @scarecrow.grab(grip) }
 
 // Begins a fling. If he's still lashing from the last, that one ends here.
 pub fn Festival.grab(edit self, grip: Grip) {
+  claim @is_winding_up and @recording?.fling == Fling { grip }
+  claim if old @recording is some(last) and last.fling.is_worth_copying() {
+    @unreviewed == last.fling
+  } else {
+    @unreviewed == old @unreviewed
+  }
+
+  claim identical(@shows, old @shows) and @now == old @now
+
   @finish_recording()
   @scarecrow.grab(grip)
   @recording = Recording(grip)
@@ -90,6 +90,8 @@ pub fn Festival.grab(edit self, grip: Grip) {
 pub fn Festival.pull_to(edit self, pull: Point) { @scarecrow.pull_to(pull) }
 
 pub fn Festival.let_go(edit self) {
+  claim @scarecrow.hold is none and not @is_winding_up
+
   if @scarecrow.hold is some(hold) { @cues.push(:flung(min(1.0, hold.pull.length() / 600.0))) }
   @scarecrow.let_go()
   @is_winding_up = false
@@ -112,7 +114,9 @@ pub fn Festival.is_away(self, rank: Int) -> Bool {
 
 // The show that this crow is performing in, if it is.
 pub fn Festival.show_of(self, rank: Int) -> read Show? {
-  claim if result is some(show) { show.is_turn_of(rank, @now) }
+  claim if result is some(show) {
+    show.is_turn_of(rank, @now) and any listed in @shows { identical(listed, show) }
+  }
 
   // No show hides another's turn.
   claim every show in @shows {
@@ -130,6 +134,10 @@ pub fn Festival.performance(self, rank: Int) -> Performance? {
 pub fn Festival.take_cues(edit self) -> List<Cue> { replace(edit @cues, []) }
 
 pub fn Festival.tick(edit self) {
+  claim @now == old @now + 1 and @is_winding_up == old @is_winding_up
+  claim records_his_pose(old self, self)
+  claim keeps_the_shows(old self, self)
+
   @wobble()
   @record()
   @perform()
@@ -159,6 +167,7 @@ fn Festival.record(edit self) {
 }
 
 fn Festival.finish_recording(edit self) {
+  @is_winding_up = false
   recording = @recording.take() else return
   if recording.finish() is some(fling) { @unreviewed = fling }
 }
@@ -241,4 +250,74 @@ fn Festival.shake_bunting(edit self) {
     @perches[rank].ride(@bunting.dips[knot], @bunting.speeds[knot], is_clinging)
     if @perches[rank].toss?.age == 1 and not @is_away(rank) { @cues.push(:tossed(rank)) }
   }
+}
+
+// The rest of this file is what the claims above mean.
+
+spec fn is_ahead(first: Show, next: Show) -> Bool {
+  first.start + first.turn_length() <= next.start
+}
+
+// The critic lands just as its turn begins, and stays until that's over.
+spec fn is_in_time(critic: Critic, show: Show, now: Int) -> Bool {
+  if show.start + show.turn_length() <= now { return true }
+  match critic.duty {
+    :judging | :flying_up => show.start == now + critic.ticks_to_landing()
+    :on_bunting => show.start <= now
+    :flying_down | :watching => false
+  }
+}
+
+// Every fling has got just as far in both, from its recording to the last crow.
+pub spec fn has_same_flings(one: Festival, other: Festival) -> Bool {
+  one.recording == other.recording
+    and one.unreviewed == other.unreviewed
+    and (one.now, one.critic, one.reviews) == (other.now, other.critic, other.reviews)
+    and one.shows.size == other.shows.size
+    and every index, show in one.shows {
+      identical(other.shows[index], Show { ..show, staging: other.shows[index].staging })
+    }
+}
+
+// What a tick records is the pose that it leaves him in. After a second and a half of lashing, that
+// very recording goes to the critic. Nothing else displaces a fling that's waiting.
+spec fn records_his_pose(before: Festival, after: Festival) -> Bool {
+  (pose, handed_in) = (pose_of(after.scarecrow), with_critic(before, after))
+  so_far =
+    before.recording?.fling else return after.recording is none and handed_in == before.unreviewed
+
+  if before.is_winding_up or so_far.lashing() + 1 < 3 * second / 2 {
+    longer = after.recording?.fling else return false
+    if handed_in != before.unreviewed { return false }
+    if before.is_winding_up {
+      adds_to_pull(so_far, pose, longer)
+    } else {
+      adds_to_lashing(so_far, pose, longer)
+    }
+  } else if so_far.is_worth_copying() {
+    after.recording is none and handed_in is some(whole) and adds_to_lashing(so_far, pose, whole)
+  } else {
+    after.recording is none and handed_in == before.unreviewed
+  }
+}
+
+// The fling that a tick made a show of, or else the one that it left waiting.
+spec fn with_critic(before: Festival, after: Festival) -> Fling? {
+  if after.reviews == before.reviews { after.unreviewed } else { after.shows.last()?.rumor.fling }
+}
+
+// A show stays as it is until the last crow has finished. A critic that's watching takes a fling at
+// once, and adds one show, all of which is still to come.
+spec fn keeps_the_shows(before: Festival, after: Festival) -> Bool {
+  unfinished = before.shows.filter(show => not show.is_over(before.now))
+  if after.reviews == before.reviews {
+    return identical(after.shows, unfinished)
+      and (after.unreviewed is none or after.critic.duty != :watching)
+  }
+
+  newest = after.shows.last() else return false
+  identical(after.shows, unfinished + [newest])
+    and newest.start == after.now + prelude_ticks
+    and after.reviews == before.reviews + 1
+    and after.unreviewed is none
 }

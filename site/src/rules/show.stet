@@ -56,6 +56,10 @@ pub spec fn Show.is_turn_of(self, rank: Int, now: Int) -> Bool {
   0 <= @frame_due(rank, now) + easing_ticks < @turn_length()
 }
 
+pub spec fn Show.is_over(self, now: Int) -> Bool {
+  @frame_due(last_rank, now) + easing_ticks >= @turn_length()
+}
+
 // Returns none unless it's this crow's turn.
 pub fn Show.performance(self, rank: Int, now: Int) -> Performance? {
   require 0 <= rank < cast_size
