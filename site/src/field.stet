@@ -16,9 +16,9 @@ data CanvasSize { width: F64, height: F64, sharpness: F64 }
 
 // The speech bubbles go between the canvases, so that they never hide a performer.
 pub view Field() {
-  live is_judging = play.festival.critic.duty is :judging | :flying_up
-  live room = play.festival.room
-  live shows_finished = play.festival.reviews - play.festival.shows.size
+  live is_judging = play.game.festival.critic.duty is :judging | :flying_up
+  live room = play.game.festival.room
+  live shows_finished = play.game.festival.reviews - play.game.festival.shows.size
 
   <canvas id="backdrop" aria-hidden="true"></canvas>
   <gossip.Bubbles stage={play.stage} room={@room} shows_finished={@shows_finished}/>
@@ -62,7 +62,7 @@ fn animate(canvas: HTMLCanvasElement) {
 
 fn paint(pen: Pen, scene: Scene) {
   is_calm = Window.matches_media("(prefers-reduced-motion: reduce)")
-  scene.paint(pen, play.festival, if is_calm { [] } else { play.recent[..] }, is_calm)
+  scene.paint(pen, play.game.festival, if is_calm { [] } else { play.recent[..] }, is_calm)
 }
 
 fn measure(canvas: HTMLCanvasElement) -> CanvasSize {

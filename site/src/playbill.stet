@@ -26,8 +26,8 @@ pub view Playbill() {
 }
 
 view Rating() {
-  live is_reviewed = play.festival.reviews > 0
-  live seated = play.festival.crowd.seated(play.festival.now)
+  live is_reviewed = play.game.festival.reviews > 0
+  live seated = play.game.festival.crowd.seated(play.game.festival.now)
 
   <p class="rating">
     if @is_reviewed {
@@ -45,7 +45,7 @@ fn attendance(seated: Int) -> Text {
 }
 
 view Hint() {
-  live reviews = play.festival.reviews
+  live reviews = play.game.festival.reviews
 
   <p class="hint">{hint_after(@reviews)}</p>
 }

@@ -1,0 +1,98 @@
+import ./bunting { Knot }
+import ./plane { point }
+import ./scarecrow { Scarecrow }
+import ./skeleton { Grip }
+import ./ticks { second }
+
+// With only three, steps often name the same one.
+type Finger = Int where 1 <= it <= 3
+
+type Step =
+  | press_him(Finger, Grip)
+  | press_bunting(Finger, Knot)
+  | move(Finger, x: i8, y: i8)
+  | lift(Finger)
+  | stunt(Stunt)
+  | pluck
+  | blur
+  | resize(across: u8, down: u8)
+
+fn Game.run(edit self, ticks: Int) {
+  for _ in 0..ticks { @tick() }
+}
+
+fn Game.place_of(self, grip: Grip) -> Point {
+  @festival.stage.foot() + @festival.scarecrow.position(grip.limb.tip() - 1)
+}
+
+fn Game.follow(edit self, step: Step) {
+  match step {
+    :press_him(finger, grip) => @press(finger, @place_of(grip))
+    :press_bunting(finger, knot) => @press(finger, @festival.stage.knot(knot, @festival.room))
+    :move(finger, x, y) => @move(finger, point(F64(x), F64(y)) * 20.0)
+    :lift(finger) => @lift(finger)
+    :stunt(stunt) => @start_stunt(stunt)
+    :pluck => if @begin_pluck() { @end_pluck() }
+    :blur => @lift_all()
+    :resize(across, down) => @move_to(Stage.fitting(F64(across) * 10.0, F64(down) * 10.0))
+  }
+}
+
+test "whatever three fingers and the buttons do at once, he springs home when they stop" (
+  steps: [(Step, u8); 16],
+  is_blurred: Bool,
+) {
+  var game = Game()
+  for (step, pause) in steps {
+    game.follow(step)
+    game.run(pause / 2)
+  }
+
+  if is_blurred {
+    game.lift_all()
+  } else {
+    for finger in 1..=3 { game.lift(finger) }
+  }
+
+  expect not game.is_grabbing() and game.festival.bunting.pluck is none
+
+  // A button's fling may still be going on.
+  for _ in 0..2 * second {
+    if game.festival.scarecrow.hold is not none { game.tick() }
+  }
+
+  // By the last tick of his wobble, the springs have left it next to nothing to put right.
+  expect game.festival.scarecrow.hold is none
+  game.run(game.festival.scarecrow.wobble_left - 1)
+  for joint in 0..skeleton.homes.size {
+    expect game.festival.scarecrow.offset(joint).length() < 0.1
+  }
+
+  game.tick()
+  expect game.festival.scarecrow == Scarecrow()
+}
+
+test "a press becomes a pull at 12 pixels, in any direction and at any zoom" {
+  zoom = each(0.25, 1.0, 2.0)
+  way = each(point(1.0, 0.0), point(0.0, -1.0), point(-1.0, 1.0))
+  var game = Game()
+  game.move_to(Stage.fitting(1280.0 * zoom, 860.0 * zoom))
+  start = game.place_of(:left_sleeve)
+  game.press(1, start)
+  game.move(1, start + way * 11.9 / zoom)
+  expect not game.festival.is_winding_up
+  game.move(1, start + way * 12.1 / zoom)
+  expect game.festival.is_winding_up
+}
+
+test "neither the Pluck button nor another finger takes the bunting from the finger that has it" {
+  var game = Game()
+  expect game.begin_pluck()
+  game.follow(:press_bunting(1, 5))
+  game.end_pluck()
+  expect not game.begin_pluck()
+  for step in [Step.press_bunting(2, 35), :move(2, 50, 20), :lift(2)] { game.follow(step) }
+  expect game.festival.bunting.pluck?.knot == 5
+  game.lift(1)
+  expect game.festival.bunting.pluck is none
+}
