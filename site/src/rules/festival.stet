@@ -137,6 +137,10 @@ pub fn Festival.tick(edit self) {
   claim @now == old @now + 1 and @is_winding_up == old @is_winding_up
   claim records_his_pose(old self, self)
   claim keeps_the_shows(old self, self)
+  claim (@scarecrow.hold is none) == (old @scarecrow.hold is none)
+  claim if @scarecrow.hold is none {
+    @scarecrow.wobble_left == max(0, old @scarecrow.wobble_left - 1)
+  }
 
   @wobble()
   @record()

@@ -4,10 +4,13 @@ import ./bunting { Pluck, last_knot }
 import ./cue { Cue }
 import ./festival { Festival }
 import ./hand { Hand }
+import ./mosaic { rows, section_at }
 import ./plane { Point, origin }
 import ./puppeteer { Puppeteer }
+import ./scarecrow { Scarecrow }
 import ./stage { Stage }
 import ./stunt { Stunt }
+import ./ticks { second }
 
 pub type Game {
   pub readonly festival: Festival = Festival(),
@@ -15,6 +18,31 @@ pub type Game {
   grasping_pointer: Int? = none,
   plucking_pointer: Int? = none,
   plucking_at: Point = origin,
+
+  // The end of the last tick that began with a pointer or a stunt on him.
+  handled_until: ProofOnly<Int> = proof_only(0),
+}
+  // Five seconds after he's left alone, he's exactly as he began.
+  claim if not @is_handled() and @festival.now >= @handled_until + 5 * second {
+    @festival.scarecrow.is_home() and identical(@festival.scarecrow, Scarecrow())
+  }
+  claim @festival.scarecrow.wobble_left <= max(0, @handled_until + 5 * second - @festival.now)
+  // He's never left held with nothing holding him.
+  claim @is_handled() or @festival.scarecrow.hold is none
+  claim @puppeteer.is_pressing() == (@grasping_pointer is not none)
+  // Only a press takes hold of him, and only a button starts a stunt.
+  claim every method except [press] {
+    @grasping_pointer is none or @grasping_pointer == old @grasping_pointer
+  }
+  claim every method except [start_stunt] {
+    @puppeteer.stunt_ticks_left() <= old @puppeteer.stunt_ticks_left()
+  }
+  claim every method except [tick] {
+    @festival.now == old @festival.now and @handled_until == old @handled_until
+  }
+
+spec fn Game.is_handled(self) -> Bool {
+  @grasping_pointer is not none or @puppeteer.stunt_ticks_left() > 0
 }
 
 pub fn Game.new() -> Game { Game {} }
@@ -38,9 +66,15 @@ pub fn Game.move_to(edit self, stage: Stage) { @festival.move_to(stage) }
 pub fn Game.take_cues(edit self) -> List<Cue> { @festival.take_cues() }
 
 pub fn Game.tick(edit self) {
+  claim @festival.now == old @festival.now + 1
+  claim @handled_until == if old @is_handled() { @festival.now } else { old @handled_until }
+  claim @puppeteer.stunt_ticks_left() == max(0, old @puppeteer.stunt_ticks_left() - 1)
+
+  spec was_handled = @is_handled()
   @puppeteer.advance_stunt(edit @festival)
   if @plucking_pointer is not none { @hold_bunting() }
   @festival.tick()
+  @handled_until = proof_only(if was_handled { @festival.now } else { @handled_until })
 }
 
 pub fn Game.start_stunt(edit self, stunt: Stunt) { @puppeteer.start_stunt(edit @festival, stunt) }
@@ -84,11 +118,25 @@ pub fn Game.move(edit self, pointer: Int, at: Point) {
 }
 
 pub fn Game.lift(edit self, pointer: Int) {
+  // Lifting the pointer that has him lets him go, unless it only clicked during a stunt. Lifting
+  // any other does nothing to him.
+  claim if old @grasping_pointer == pointer {
+    @grasping_pointer is none
+      and (@festival.scarecrow.hold is none or old @puppeteer.stunt_ticks_left() > 0)
+  } else {
+    @grasping_pointer == old @grasping_pointer
+      and identical(@festival.scarecrow, old @festival.scarecrow)
+  }
+
   if @grasping_pointer == pointer { @release_scarecrow() }
   if @plucking_pointer == pointer { @release_bunting() }
 }
 
 pub fn Game.lift_all(edit self) {
+  claim @grasping_pointer is none and @plucking_pointer is none
+  claim @festival.scarecrow.hold is none or old @puppeteer.stunt_ticks_left() > 0
+  claim if old @plucking_pointer is not none { @festival.bunting.pluck is none }
+
   @release_scarecrow()
   @release_bunting()
 }
@@ -100,4 +148,17 @@ fn Game.release_scarecrow(edit self) {
 
 fn Game.release_bunting(edit self) {
   if @plucking_pointer.take() is not none { @festival.release_bunting() }
+}
+
+// Each tile goes back to where it began, which mosaic.stet shows is where the pattern has it.
+pub proof fn every_tile_comes_back(game: Game) {
+  require not game.is_handled() and game.festival.now >= game.handled_until + 5 * second
+  claim every row in rows {
+    every tile in row.tiles {
+      identical(
+        section_at(game.festival.scarecrow, row.limb, row.down).place(tile),
+        section_at(Scarecrow(), row.limb, row.down).place(tile),
+      )
+    }
+  }
 }

@@ -4,7 +4,7 @@ import ./chance { jitter }
 import ./outfit { Garment, Glaze, garments }
 import ./plane { Point, direction, heading }
 import ./scarecrow { Scarecrow }
-import ./skeleton { Limb, bone_length }
+import ./skeleton { Limb, bone_length, homes }
 
 const rows_per_bone = 4.0
 pub const tile_size = bone_length / rows_per_bone
@@ -94,3 +94,21 @@ pub fn parted_joints(scarecrow: Scarecrow) -> List<Int> {
 
   parted
 }
+
+// Whether every tile lies where the pattern has it, and straight, give or take some rounding.
+pub fn has_tiles_in_place(scarecrow: Scarecrow) -> Bool {
+  rows.all(row => {
+    outward = row.limb.resting_bone() / bone_length
+    middle = homes[row.limb.tip()] - outward * (tile_size * row.down)
+    row.tiles.all(tile => {
+      placed = section_at(scarecrow, row.limb, row.down).place(tile)
+      home = middle + outward.perpendicular() * (tile_size * tile.across)
+      (placed.center - home).length() < 1e-9 and (placed.outward - outward).length() < 1e-9
+    })
+  })
+}
+
+// The build works this out, tile by tile.
+const is_laid_to_pattern: Bool = has_tiles_in_place(Scarecrow())
+
+pub proof fn starts_with_tiles_in_place() { claim is_laid_to_pattern }

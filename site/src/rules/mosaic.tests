@@ -29,6 +29,15 @@ test "at rest, each tile lies where the pattern has it" {
   expect parted_joints(Scarecrow()) == []
 }
 
+test "each letter of the pattern is cut into a tile of its own" {
+  letters = garments.map(garment => garment.pattern).join("")
+  tiles = rows.flat_map(row => row.tiles)
+  expect tiles.map(tile => tile.glaze.letter)
+    == letters.bytes.filter(c => c is not ' ' | '.' | '\n')
+  expect Set.of(tiles.map(tile => tile.number)).size == tiles.size
+  expect cut_tiles("s.sD", 0).map(tile => tile.across) == [-1.5, 0.5, 1.5]
+}
+
 test "the tiles part along the sleeve that's pulled, and not along the other" {
   scarecrow = stretched(:left_sleeve, point(-500.0, 0.0))
   expect section_at(scarecrow, :left_arm, 8.0).stretch > 2.5

@@ -4,6 +4,7 @@ import ./festival { Festival }
 import ./hand { Hand }
 import ./plane { Point }
 import ./stunt { Stunt }
+import ./ticks { second }
 
 // A press is only a click until its pointer has gone this far. It's in pixels, since a finger
 // slips as far on a small screen as on a large one.
@@ -13,8 +14,19 @@ data Press { hand: Hand, is_pulling: Bool = false }
 data RunningStunt { stunt: Stunt, elapsed: Int = 0 }
 
 pub type Puppeteer { pressing: Press? = none, running_stunt: RunningStunt? = none }
+  claim if @running_stunt is some(running) { 0 <= running.elapsed <= running.stunt.ticks }
 
 pub fn Puppeteer.new() -> Puppeteer { Puppeteer {} }
+
+pub spec fn Puppeteer.is_pressing(self) -> Bool { @pressing is not none }
+
+// This counts the tick at which the stunt lets go, and is 0 if there isn't one.
+pub spec fn Puppeteer.stunt_ticks_left(self) -> Int {
+  claim 0 <= result <= 2 * second
+
+  running = @running_stunt else return 0
+  running.stunt.ticks - running.elapsed + 1
+}
 
 // A stunt doesn't interrupt a hand or another stunt, though a hand can take over from a stunt.
 pub fn Puppeteer.start_stunt(edit self, edit festival: Festival, stunt: Stunt) {

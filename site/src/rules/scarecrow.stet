@@ -18,7 +18,7 @@ pub data Hold { grip: Grip, pull: Point }
 pub type Scarecrow { joints: List<Joint>, pub readonly hold: Hold?, pub readonly wobble_left: Int }
   claim @joints.size == homes.size
   claim 0 <= @wobble_left <= wobble_ticks
-  claim if @wobble_left == 0 { @is_home() }
+  claim if @wobble_left == 0 { @is_home() and identical(@joints, resting_joints()) }
 
 pub fn Scarecrow.new() -> Scarecrow {
   Scarecrow { joints: resting_joints(), hold: none, wobble_left: 0 }
@@ -80,17 +80,4 @@ fn step(edit joints: [Joint], hold: Hold?, drag: F64) {
   velocity = (held.pull - start) * grip_speed
   rubber.flex(edit joints, seconds, drag * 5.0)
   joints[tip] = Joint { offset: start + velocity * seconds, velocity }
-}
-
-// Whatever has been done to him, he's home five seconds after he's let go. The page doesn't call
-// this, which is here to state that rule.
-fn leave_alone(edit scarecrow: Scarecrow) {
-  claim scarecrow.is_home()
-
-  scarecrow.let_go()
-  for waited in 0..5 * second {
-    invariant scarecrow.hold is none and scarecrow.wobble_left <= 5 * second - waited
-
-    scarecrow.tick()
-  }
 }

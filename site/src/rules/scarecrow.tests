@@ -39,7 +39,8 @@ test "he lashes from side to side when he's let go" {
 test "he recovers from a pull that makes no sense" {
   var scarecrow = stretched(:hat, point(each(F64.nan(), F64.infinity(), 1e300, 1e9), 1.0))
   expect farthest_joint(scarecrow) < longest_pull + 1.0
-  leave_alone(edit scarecrow)
+  scarecrow.let_go()
+  for _ in 0..5 * second { scarecrow.tick() }
   expect scarecrow == Scarecrow()
 }
 
