@@ -44,3 +44,10 @@ pub spec fn Critic.is_overdue(self) -> Bool {
   @duty == :judging and @elapsed >= judging_ticks
     or @duty == :flying_up and @elapsed >= flight_ticks
 }
+
+// This is for claims, which can't call a method that edits.
+pub fn Critic.ticked(self, is_wanted_below: Bool) -> Critic {
+  var later = copy self
+  later.tick(is_wanted_below)
+  later
+}

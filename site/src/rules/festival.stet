@@ -15,6 +15,8 @@ import ./stage { Room, Stage }
 import ./staging { Staging }
 import ./ticks { second }
 
+part proofs/clicks
+
 pub type Festival {
   pub readonly now: Int = 0,
   pub readonly stage: Stage = Stage.fitting(1280.0, 740.0),
@@ -55,6 +57,7 @@ pub type Festival {
   claim if @is_winding_up {
     @recording is some(recording) and recording.fling.lashing() == 0
   }
+  claim if @is_winding_up { @scarecrow.hold is not none }
   // Only a new pull or the clock can do anything to a fling.
   claim every pub method except [grab, tick] { has_same_flings(old self, self) }
 
@@ -136,6 +139,7 @@ pub fn Festival.take_cues(edit self) -> List<Cue> { replace(edit @cues, []) }
 pub fn Festival.tick(edit self) {
   claim @now == old @now + 1 and @is_winding_up == old @is_winding_up
   claim records_his_pose(old self, self)
+  claim moves_the_critic(old self, self)
   claim keeps_the_shows(old self, self)
   claim (@scarecrow.hold is none) == (old @scarecrow.hold is none)
   claim if @scarecrow.hold is none {
@@ -258,6 +262,10 @@ fn Festival.shake_bunting(edit self) {
 
 // The rest of this file is what the claims above mean.
 
+pub spec fn Festival.has_just_begun_a_fling(self) -> Bool {
+  @is_winding_up and @recording?.fling.poses.size == 0
+}
+
 spec fn is_ahead(first: Show, next: Show) -> Bool {
   first.start + first.turn_length() <= next.start
 }
@@ -324,4 +332,16 @@ spec fn keeps_the_shows(before: Festival, after: Festival) -> Bool {
     and newest.start == after.now + prelude_ticks
     and after.reviews == before.reviews + 1
     and after.unreviewed is none
+}
+
+// Only a fling brings the critic down, and never during its own turn.
+spec fn moves_the_critic(before: Festival, after: Festival) -> Bool {
+  is_waiting = with_critic(before, after) is not none
+  is_free = every show in before.shows { not show.is_turn_of(0, before.now) }
+  moved = before.critic.ticked((is_waiting or after.recording is not none) and is_free)
+  if moved.duty == :watching and is_waiting {
+    after.critic == Critic { duty: :judging } and after.reviews != before.reviews
+  } else {
+    after.critic == moved and after.reviews == before.reviews
+  }
 }

@@ -2,11 +2,11 @@
 // Points are on the stage, and each pointer has a number.
 import ./bunting { Pluck, last_knot }
 import ./cue { Cue }
-import ./festival { Festival }
+import ./festival { Festival, has_same_flings }
 import ./hand { Hand }
 import ./mosaic { rows, section_at }
 import ./plane { Point, origin }
-import ./puppeteer { Puppeteer }
+import ./puppeteer { Puppeteer, has_same_stunt }
 import ./scarecrow { Scarecrow }
 import ./stage { Stage }
 import ./stunt { Stunt }
@@ -40,6 +40,18 @@ pub type Game {
   claim every method except [tick] {
     @festival.now == old @festival.now and @handled_until == old @handled_until
   }
+  // A pull is being recorded just when a hand or a stunt is really pulling.
+  claim @festival.is_winding_up == (@puppeteer.is_pulling() or @puppeteer.stunt_ticks_left() > 0)
+  claim not (@puppeteer.is_pulling() and @puppeteer.stunt_ticks_left() > 0)
+
+// No fling has been begun, ended or displaced, and a stunt hasn't even been jogged.
+spec fn costs_nothing(before: Game, after: Game) -> Bool {
+  has_same_flings(before.festival, after.festival)
+    and after.festival.is_winding_up == before.festival.is_winding_up
+    and has_same_stunt(before.puppeteer, after.puppeteer)
+    and (before.puppeteer.stunt_ticks_left() == 0
+      or identical(after.festival.scarecrow, before.festival.scarecrow))
+}
 
 spec fn Game.is_handled(self) -> Bool {
   @grasping_pointer is not none or @puppeteer.stunt_ticks_left() > 0
@@ -98,6 +110,14 @@ fn Game.hold_bunting(edit self) {
 
 // One pointer at a time can hold the scarecrow, while another holds the bunting.
 pub fn Game.press(edit self, pointer: Int, at: Point) {
+  claim costs_nothing(old self, self)
+  claim if old @grasping_pointer is none and old @hand_at(at) is not none {
+    @grasping_pointer == pointer
+      and identical(@puppeteer.click_start(), some(at - @festival.stage.foot()))
+  } else {
+    @grasping_pointer == old @grasping_pointer and identical(@puppeteer, old @puppeteer)
+  }
+
   if @grasping_pointer is none and @hand_at(at) is some(hand) {
     @grasping_pointer = pointer
     @puppeteer.press(edit @festival, hand)
@@ -109,6 +129,18 @@ pub fn Game.press(edit self, pointer: Int, at: Point) {
 }
 
 pub fn Game.move(edit self, pointer: Int, at: Point) {
+  spec stage = old @festival.stage
+  claim if old @grasping_pointer != pointer { costs_nothing(old self, self) }
+
+  // A click becomes a new fling when its pointer has gone 12 pixels, and no sooner.
+  claim if old @grasping_pointer == pointer and old @puppeteer.click_start() is some(start) {
+    if (at - stage.foot() - start).max_abs_component() * stage.zoom < 12.0 {
+      costs_nothing(old self, self) and identical(@puppeteer, old @puppeteer)
+    } else {
+      @puppeteer.is_pulling() and @festival.has_just_begun_a_fling()
+    }
+  }
+
   if @plucking_pointer == pointer {
     @plucking_at = at
     @hold_bunting()
@@ -118,6 +150,10 @@ pub fn Game.move(edit self, pointer: Int, at: Point) {
 }
 
 pub fn Game.lift(edit self, pointer: Int) {
+  claim if not old @puppeteer.is_pulling() or old @grasping_pointer != pointer {
+    costs_nothing(old self, self)
+  }
+
   // Lifting the pointer that has him lets him go, unless it only clicked during a stunt. Lifting
   // any other does nothing to him.
   claim if old @grasping_pointer == pointer {
@@ -133,6 +169,7 @@ pub fn Game.lift(edit self, pointer: Int) {
 }
 
 pub fn Game.lift_all(edit self) {
+  claim if not old @puppeteer.is_pulling() { costs_nothing(old self, self) }
   claim @grasping_pointer is none and @plucking_pointer is none
   claim @festival.scarecrow.hold is none or old @puppeteer.stunt_ticks_left() > 0
   claim if old @plucking_pointer is not none { @festival.bunting.pluck is none }

@@ -20,6 +20,17 @@ pub fn Puppeteer.new() -> Puppeteer { Puppeteer {} }
 
 pub spec fn Puppeteer.is_pressing(self) -> Bool { @pressing is not none }
 
+pub spec fn Puppeteer.is_pulling(self) -> Bool { @pressing is some(press) and press.is_pulling }
+
+// Where the press began, if it's still only a click.
+pub spec fn Puppeteer.click_start(self) -> Point? {
+  if @pressing is some(press) and not press.is_pulling { press.hand.start } else { none }
+}
+
+pub spec fn has_same_stunt(one: Puppeteer, other: Puppeteer) -> Bool {
+  one.running_stunt == other.running_stunt
+}
+
 // This counts the tick at which the stunt lets go, and is 0 if there isn't one.
 pub spec fn Puppeteer.stunt_ticks_left(self) -> Int {
   claim 0 <= result <= 2 * second
