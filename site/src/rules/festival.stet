@@ -75,14 +75,7 @@ pub fn Festival.hold_still(edit self, grip: Grip) { @scarecrow.grab(grip) }
 
 // Begins a fling. If he's still lashing from the last, that one ends here.
 pub fn Festival.grab(edit self, grip: Grip) {
-  claim @is_winding_up and @recording?.fling == Fling { grip }
-  claim if old @recording is some(last) and last.fling.is_worth_copying() {
-    @unreviewed == last.fling
-  } else {
-    @unreviewed == old @unreviewed
-  }
-
-  claim identical(@shows, old @shows) and @now == old @now
+  claim begins_a_fling(old self, self) and @scarecrow.hold?.grip == grip
 
   @finish_recording()
   @scarecrow.grab(grip)
@@ -138,9 +131,7 @@ pub fn Festival.take_cues(edit self) -> List<Cue> { replace(edit @cues, []) }
 
 pub fn Festival.tick(edit self) {
   claim @now == old @now + 1 and @is_winding_up == old @is_winding_up
-  claim records_his_pose(old self, self)
-  claim moves_the_critic(old self, self)
-  claim keeps_the_shows(old self, self)
+  claim moves_the_flings_on(old self, self)
   claim (@scarecrow.hold is none) == (old @scarecrow.hold is none)
   claim if @scarecrow.hold is none {
     @scarecrow.wobble_left == max(0, old @scarecrow.wobble_left - 1)
@@ -262,8 +253,19 @@ fn Festival.shake_bunting(edit self) {
 
 // The rest of this file is what the claims above mean.
 
-pub spec fn Festival.has_just_begun_a_fling(self) -> Bool {
-  @is_winding_up and @recording?.fling.poses.size == 0
+// There's a new recording of the part that's held. If that cut one short, it goes to the critic.
+pub spec fn begins_a_fling(before: Festival, after: Festival) -> Bool {
+  hold = after.scarecrow.hold else return false
+  waiting = match before.recording?.fling {
+    some(cut_short) if cut_short.is_worth_copying() => some(cut_short)
+    else => before.unreviewed
+  }
+
+  after.is_winding_up
+    and after.recording?.fling == Fling { grip: hold.grip }
+    and after.unreviewed == waiting
+    and identical(after.shows, before.shows)
+    and after.now == before.now
 }
 
 spec fn is_ahead(first: Show, next: Show) -> Bool {
@@ -291,6 +293,12 @@ pub spec fn has_same_flings(one: Festival, other: Festival) -> Bool {
     }
 }
 
+pub spec fn moves_the_flings_on(before: Festival, after: Festival) -> Bool {
+  records_his_pose(before, after)
+    and moves_the_critic(before, after)
+    and keeps_the_shows(before, after)
+}
+
 // What a tick records is the pose that it leaves him in. After a second and a half of lashing, that
 // very recording goes to the critic. Nothing else displaces a fling that's waiting.
 spec fn records_his_pose(before: Festival, after: Festival) -> Bool {
@@ -298,10 +306,10 @@ spec fn records_his_pose(before: Festival, after: Festival) -> Bool {
   so_far =
     before.recording?.fling else return after.recording is none and handed_in == before.unreviewed
 
-  if before.is_winding_up or so_far.lashing() + 1 < 3 * second / 2 {
+  if after.is_winding_up or so_far.lashing() + 1 < 3 * second / 2 {
     longer = after.recording?.fling else return false
     if handed_in != before.unreviewed { return false }
-    if before.is_winding_up {
+    if after.is_winding_up {
       adds_to_pull(so_far, pose, longer)
     } else {
       adds_to_lashing(so_far, pose, longer)

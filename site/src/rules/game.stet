@@ -2,7 +2,7 @@
 // Points are on the stage, and each pointer has a number.
 import ./bunting { Pluck, last_knot }
 import ./cue { Cue }
-import ./festival { Festival, has_same_flings }
+import ./festival { Festival, begins_a_fling, has_same_flings, moves_the_flings_on }
 import ./hand { Hand }
 import ./mosaic { rows, section_at }
 import ./plane { Point, origin }
@@ -40,6 +40,7 @@ pub type Game {
   claim every method except [tick] {
     @festival.now == old @festival.now and @handled_until == old @handled_until
   }
+  claim every method except [tick, move, start_stunt] { has_same_flings(old @festival, @festival) }
   // A pull is being recorded just when a hand or a stunt is really pulling.
   claim @festival.is_winding_up == (@puppeteer.is_pulling() or @puppeteer.stunt_ticks_left() > 0)
   claim not (@puppeteer.is_pulling() and @puppeteer.stunt_ticks_left() > 0)
@@ -79,6 +80,8 @@ pub fn Game.take_cues(edit self) -> List<Cue> { @festival.take_cues() }
 
 pub fn Game.tick(edit self) {
   claim @festival.now == old @festival.now + 1
+  claim moves_the_flings_on(old @festival, @festival)
+  claim @puppeteer.is_pulling() == old @puppeteer.is_pulling()
   claim @handled_until == if old @is_handled() { @festival.now } else { old @handled_until }
   claim @puppeteer.stunt_ticks_left() == max(0, old @puppeteer.stunt_ticks_left() - 1)
 
@@ -89,7 +92,15 @@ pub fn Game.tick(edit self) {
   @handled_until = proof_only(if was_handled { @festival.now } else { @handled_until })
 }
 
-pub fn Game.start_stunt(edit self, stunt: Stunt) { @puppeteer.start_stunt(edit @festival, stunt) }
+pub fn Game.start_stunt(edit self, stunt: Stunt) {
+  claim if old @festival.scarecrow.hold is none {
+    begins_a_fling(old @festival, @festival)
+  } else {
+    identical(self, old self)
+  }
+
+  @puppeteer.start_stunt(edit @festival, stunt)
+}
 
 // The button's pluck leaves the bunting to a pointer that has it, and then returns false.
 pub fn Game.begin_pluck(edit self) -> Bool {
@@ -131,13 +142,14 @@ pub fn Game.press(edit self, pointer: Int, at: Point) {
 pub fn Game.move(edit self, pointer: Int, at: Point) {
   spec stage = old @festival.stage
   claim if old @grasping_pointer != pointer { costs_nothing(old self, self) }
+  claim if old @puppeteer.is_pulling() { costs_nothing(old self, self) }
 
   // A click becomes a new fling when its pointer has gone 12 pixels, and no sooner.
   claim if old @grasping_pointer == pointer and old @puppeteer.click_start() is some(start) {
     if (at - stage.foot() - start).max_abs_component() * stage.zoom < 12.0 {
       costs_nothing(old self, self) and identical(@puppeteer, old @puppeteer)
     } else {
-      @puppeteer.is_pulling() and @festival.has_just_begun_a_fling()
+      @puppeteer.is_pulling() and begins_a_fling(old @festival, @festival)
     }
   }
 

@@ -49,7 +49,7 @@ pub fn tick_both(edit one: Festival, edit other: Festival) {
 }
 
 proof fn record_alike(a: Festival, next_a: Festival, b: Festival, next_b: Festival) {
-  require are_in_step(a, b) and not a.is_winding_up and not b.is_winding_up
+  require are_in_step(a, b) and not next_a.is_winding_up and not next_b.is_winding_up
   require records_his_pose(a, next_a) and records_his_pose(b, next_b)
   claim is_same_but_for_lashing(next_a.recording?.fling, next_b.recording?.fling)
   claim is_same_but_for_lashing(with_critic(a, next_a), with_critic(b, next_b))
