@@ -100,6 +100,20 @@ test "a mouse that's lifted beyond the field lets him go" {
   expect is_painted(tab, 645.0, 390.0)
 }
 
+test "time stands still while the tab is hidden, so no show is missed" {
+  set_time_limit(3m)
+  tab = open_field()
+  tab.click("Lash")
+  wait(5s)
+  tab.hide()
+  wait(1m)
+  tab.show()
+  wait(400ms)
+  expect tab.texts(css(".gossip li")) == ["He went like this."]
+  wait(1600ms)
+  expect tab.texts(css(".gossip li")) == ["He went like this.", "No, like this."]
+}
+
 test "the mosaic fills a window of any shape, with blue sky above and a golden field below" {
   set_time_limit(3m)
   tab = open_field()
@@ -131,4 +145,16 @@ test "the flags stop fluttering for someone who asks for less motion" {
     after = List.filled_by(16, x => color_at(tab, 632.0 + F64(x), 316.0))
     expect (before == after) == is_reduced
   }
+}
+
+test "there's no firework for someone who asks for less motion" {
+  set_time_limit(3m)
+  is_reduced = each(false, true)
+  tab = open_field()
+  tab.set_reduced_motion(is_reduced)
+  tab.click("Droop")
+  wait(16400ms)
+
+  // It bursts on one side of him or the other.
+  expect [294.0, 986.0].any(x => is_painted(tab, x, 453.0)) == not is_reduced
 }

@@ -1,3 +1,5 @@
+import ../rules/fling { pose_of }
+import ../rules/pose { Pose }
 import ../rules/gestures { straight_to }
 import ../rules/plane { heading }
 import ../rules/scarecrow
@@ -123,6 +125,35 @@ test "a show that has begun is fitted again if the window changes" {
     expect clearance_of(phone, festival, 5) >= 0.0
     festival.tick()
   }
+}
+
+test "the first crow is posed as he was, and each of the rest as its own impression has it" (
+  grip: Grip,
+) {
+  var festival = Festival(), seen = List<Pose>(), frames = [0; cast_size], rudest = [0.0; cast_size]
+  festival.move_to(desktop)
+  festival.grab(grip)
+  for tick in 0..2000 {
+    if tick < 60 { festival.pull_to(point(4.0, -1.0) * F64(tick + 1)) } else { festival.let_go() }
+    festival.tick()
+    seen.push(pose_of(festival.scarecrow))
+    for rank in 0..cast_size {
+      if festival.performance(rank)?.strength != 1.0 { continue }
+      frame = frames[rank]
+      pose = if rank == 0 { seen[frame] } else { festival.shows[0].rumor.impressions[rank][frame] }
+      puppet = puppet_of(desktop, festival, rank)
+      for part in Grip.all {
+        expect (movement_of(puppet, part) * 5.0 - pose.at(part).to_point()).length() < 1e-9
+      }
+
+      expect ((puppet.body - crow.belly) * 5.0 - pose.body.to_point()).length() < 1e-9
+      rudest[rank] = puppet.face.rudeness
+      frames[rank] += 1
+    }
+  }
+
+  expect frames == [240; cast_size]
+  for rank in 1..cast_size { expect rudest[rank] > rudest[rank - 1] }
 }
 
 type Pixels = Int where 260 <= it <= 2600
