@@ -75,9 +75,11 @@ proof fn stays_on_course(x: Int, y: Int, gusto: Gusto, nudge_x: Int, nudge_y: In
   prove (3 * x - y) * nudge_y <= (3 * x - y).abs() * most
   prove -(3 * y + x) * nudge_x <= (3 * y + x).abs() * most
   prove ((3 * x - y).abs() + (3 * y + x).abs()) * most <= (4 * long + 2 * short) * most
+
+  // A square can't be negative.
   prove (3 * long - 10 * short) * (3 * long - 10 * short) >= 0
 
-  // This is the heart of it, and holds because that square can't be negative.
+  // This is the heart of it, and follows from that square.
   prove (4 * long + 2 * short) * most <= 125 * (long * long + short * short)
   prove long * long + short * short == x * x + y * y
 }

@@ -45,6 +45,8 @@ pub fn tick_both(edit one: Festival, edit other: Festival) {
   proof record_alike(old one, one, old other, other)
   proof review_alike(old one, one, old other, other)
   proof keep_alike(old one, one, old other, other)
+
+  // Neither has a show that the other lacks, so this is needed both ways round.
   proof keep_alike(old other, other, old one, one)
 }
 
@@ -53,10 +55,6 @@ proof fn record_alike(a: Festival, next_a: Festival, b: Festival, next_b: Festiv
   require records_his_pose(a, next_a) and records_his_pose(b, next_b)
   claim is_same_but_for_lashing(next_a.recording?.fling, next_b.recording?.fling)
   claim is_same_but_for_lashing(with_critic(a, next_a), with_critic(b, next_b))
-
-  if a.recording is some(one) and b.recording is some(other) {
-    prove one.fling.is_worth_copying() == other.fling.is_worth_copying()
-  }
 }
 
 proof fn review_alike(a: Festival, next_a: Festival, b: Festival, next_b: Festival) {
@@ -65,9 +63,6 @@ proof fn review_alike(a: Festival, next_a: Festival, b: Festival, next_b: Festiv
   require (with_critic(a, next_a) is none) == (with_critic(b, next_b) is none)
   claim next_a.critic == next_b.critic
   claim (next_a.reviews == a.reviews) == (next_b.reviews == b.reviews)
-
-  prove (every show in a.shows { not show.is_turn_of(0, a.now) })
-    == (every show in b.shows { not show.is_turn_of(0, b.now) })
 }
 
 proof fn keep_alike(a: Festival, next_a: Festival, b: Festival, next_b: Festival) {
