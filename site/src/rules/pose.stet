@@ -14,6 +14,15 @@ pub fn Offset.to_point(self) -> Point { point(F64(@x), F64(@y)) }
 // The distance across or the distance down, whichever is greater.
 pub fn Offset.reach(self) -> Int { max(@x.abs(), @y.abs()) }
 
+// The crows and the claims about them both measure by `reach`, so a slip in it would fool both.
+pub proof fn reach_is_along_the_longer_axis(offset: Offset) {
+  claim if offset.reach() returns reach {
+    -reach <= offset.x <= reach
+      and -reach <= offset.y <= reach
+      and (reach == offset.x.abs() or reach == offset.y.abs())
+  }
+}
+
 // For the scarecrow these are his hat, sleeves and chest. A crow uses its head, wings and belly.
 pub data Pose {
   head: Offset = Offset {},
