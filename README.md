@@ -19,28 +19,45 @@ It's written in Stet, whose pages are experimental. It has only been tried in Ch
 
 ## The rules that it keeps
 
+The proofs are about the simulation, whatever presses, moves, lifts, buttons, resizes and ticks it's
+given, and in any order. They stop at its edges. That the browser's events and frames reach it, and
+all the drawing, are only tested. So is that it never panics: a proof covers only the calls that
+return, and some indexes and sums are checked at run time.
+
 **He always wobbles back, with every tile in place.**
 
-- Proved: however he was pulled, if he's let go and left alone for five seconds of play, all his
-  joints are still and exactly at home. That holds because the last tick puts them there.
+- Proved: he's held only while a pointer or a button's fling has him. Lifting that pointer, or
+  lifting them all, lets him go, though a click leaves a button's fling running. That ends by itself
+  within two seconds.
+- Proved: once he's been left alone for five seconds of play, all his joints are still and exactly at
+  home, and every tile is exactly where it began. That holds because the last tick puts the joints
+  there. The build works out, tile by tile, that they begin where the pattern has them.
 - Only tested: the springs have by then brought him to within a ninetieth of a tile, so that he
-  doesn't snap. And the tiles, which are worked out from the joints, all lie where the pattern has
-  them.
+  doesn't snap. Each letter of the pattern becomes a tile. And the page does lift the pointer for an
+  interrupted touch, a release beyond the field, or a window that loses the focus.
 
 **The first crow performs your exact fling.**
 
-- Proved: the first impression is the recorded fling, pose for pose.
-- Only tested: the recording, its playback and its drawing. A recording has the last three seconds of
-  the pull, with pauses cut short, and a second and a half of lashing unless he's pulled again.
+- Proved: a recording has the pose that each tick left him in, in order. It has the last three
+  seconds of the pull, with any pause of the grabbed part cut to a fifth of a second, and then a
+  second and a half of lashing unless he's pulled again. A finished recording goes to the critic
+  unless that pull stayed under 12 units from home, where a tile is 9.
+- Proved: a show is made of that very recording, and isn't altered or dropped until the last crow has
+  finished. The first crow strikes every pose of it, in order and one to a tick, and is on the
+  bunting for its whole turn.
+- Only tested: that a pose is his hat, sleeves and chest, each to the nearest unit, that the critic
+  always gets back down for a fling that's waiting, and that a crow's puppet follows its pose.
 
 **Each impression recognizably comes from the one before.**
 
-- Proved: it has the same length and timing. At every instant, its head, wings and belly are each
-  moved the same way as in the one before, to within 18.5 degrees. Each goes further, unless it had
-  hardly moved, and never more than twice as far, measured along its longer axis.
-- Only tested: each crow gets its whole turn, after the crow that it copies has begun. For the four
-  ready-made flings, the last impression is still like its own fling and unlike the other three.
-  Flings are sorted into the right kinds, and no two kinds share a remark.
+- Proved: whatever a crow performs overdoes what the one before it performed a second and three
+  quarters earlier. Its head, wings and belly are each moved the same way, to within 18.5 degrees.
+  Each goes further, unless it had hardly moved, and never more than twice as far, measured along its
+  longer axis.
+- Proved: each crow gets its whole turn, and never two at once, however the shows overlap.
+- Only tested: for the four ready-made flings, the last impression is still like its own fling and
+  unlike the other three, and each bubble's sketch is its own crow's version. Each face is ruder than
+  the last. Flings are sorted into the right kinds, and no two kinds share a remark.
 
 **On the screen too, each crow goes further than the one before, with its face in view.**
 
@@ -59,8 +76,16 @@ The speech bubbles stay where they are, and their tails follow.
     plucking the bunting.
   - Performers can flail across each other. On an upright phone, the others huddle for the finale.
 
-**A click never costs you a fling.** It earns no review, and neither displaces a fling nor cuts one
-short. That's only tested, by playing the same flings with clicks and without.
+**A click never costs you a fling.**
+
+- Proved: its press, a slip of under 12 pixels and its lift don't begin, end or displace any fling,
+  or jog a button's. At 12 pixels it does begin one.
+- Proved: from one pull until the next, holding him still doesn't change which flings are reviewed,
+  when, or how long they are.
+- Only tested: that a whole run of flings, by hand or by the buttons, gets the same reviews with
+  clicks as without.
+- A click does stop him. So the crows copy the pause that it puts in his lashing, the next pull finds
+  him somewhere else, and a fling button does nothing while he's held.
 
 **The crowd** is proved never to outgrow the field's 100 seats. That it fills them is only tested, and
 so are the single star, the last crow's twang, the plucking, the pointers and buttons, and that
@@ -80,14 +105,16 @@ The notes of the sound are tested for range, but nobody has listened to them.
   switching to another window, lets go.
 - If the device asks for less motion, the glitter and the scenery keep still, and there are no sparks
   or fireworks. The scarecrow and the crows still move.
+- Time stands still while the tab is hidden.
 - Nothing is saved, so a reload restores his reputation.
 
 ## The code
 
-In site/src, rules/ has the simulation, with no vars or views. Start at festival.stet. There too,
+In site/src, rules/ has the simulation, with no vars or views. Start at game.stet, which knows
+which pointer has what, and festival.stet. Those two have most of the claims. There too,
 puppeteer.stet turns presses and buttons into pulls, and staging.stet fits a show into the window.
-paint/ draws it all, starting at scene.stet. play.stet holds the state and handles the pointers, and
-field.stet, gossip.stet and playbill.stet are the views.
+paint/ draws it all, starting at scene.stet. play.stet holds the game and passes it the browser's
+events, and field.stet, gossip.stet and playbill.stet are the views.
 
 The page uses Stet's look and icons. It leaves out extra/gestures, which is for panning and zooming,
 toasts and tooltips, since the speech bubbles stay up and sit behind the performers, and shortcuts,
