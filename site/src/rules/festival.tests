@@ -94,6 +94,31 @@ test "however suddenly he's yanked, every crow is still on the string when it tw
   expect festival.perches[3].toss is not none and festival.perches[4].toss is not none
 }
 
+// Waits for the next twang, and returns how high it throws the lower of the last crow's neighbors.
+fn Festival.height_of_twang(edit self) -> F64 {
+  while not @take_cues().has(:twanged) { @tick() }
+  var highest = [0.0; cast_size]
+  for _ in 0..second {
+    @tick()
+    for rank, perch in @perches { highest[rank] = max(highest[rank], -perch.dip) }
+  }
+
+  min(highest[3], highest[4])
+}
+
+test "a quick flick ends with the neighbors in the sky too" {
+  var festival = Festival()
+  festival.grab(:hat)
+  for tick in 1..=17 {
+    festival.pull_to(point(-11.0, 12.0) * F64(tick))
+    festival.tick()
+  }
+
+  festival.let_go()
+  height = festival.height_of_twang()
+  expect height > 150.0
+}
+
 test "a pluck bounces a crow in the middle of its performance, and it carries on" {
   rank = each(0..cast_size)
   var festival = Festival()
