@@ -119,6 +119,27 @@ test "a quick flick ends with the neighbors in the sky too" {
   expect height > 150.0
 }
 
+// The hand swings across and down at speeds of its own, which makes flicks, shakes and spins.
+data Scribble { grip: Grip, size: u8, across: i8, down: i8, ticks: u8 }
+
+test "however he's flung, each twang throws both neighbors well over their own height" (
+  scribbles: [Scribble; 3],
+) {
+  var festival = Festival()
+  for scribble in scribbles {
+    festival.grab(scribble.grip)
+    for tick in 0..=Int(scribble.ticks).pow(2) / 150 {
+      swung = point(F64(scribble.across), F64(scribble.down)) * (F64(tick) / 500.0)
+      festival.pull_to(point(swung.x.cos(), swung.y.sin()) * (50.0 + 5.0 * F64(scribble.size)))
+      festival.tick()
+    }
+
+    festival.let_go()
+    height = festival.height_of_twang()
+    expect height > 150.0
+  }
+}
+
 test "a pluck bounces a crow in the middle of its performance, and it carries on" {
   rank = each(0..cast_size)
   var festival = Festival()
