@@ -17,6 +17,9 @@ import ./ticks { second }
 
 part proofs/clicks
 
+// This is about twice a crow's own height.
+const twang_height = 200.0
+
 pub type Festival {
   pub readonly now: Int = 0,
   pub readonly stage: Stage = Stage.fitting(1280.0, 740.0),
@@ -206,6 +209,9 @@ fn Festival.perform(edit self) {
     if @now == show.climax() {
       @bunting.strike(perch_knots[last_rank], twang_speed(show))
       @cues.push(:twanged)
+
+      // The string can't be relied on for these two, since a stamp may cancel its twang.
+      for rank in last_rank - 2..last_rank { @perches[rank].throw_to(twang_height) }
     }
   }
 

@@ -36,6 +36,13 @@ pub fn Perch.ride(edit self, dip: F64, speed: F64, is_clinging: Bool) {
   self = Perch { dip, speed }
 }
 
+// Throws it at least this high above where the string hangs at rest, unless it's in the air already.
+pub fn Perch.throw_to(edit self, height: F64) {
+  if @toss is not none { return }
+  @speed = -(2.0 * gravity * (height + max(@dip, 0.0))).sqrt()
+  @toss = Toss { speed: -@speed }
+}
+
 // A crow that's thrown hard turns one somersault on the way. This is its angle.
 pub fn Perch.tumble(self) -> F64 {
   toss = @toss else return 0.0
