@@ -65,6 +65,17 @@ test "a bubble's tail follows its crow along the bunting, and back" {
   expect tail_shift(tab, 4) == 0.0
 }
 
+// Any wait runs a frame, so this has none between the press and the lift.
+test "a flick that begins and ends between two frames is reviewed" {
+  set_time_limit(3m)
+  tab = open_field()
+  press_at(tab, 640.0, 356.0)
+  tab.point_at(css("#cast"), 1040.0, 356.0)
+  tab.pointer_up()
+  wait(2800ms)
+  expect tab.texts(css(".review")) == ["Frankly, a stretch."]
+}
+
 test "a click on him isn't reviewed" {
   set_time_limit(3m)
   tab = open_field()
