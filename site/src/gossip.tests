@@ -76,6 +76,29 @@ test "a flick that begins and ends between two frames is reviewed" {
   expect tab.texts(css(".review")) == ["Frankly, a stretch."]
 }
 
+test "the end of a pull counts, though no frame saw it, however he's let go" {
+  set_time_limit(3m)
+  (ending, is_start_seen) = (each("lift", "cancel", "blur"), each(false, true))
+  tab = open_field()
+  tab.finger_down(css("#cast"), 640.0, 356.0)
+  tab.finger_move(css("#cast"), 670.0, 356.0)
+  if is_start_seen { wait(200ms) }
+
+  // If he got less than four fifths of the way, this would be a twitch.
+  tab.finger_move(css("#cast"), 778.0, 356.0)
+  match ending {
+    "lift" => tab.finger_up()
+    "cancel" => tab.cancel_touch()
+    else => {
+      tab.hide()
+      tab.show()
+    }
+  }
+
+  wait(2800ms)
+  expect tab.texts(css(".review")) == ["Frankly, a stretch."]
+}
+
 test "a click on him isn't reviewed" {
   set_time_limit(3m)
   tab = open_field()
