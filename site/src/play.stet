@@ -32,16 +32,14 @@ pub fn resize(width: F64, height: F64) { @game.move_to(Stage.fitting(width, heig
 
 pub fn advance(seconds: F64) {
   @unspent_seconds += min(seconds, longest_frame_seconds)
-  while @unspent_seconds >= tick_seconds {
-    @unspent_seconds -= tick_seconds
-    tick()
-  }
+  while @unspent_seconds >= tick_seconds { tick() }
 
   too_old = @game.festival.now - 4 * second
   @recent.retain(happening => happening.at > too_old)
 }
 
 fn tick() {
+  @unspent_seconds -= tick_seconds
   stretch = @game.festival.scarecrow.stretch()
   @game.tick()
   is_held = @game.festival.scarecrow.hold is not none
@@ -79,12 +77,22 @@ pub fn move(event: PointerEvent) {
   @game.move(event.id, on_stage(event))
 }
 
-pub fn lift(event: PointerEvent) { @game.lift(event.id) }
+pub fn lift(event: PointerEvent) {
+  catch_up()
+  @game.lift(event.id)
+}
+
+// A flick can be over before a frame has seen it. So before he's let go, he borrows the few ticks
+// that he needs from the next frame.
+fn catch_up() {
+  while @game.is_behind_the_hand() { tick() }
+}
 
 // A button that's let go in another window may never be reported.
 task release_on_blur {
   loop {
     await Window.wait_for(["blur"])
+    catch_up()
     @game.lift_all()
   }
 }

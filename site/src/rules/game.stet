@@ -64,6 +64,10 @@ pub fn Game.is_grabbing(self) -> Bool {
   @grasping_pointer is not none or @plucking_pointer is not none
 }
 
+pub fn Game.is_behind_the_hand(self) -> Bool {
+  @puppeteer.is_pulling() and @festival.scarecrow.is_lagging()
+}
+
 pub fn Game.is_handle(self, at: Point) -> Bool { @hand_at(at) is not none or @is_on_bunting(at) }
 
 fn Game.hand_at(self, at: Point) -> Hand? {

@@ -46,6 +46,9 @@ test "whatever three fingers and the buttons do at once, he springs home when th
   for (step, pause) in steps {
     game.follow(step)
     game.run(pause / 2)
+
+    // The page waits for this before it lets him go.
+    expect pause / 2 < 20 or not game.is_behind_the_hand()
   }
 
   if is_blurred {

@@ -20,7 +20,7 @@ pub fn Puppeteer.new() -> Puppeteer { Puppeteer {} }
 
 pub spec fn Puppeteer.is_pressing(self) -> Bool { @pressing is not none }
 
-pub spec fn Puppeteer.is_pulling(self) -> Bool { @pressing is some(press) and press.is_pulling }
+pub fn Puppeteer.is_pulling(self) -> Bool { @pressing is some(press) and press.is_pulling }
 
 // Where the press began, if it's still only a click.
 pub spec fn Puppeteer.click_start(self) -> Point? {

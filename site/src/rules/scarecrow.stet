@@ -39,6 +39,13 @@ pub fn Scarecrow.stretch(self) -> F64 {
   @hold.map(hold => @offset(hold.grip.limb.tip()).length()) else 0.0
 }
 
+// Whether the part that's held has over a fifth of the pull still to go, and more than a sliver.
+// Each tick closes about a third of the gap.
+pub fn Scarecrow.is_lagging(self) -> Bool {
+  hold = @hold else return false
+  (hold.pull - @offset(hold.grip.limb.tip())).length() > max(6.0, hold.pull.length() / 5.0)
+}
+
 pub fn Scarecrow.grab(edit self, grip: Grip) {
   @hold = Hold { grip, pull: @offset(grip.limb.tip()) }
 }
