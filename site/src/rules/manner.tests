@@ -54,3 +54,9 @@ test "a trembling hand doesn't turn a lash into a shake or a spin" {
   path = List.filled_by(300, tick => point(F64(tick) * 2.0, 0.0) + heading(F64(tick)) * 6.0)
   expect manner_of(fling_along(:hat, path)) == :lash
 }
+
+test "a spin is still a spin after a trembling hand has held him for four seconds" {
+  spin = List.filled_by(190, tick => Stunt.spin.pull(tick + 1))
+  held = List.filled_by(480, tick => spin[189] + point(F64(tick / 24 % 2), 0.0))
+  expect manner_of(fling_along(:hat, spin + held)) == :spin
+}
