@@ -8,6 +8,9 @@ const longest_windup = 3 * second
 const longest_pause = second / 5
 const lash_ticks = 3 * second / 2
 
+// No real hand holds quite still, and its trembling mustn't push the pull out of the recording.
+const widest_tremble = 11
+
 // Anything shorter leaves the crows nothing to copy.
 const shortest_pull = 12
 
@@ -38,20 +41,29 @@ pub spec fn Fling.is_worth_copying(self) -> Bool {
   }
 }
 
-// Whether the grabbed part is at this place in each of the last `ticks` poses.
-spec fn Fling.ends_at(self, place: Offset, ticks: Int) -> Bool {
-  0 <= ticks <= @poses.size
-    and every tick in @poses.size - ticks..@poses.size { @poses[tick].at(@grip) == place }
+// Whether the grabbed part has been this near a place, across and down, for a fifth of a second.
+spec fn Fling.ends_near(self, place: Offset, distance: Int) -> Bool {
+  @poses.size > second / 5 and every tick in @poses.size - second / 5 - 1..@poses.size {
+    at = @poses[tick].at(@grip)
+    (at.x - place.x).abs() <= distance and (at.y - place.y).abs() <= distance
+  }
 }
 
 // A pose of the pull is left out only once the grabbed part has been still for a fifth of a second.
-// Otherwise it goes on the end, and the last three seconds are kept.
+// Otherwise it goes on the end. If there are three seconds already, it displaces the oldest pose,
+// or the newest if the hand is only trembling.
 pub spec fn adds_to_pull(before: Fling, pose: Pose, after: Fling) -> Bool {
-  if before.ends_at(pose.at(before.grip), second / 5 + 1) { return after == before }
-  whole = before.poses + [pose]
-  after.poses == whole[max(0, whole.size - 3 * second)..]
-    and after.grip == before.grip
-    and after.lashing() == 0
+  place = pose.at(before.grip)
+  if before.ends_near(place, 0) { return after == before }
+  kept = if before.poses.size < 3 * second {
+    before.poses[..]
+  } else if before.ends_near(place, 11) {
+    before.poses[..before.poses.size - 1]
+  } else {
+    before.poses[1..]
+  }
+
+  after.poses == kept + [pose] and after.grip == before.grip and after.lashing() == 0
 }
 
 // No pose of the lashing is left out.
@@ -61,15 +73,8 @@ pub spec fn adds_to_lashing(before: Fling, pose: Pose, after: Fling) -> Bool {
     and after.windup == before.windup
 }
 
-pub type Recording { pub readonly fling: Fling, paused_for: Int = 0 }
+pub type Recording { pub readonly fling: Fling }
   claim 0 <= @fling.windup <= min(@fling.poses.size, 3 * second)
-  claim @paused_for >= 0
-  // During the pull, `paused_for` counts the repeats at the end, as far as that matters.
-  claim if @fling.lashing() == 0 and @fling.poses.last() is some(last) {
-    @fling.ends_at(last.at(@fling.grip), min(@paused_for, longest_pause) + 1)
-      and (@paused_for >= longest_pause
-        or not @fling.ends_at(last.at(@fling.grip), @paused_for + 2))
-  }
 
 pub fn Recording.new(grip: Grip) -> Recording {
   claim result.fling.grip == grip and result.fling.poses.is_empty()
@@ -82,13 +87,24 @@ pub fn Recording.add_held(edit self, pose: Pose) {
   require @fling.windup == @fling.poses.size
   claim adds_to_pull(old @fling, pose, @fling)
 
-  is_still = @fling.poses.last() is some(last) and last.at(@fling.grip) == pose.at(@fling.grip)
-  @paused_for = if is_still { @paused_for + 1 } else { 0 }
-  if @paused_for > longest_pause { return }
+  place = pose.at(@fling.grip)
+  if @fling.has_lingered(place, 0) { return }
+
+  if @fling.poses.size == longest_windup {
+    is_trembling = @fling.has_lingered(place, widest_tremble)
+    _ = @fling.poses.remove(if is_trembling { longest_windup - 1 } else { 0 })
+  }
 
   @fling.poses.push(pose)
-  if @fling.poses.size > longest_windup { _ = @fling.poses.remove(0) }
   @fling.windup = @fling.poses.size
+}
+
+fn Fling.has_lingered(self, place: Offset, distance: Int) -> Bool {
+  if @poses.size <= longest_pause { return false }
+  @poses[@poses.size - longest_pause - 1..].all(pose => {
+    at = pose.at(@grip)
+    Offset { x: at.x - place.x, y: at.y - place.y }.reach() <= distance
+  })
 }
 
 pub fn Recording.add_lashing(edit self, pose: Pose) {
