@@ -88,6 +88,17 @@ test "a press becomes a pull at 12 pixels, in any direction and at any zoom" {
   expect game.festival.is_winding_up
 }
 
+test "a button flings him even while a click is holding him" (stunt: Stunt) {
+  var game = Game()
+  game.follow(:press_him(1, :hat))
+  game.start_stunt(stunt)
+  game.run(each(10, 3 * second))
+  game.lift(1)
+  game.run(7 * second)
+  expect game.festival.shows.map(show => show.rumor.manner.name) == [stunt.name]
+  expect game.festival.scarecrow == Scarecrow()
+}
+
 test "neither the Pluck button nor another finger takes the bunting from the finger that has it" {
   var game = Game()
   expect game.begin_pluck()
