@@ -97,7 +97,8 @@ pub fn Game.tick(edit self) {
 }
 
 pub fn Game.start_stunt(edit self, stunt: Stunt) {
-  claim if old @festival.scarecrow.hold is none {
+  // Only another fling's pull can refuse it, so a click can't.
+  claim if not old @puppeteer.is_pulling() and old @puppeteer.stunt_ticks_left() == 0 {
     begins_a_fling(old @festival, @festival)
   } else {
     identical(self, old self)
