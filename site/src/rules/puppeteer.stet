@@ -39,9 +39,9 @@ pub spec fn Puppeteer.stunt_ticks_left(self) -> Int {
   running.stunt.ticks - running.elapsed + 1
 }
 
-// A stunt doesn't interrupt a hand or another stunt, though a hand can take over from a stunt.
+// A stunt doesn't interrupt a pull or another stunt, though a pull can take over from a stunt.
 pub fn Puppeteer.start_stunt(edit self, edit festival: Festival, stunt: Stunt) {
-  if festival.scarecrow.hold is not none { return }
+  if festival.is_winding_up { return }
   @running_stunt = RunningStunt { stunt }
   festival.grab(stunt.grip)
 }
