@@ -88,6 +88,19 @@ test "a press becomes a pull at 12 pixels, in any direction and at any zoom" {
   expect game.festival.is_winding_up
 }
 
+test "a click is still a click after the window has changed under it" {
+  var game = Game()
+  game.move_to(Stage.fitting(1280.0, 860.0))
+  start = game.place_of(:hat)
+  game.press(1, start)
+  game.move_to(Stage.fitting(1000.0, 860.0))
+  game.move(1, start + point(1.0, 0.0))
+  game.run(20)
+  game.lift(1)
+  game.run(5 * second)
+  expect game.festival.reviews == 0
+}
+
 test "a button flings him even while a click is holding him" (stunt: Stunt) {
   var game = Game()
   game.follow(:press_him(1, :hat))
