@@ -101,6 +101,25 @@ test "a click is still a click after the window has changed under it" {
   expect game.festival.reviews == 0
 }
 
+test "the 12 pixels are counted from the pixel that was pressed, however the window changes" (
+  first: (u8, u8),
+  later: [(u8, u8); 2],
+  grip: Grip,
+) {
+  way = each(point(1.0, 0.0), point(0.0, -1.0), point(-1.0, 1.0))
+  var game = Game()
+  game.follow(:resize(first.0, first.1))
+  pixel = game.place_of(grip) * game.festival.stage.zoom
+  game.follow(:press_him(1, grip))
+  for (across, down) in later { game.follow(:resize(across, down)) }
+
+  zoom = game.festival.stage.zoom
+  game.move(1, (pixel + way * 11.9) / zoom)
+  expect not game.festival.is_winding_up
+  game.move(1, (pixel + way * 12.1) / zoom)
+  expect game.festival.is_winding_up
+}
+
 test "a button flings him even while a click is holding him" (stunt: Stunt) {
   var game = Game()
   game.follow(:press_him(1, :hat))
