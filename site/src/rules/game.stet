@@ -78,7 +78,7 @@ fn Game.is_on_bunting(self, at: Point) -> Bool {
   @festival.stage.is_on_bunting(@festival.bunting, @festival.room, at)
 }
 
-pub fn Game.move_to(edit self, stage: Stage) { @festival.move_to(stage) }
+pub fn Game.move_to(edit self, stage: Stage) { @puppeteer.move_to(edit @festival, stage) }
 
 pub fn Game.take_cues(edit self) -> List<Cue> { @festival.take_cues() }
 

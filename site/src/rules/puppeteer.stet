@@ -3,6 +3,7 @@
 import ./festival { Festival }
 import ./hand { Hand }
 import ./plane { Point }
+import ./stage { Stage }
 import ./stunt { Stunt }
 import ./ticks { second }
 
@@ -37,6 +38,16 @@ pub spec fn Puppeteer.stunt_ticks_left(self) -> Int {
 
   running = @running_stunt else return 0
   running.stunt.ticks - running.elapsed + 1
+}
+
+// A click stays at its pixel as the stage moves under it, or that would be taken for a pull.
+pub fn Puppeteer.move_to(edit self, edit festival: Festival, stage: Stage) {
+  if edit @pressing is some(press) and not press.is_pulling {
+    pixel = (press.hand.start + festival.stage.foot()) * festival.stage.zoom
+    press.hand.start = pixel / stage.zoom - stage.foot()
+  }
+
+  festival.move_to(stage)
 }
 
 // A stunt doesn't interrupt a pull or another stunt, though a pull can take over from a stunt.
