@@ -1,3 +1,4 @@
+import ./mosaic { rows, section_at }
 import ./plane { point }
 import ./ticks { second }
 
@@ -27,4 +28,21 @@ test "a stretched sleeve can be caught by its very end" {
   scarecrow = stretched(:left_sleeve, point(-380.0, -190.0))
   end = scarecrow.position(Grip.left_sleeve.limb.tip())
   expect Hand.grasping(scarecrow, end)?.grip == :left_sleeve
+}
+
+test "however he's stretched, a press on any tile of his hat or his forearms catches him" (
+  grip: Grip,
+  x: i8,
+  y: i8,
+  lashing: u8,
+) {
+  var scarecrow = stretched(grip, point(F64(x), F64(y)) * 10.0)
+  scarecrow.let_go()
+  for _ in 0..lashing / 4 { scarecrow.tick() }
+
+  for row in rows {
+    if row.down > 12.0 or not Grip.all.any(handle => handle.limb == row.limb) { continue }
+    section = section_at(scarecrow, row.limb, row.down)
+    expect row.tiles.all(tile => Hand.grasping(scarecrow, section.place(tile).center) is not none)
+  }
 }
