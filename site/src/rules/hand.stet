@@ -1,7 +1,7 @@
 // Turns where a pointer is into a pull on the scarecrow. Points are measured from his foot.
-import ./plane { Point }
+import ./plane { Point, direction }
 import ./scarecrow { Scarecrow }
-import ./skeleton { Grip, homes }
+import ./skeleton { Grip, bone_length, homes }
 
 const grasp_radius = 80.0
 
@@ -18,7 +18,11 @@ pub fn Hand.grasping(scarecrow: Scarecrow, at: Point) -> Hand? {
 fn distance_to(scarecrow: Scarecrow, grip: Grip, at: Point) -> F64 {
   var nearest = F64.infinity()
   for joint in grip.limb.tip() - 3..grip.limb.tip() {
-    nearest = min(nearest, (scarecrow.position(joint) - at).length())
+    // A joint stands for as much of the next bone as that has stretched by.
+    from_joint = at - scarecrow.position(joint)
+    bone = scarecrow.position(joint + 1) - scarecrow.position(joint)
+    along = max(0.0, min(from_joint.dot(direction(bone)), bone.length() - bone_length))
+    nearest = min(nearest, (from_joint - direction(bone) * along).length())
   }
 
   nearest
