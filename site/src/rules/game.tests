@@ -1,4 +1,5 @@
 import ./bunting { Knot }
+import ./perch { perch_knots }
 import ./plane { point }
 import ./scarecrow { Scarecrow }
 import ./skeleton { Grip }
@@ -141,4 +142,24 @@ test "neither the Pluck button nor another finger takes the bunting from the fin
   expect game.festival.bunting.pluck?.knot == 5
   game.lift(1)
   expect game.festival.bunting.pluck is none
+}
+
+// How high a crow is thrown by a tap this far below its feet, or none if that's on his hat.
+fn bounce_from_tap(rank: Int, below: Int, ticks: Int) -> F64? {
+  var game = Game(), highest = 0.0
+  at = game.festival.stage.knot(perch_knots[rank], game.festival.room) + point(0.0, F64(below))
+  if game.hand_at(at) is not none { return none }
+  game.press(1, at)
+  for tick in 0..ticks + second {
+    if tick == ticks { game.lift(1) }
+    game.tick()
+    perch = game.festival.perches[rank]
+    if perch.toss is not none { highest = max(highest, -perch.dip) }
+  }
+
+  highest
+}
+
+test "a tap on the tip of a flag bounces the crow above it" {
+  expect bounce_from_tap(1, 32, 12) is some(height) and height > 50.0
 }
