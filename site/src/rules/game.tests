@@ -163,3 +163,15 @@ fn bounce_from_tap(rank: Int, below: Int, ticks: Int) -> F64? {
 test "a tap on the tip of a flag bounces the crow above it" {
   expect bounce_from_tap(1, 32, 12) is some(height) and height > 50.0
 }
+
+type Rank = Int where 0 <= it < 6
+
+test "a tap of any length, anywhere from a crow's neck to its flag, bounces it" (
+  rank: Rank,
+  length: u8,
+) {
+  for below in -68..55 by 8 {
+    height = bounce_from_tap(rank, below, Int(length).pow(2) / 500) else continue
+    expect height > 50.0
+  }
+}
