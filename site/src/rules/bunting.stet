@@ -9,7 +9,9 @@ const friction = 45.0
 const drag = 2.2
 const steps_per_tick = 3
 const deepest_pluck = 240.0
-const shallowest_pluck = 25.0
+
+// A tap on a flag draws the string down by up to this much.
+const shallowest_pluck = 55.0
 
 pub data Pluck { knot: Knot, dip: F64 }
 
