@@ -36,7 +36,7 @@ pub fn Perch.ride(edit self, dip: F64, speed: F64, is_clinging: Bool) {
   self = Perch { dip, speed }
 }
 
-// Throws it at least this high above where the string hangs at rest, unless it's in the air already.
+// Throws it at least this high above the resting string, unless it's in the air already.
 pub fn Perch.throw_to(edit self, height: F64) {
   if @toss is not none { return }
   @speed = -(2.0 * gravity * (height + max(@dip, 0.0))).sqrt()
