@@ -100,6 +100,20 @@ test "a mouse that's lifted beyond the field lets him go" {
   expect is_painted(tab, 645.0, 390.0)
 }
 
+test "a mouse that opens the browser's menu lets go of him, or of the bunting" {
+  set_time_limit(3m)
+  (from, to) = each(((645.0, 390.0), (1200.0, 450.0)), ((256.0, 275.0), (256.0, 440.0)))
+  tab = open_field()
+  press_at(tab, from.0, from.1)
+  drag_to(tab, to.0, to.1)
+  expect is_painted(tab, to.0, to.1)
+
+  // The menu takes the mouse, so the page never hears that the button was let go.
+  tab.fire_event(css("#cast"), "contextmenu")
+  wait(5s)
+  expect is_painted(tab, 645.0, 390.0) and not is_painted(tab, to.0, to.1)
+}
+
 test "time stands still while the tab is hidden, so no show is missed" {
   set_time_limit(3m)
   tab = open_field()
