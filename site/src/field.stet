@@ -32,6 +32,7 @@ pub view Field() {
     on.pointermove={play.move(event)}
     on.pointerup={play.lift(event)}
     on.pointercancel={play.lift(event)}
+    on.contextmenu={play.yield_to_menu(event)}
     on.mount={await animate(element)}
   ></canvas>
 }

@@ -82,6 +82,17 @@ pub fn lift(event: PointerEvent) {
   @game.lift(event.id)
 }
 
+// The browser's menu can swallow a mouse's release. A long touch asks for the menu too, but is
+// canceled if one really opens.
+pub fn yield_to_menu(event: PointerEvent) {
+  if not event.touch and not event.pen { lift_all() }
+}
+
+fn lift_all() {
+  catch_up()
+  @game.lift_all()
+}
+
 // A flick can be over before a frame has seen it. So before he's let go, he borrows the few ticks
 // that he needs from the next frame.
 fn catch_up() {
@@ -92,7 +103,6 @@ fn catch_up() {
 task release_on_blur {
   loop {
     await Window.wait_for(["blur"])
-    catch_up()
-    @game.lift_all()
+    lift_all()
   }
 }
