@@ -1,5 +1,5 @@
 import test_tabs { css, wait }
-import ./visitor { color_at, drag_to, is_painted, open_field, press_at }
+import ./visitor { color_at, drag_to, is_crow, is_painted, open_field, press_at }
 
 with test_tabs
 
@@ -98,6 +98,22 @@ test "a mouse that's lifted beyond the field lets him go" {
   tab.pointer_up()
   wait(5s)
   expect is_painted(tab, 645.0, 390.0)
+}
+
+test "a click plucks the bunting, and a right click doesn't" {
+  set_time_limit(3m)
+  is_right = each(false, true)
+  tab = open_field()
+  tab.point_at(css("#cast"), 544.0, 285.0)
+  if is_right {
+    tab.right_click(css("#cast"))
+  } else {
+    tab.pointer_down()
+    tab.pointer_up()
+  }
+
+  wait(600ms)
+  expect is_crow(tab, 544.0, 242.0) == is_right
 }
 
 test "a mouse that opens the browser's menu lets go of him, or of the bunting" {
