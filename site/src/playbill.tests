@@ -73,6 +73,19 @@ test "a spin from the keyboard earns one star, and a crowd of 21" {
   }
 }
 
+test "a keyboard can follow the hint to pull him straight up, or to shake him" {
+  set_time_limit(3m)
+  tab = open_field()
+  for (button, review) in [
+    ("Boing", "Longer, but no better."),
+    ("Shake", "Shaken. I was not stirred."),
+  ] {
+    tab.press_in(button, "enter")
+    wait(8s)
+    expect tab.has_text(role(:status), "One star. {review}")
+  }
+}
+
 test "a button that's pressed twice makes one fling" {
   set_time_limit(3m)
   tab = open_field()
