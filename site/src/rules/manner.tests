@@ -39,6 +39,10 @@ test "each stunt is taken for what it's called" (stunt: Stunt) {
   expect manner_of(fling_of(stunt)).name == stunt.name
 }
 
+test "every kind of fling has a stunt, so that a keyboard can make it" (manner: Manner) {
+  expect Stunt.all.any(stunt => manner_of(fling_of(stunt)) == manner)
+}
+
 test "a circle is a spin, whatever its size or direction, even off to one side" {
   (radius, speed) = (each(60.0, 300.0), each(-0.08, 0.08))
   circle = List.filled_by(100, tick => point(300.0, 0.0) + heading(F64(tick) * speed) * radius)
