@@ -20,6 +20,7 @@ main {
 
 .stage {
   position: relative;
+  grid-area: 1 / 1;
   overflow: hidden;
   container-type: size;
   user-select: none;

@@ -29,6 +29,11 @@ button {
 
 button:hover { background: #4b3a85 }
 
+/* The bar has no room for these, so they appear above it while a keyboard is in use. */
+.spare { grid-area: 1 / 1; place-self: end; z-index: 2; padding: 0.5rem 1rem }
+.spare button { flex: none; padding: 0 0.8rem }
+.spare:not(:focus-within, :has(+ footer :focus-visible)) { clip-path: inset(50%) }
+
 /* The title and the buttons give up some width, since the bar only holds three lines of hint. */
 @media (50rem <= width < 64rem) {
   footer { gap: 0 0.75rem; padding: 0 0.6rem }

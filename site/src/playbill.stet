@@ -7,13 +7,12 @@ import ./rules/stunt { Stunt }
 import ./sound
 
 pub view Playbill() {
+  <div class="buttons spare"><StuntButtons is_in_bar={false}/></div>
   <footer>
     <hgroup><h1>"The One Star Scarecrow"</h1><Rating/></hgroup>
     <Hint/>
     <div class="buttons">
-      for stunt in Stunt.all {
-        <button on.click={play.start_stunt(stunt)}>{stunt.label}</button>
-      }
+      <StuntButtons is_in_bar={true}/>
       <button on.click={play.pluck()}>"Pluck"</button>
       <button aria-label="Sound" aria-pressed={sound.is_on} on.click={sound.toggle()}>
         <Icon name={if sound.is_on { icons.volume_2 } else { icons.volume_x }}/>
@@ -23,6 +22,13 @@ pub view Playbill() {
       if gossip.review is some(review) { "One star. {review}" }
     </p>
   </footer>
+}
+
+view StuntButtons(is_in_bar: Bool) {
+  for stunt in Stunt.all {
+    if stunt.is_in_bar != is_in_bar { continue }
+    <button on.click={play.start_stunt(stunt)}>{stunt.label}</button>
+  }
 }
 
 view Rating() {

@@ -86,6 +86,20 @@ test "a keyboard can follow the hint to pull him straight up, or to shake him" {
   }
 }
 
+test "the spare buttons are out of a pointer's way until a keyboard is used" {
+  set_time_limit(3m)
+  tab = open_field()
+  spare = tab.bounding_box("Twitch")
+
+  // Each of these fails if something else is at that point.
+  tab.point_at(css("#cast"), spare.x + 20.0, spare.y + 20.0)
+  for label in ["Twitch", "Boing", "Shake", "Droop"] {
+    tab.press("tab")
+    expect tab.is_focused(label)
+    tab.point_at("Twitch", 20.0, 20.0)
+  }
+}
+
 test "a button that's pressed twice makes one fling" {
   set_time_limit(3m)
   tab = open_field()

@@ -121,6 +121,21 @@ test "the 12 pixels are counted from the pixel that was pressed, however the win
   expect game.festival.is_winding_up
 }
 
+test "each button's fling is of its own kind, even if he's still lashing from another" (
+  first: Stunt,
+  next: Stunt,
+  pause: u8,
+  size: (u8, u8),
+) {
+  var game = Game()
+  game.follow(:resize(size.0, size.1))
+  game.start_stunt(first)
+  game.run(first.ticks + 1 + Int(pause))
+  game.start_stunt(next)
+  game.run(10 * second)
+  expect game.festival.shows.last()?.rumor.manner.name == next.name
+}
+
 test "a button flings him even while a click is holding him" (stunt: Stunt) {
   var game = Game()
   game.follow(:press_him(1, :hat))
