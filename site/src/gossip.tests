@@ -47,6 +47,27 @@ test "a droop spreads one rumor, and a lash then spreads another over it" {
   expect tab.texts(css(".stale")) == ["Melted! Sobbing!", "HE IS SOUP NOW!"]
 }
 
+fn expect_bubbles_to_fit(tab: BrowserTab, width: Int, height: Int) {
+  tab.resize(width, height)
+  wait(200ms)
+  (boxes, words) = (tab.bounding_boxes(css(".gossip li")), tab.bounding_boxes(css(".gossip span")))
+  expect boxes.size == 6
+  for rank, box in boxes {
+    expect box.x >= 0.0 and box.y >= 0.0 and box.x + box.width <= F64(width)
+    expect words[rank].x + words[rank].width <= box.x + box.width
+    expect not boxes[..rank].any(other => other.overlaps(box))
+  }
+}
+
+test "the punch line is whole on a small phone, whichever way up it is" {
+  set_time_limit(3m)
+  tab = open_field()
+  tab.click("Lash")
+  wait(15s)
+  expect_bubbles_to_fit(tab, 568, 320)
+  expect_bubbles_to_fit(tab, 320, 568)
+}
+
 // How far the tip of one bubble's tail has moved across.
 fn tail_shift(tab: BrowserTab, rank: Int) -> F64? {
   style = try tab.attribute(css(".rank-{rank}"), "style")
