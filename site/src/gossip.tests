@@ -1,4 +1,5 @@
 import test_tabs { BrowserTab, TestColor, css, wait }
+import ./rules/stunt { Stunt }
 import ./visitor { color_at, drag_to, fling, is_painted, open_field, press_at }
 
 with test_tabs
@@ -66,6 +67,27 @@ test "the punch line is whole on a small phone, whichever way up it is" {
   wait(15s)
   expect_bubbles_to_fit(tab, 568, 320)
   expect_bubbles_to_fit(tab, 320, 568)
+}
+
+// Phones, with and without their browser's bars, and a tablet.
+const small_windows = [(375, 553), (375, 610), (412, 660), (320, 568), (667, 331), (768, 1024)]
+
+test "every rumor can be read whole, in each of the bubbles' layouts" {
+  set_time_limit(3m)
+  stunt = Stunt.all[each(0..Stunt.all.size)]
+  manner = Manner.from_name(stunt.name) else panic("each stunt is named for its kind")
+  tab = open_field()
+  for told in 0..3 {
+    script = script_for(manner, told)
+    if told > 0 and script == script_for(manner, 0) { break }
+
+    // A small window is quicker to paint.
+    tab.resize(320, 320)
+    tab.press_in(stunt.label, "enter")
+    wait(15s)
+    expect tab.texts(css(".gossip li")) == script.lines
+    for (width, height) in small_windows { expect_bubbles_to_fit(tab, width, height) }
+  }
 }
 
 // How far the tip of one bubble's tail has moved across.
