@@ -5,9 +5,11 @@
 }
 
 /* A bubble is placed by its tail, which is --tail of the way along its bottom edge. The tail's tip
-   follows a crow that has moved --aside and --lower. */
+   follows a crow that has moved --aside and --lower. One that's too tall for the --sky above that
+   place slides down. */
 .bubble {
   --tail: 50%;
+  --sky: 100cqh;
   --rise: 0px;
   --aside: 0px;
   --lower: 0px;
@@ -28,7 +30,7 @@
   color: var(--ink);
   font-size: max(10px, min(1.12cqw, 2.1cqh));
   line-height: 1.15;
-  translate: calc(-1 * var(--tail)) calc(-100% - var(--rise));
+  translate: calc(-1 * var(--tail)) max(-100% - var(--rise), 1px - var(--sky));
   transform-origin: var(--tail) 100%;
   transition: opacity 0.6s;
   animation: speak 0.3s cubic-bezier(0.3, 1.7, 0.6, 1);
@@ -84,21 +86,27 @@ svg {
   pointer-events: none;
 }
 
-/* An upright window has no room for six in a row, so every other bubble goes higher. */
-@container (aspect-ratio < 0.76) {
-  li.bubble { max-width: 27cqw; font-size: max(10px, 2.5cqw) }
+/* The punch line is the longest, and takes the room that's left on the right. */
+li.rank-5 { --tail: 38%; max-width: 19.5cqw }
+
+/* A narrow window has no room for six in a row, so every other bubble goes higher. */
+@container (aspect-ratio < 0.76) or ((width < 540px) and (aspect-ratio < 1.2)) {
+  li.bubble { max-width: 29.5cqw; font-size: max(10px, min(2.5cqw, 1.6cqh)) }
   svg { width: 2.3em; height: 2.3em }
-  .rank-1, .rank-3, .rank-5 { --rise: 5.2em }
-  .rank-0, .rank-2, .rank-4 { z-index: 1 }
-  .rank-0 { --tail: 43% }
-  .rank-5 { --tail: 57% }
+  li.rank-1, li.rank-3, li.rank-5 { --tail: 60%; --rise: 5.2em }
+  li.rank-0, li.rank-2, li.rank-4 { --tail: 40%; z-index: 1 }
   .gossip { isolation: isolate; position: absolute; inset: 0 }
 }
 
-/* In a small window that isn't upright, the words need all the room. */
-@container (aspect-ratio >= 0.76) and ((width < 760px) or (height < 460px)) {
+/* In a small window, the words need all the room. */
+@container (width < 350px) or (height < 460px)
+  or ((width < 760px) and ((aspect-ratio >= 0.76) or (height < 530px))) {
   svg { display: none }
-  li.bubble { padding: 0.25em 0.5em; text-align: center }
+  li.bubble { padding: 0.1em 0.3em; text-align: center }
+}
+
+@container (width < 350px) or (height < 260px) {
+  li.bubble { font-size: 9px }
 }
 
 @keyframes speak {

@@ -57,12 +57,14 @@ pub view Bubbles(stage: Stage, room: Room, shows_finished: Int) {
 view Bubble(remark: Remark, rank: Int, stage: Stage, room: Room, is_stale: Bool) {
   perch = stage.knot(perch_knots[rank], Room {})
   moved = (stage.knot(perch_knots[rank], room) - perch) * stage.zoom
+  sky = (perch.y - 128.0) * stage.zoom
 
   <li
     class="bubble rank-{rank}"
     class.stale={is_stale}
     style.left="{perch.x * stage.zoom}px"
-    style.top="{(perch.y - 128.0) * stage.zoom}px"
+    style.top="{sky}px"
+    style.--sky="{sky}px"
     style.--aside="{moved.x}px"
     style.--lower="{moved.y}px"
   >

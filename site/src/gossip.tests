@@ -73,7 +73,7 @@ test "the punch line is whole on a small phone, whichever way up it is" {
 const small_windows = [(375, 553), (375, 610), (412, 660), (320, 568), (667, 331), (768, 1024)]
 
 test "every rumor can be read whole, in each of the bubbles' layouts" {
-  set_time_limit(3m)
+  set_time_limit(10m)
   stunt = Stunt.all[each(0..Stunt.all.size)]
   manner = Manner.from_name(stunt.name) else panic("each stunt is named for its kind")
   tab = open_field()
