@@ -6,9 +6,10 @@ last twangs its neighbors into the sky. Three flings pack the field with critics
 
 - **Drag his hat or a sleeve,** and let go. The crows tell seven kinds of fling apart: a twitch, a
   droop, a boing, a lash, a wave, a shake and a spin. Each speech bubble has a sketch of that crow's
-  version.
+  version, unless the window is too small.
 - **Pull or tap the bunting** to bounce the crows, even while they perform.
 - **The buttons** do four ready-made flings and a pluck, work from a keyboard, and turn the sound off.
+  Buttons for the other three kinds appear above the bar while a keyboard is in use.
 
 It's written in Stet, whose pages are experimental. It has only been tried in Chromium.
 
@@ -16,6 +17,19 @@ It's written in Stet, whose pages are experimental. It has only been tried in Ch
     stet test           # the page's tests need Chromium
     stet prove
     stet release        # writes the site to site/dist
+
+## Questions for the owner
+
+The claims permit each of these, and each can lose some or all of a fling.
+
+- **Should every fling be reviewed?** Of those that are made while the critic is busy, it reviews
+  only the latest. A queue would keep them all, but the crows would fall ever further behind you.
+- **Should a second finger be able to pull him while another only rests on him?** The first to press
+  has him, so the second one's drag does nothing. He could go to whichever moves first.
+- **Should a click stop him while he lashes?** It does, so the crows copy the pause, and a long press
+  leaves them no lashing to copy. If he ignored it, he'd swing away from a hand that had caught him.
+- **Is three seconds of pull enough?** The crows leave out the start of a longer one. More would make
+  every crow's turn longer.
 
 ## The rules that it keeps
 
@@ -34,19 +48,22 @@ return, and some indexes and sums are checked at run time.
   there. The build works out, tile by tile, that they begin where the pattern has them.
 - Only tested: the springs have by then brought him to within a ninetieth of a tile, so that he
   doesn't snap. Each letter of the pattern becomes a tile. And the page does lift the pointer for an
-  interrupted touch, a release beyond the field, or a window that loses the focus.
+  interrupted touch, a release beyond the field, a mouse that opens the browser's menu, or a window
+  that loses the focus.
 
 **The first crow performs your exact fling.**
 
 - Proved: a recording has the pose that each tick left him in, in order. It has the last three
   seconds of the pull, with any pause of the grabbed part cut to a fifth of a second, and then a
-  second and a half of lashing unless he's pulled again. A finished recording goes to the critic
-  unless that pull stayed under 12 units from home, where a tile is 9.
+  second and a half of lashing unless he's pulled again. Once it has three seconds, a hand that only
+  trembles, within 11 units, replaces the newest pose and pushes out no more of the pull. A finished
+  recording goes to the critic unless the pull in it stayed under 12 units from home. A tile is 9.
 - Proved: a show is made of that very recording, and isn't altered or dropped until the last crow has
   finished. The first crow strikes every pose of it, in order and one to a tick, and is on the
   bunting for its whole turn.
 - Only tested: that a pose is his hat, sleeves and chest, each to the nearest unit, that the critic
-  always gets back down for a fling that's waiting, and that a crow's puppet follows its pose.
+  always gets back down for a fling that's waiting, and that a crow's puppet follows its pose. So is
+  that a flick takes him at least four fifths of the way, even if it falls between two frames.
 
 **Each impression recognizably comes from the one before.**
 
@@ -55,8 +72,8 @@ return, and some indexes and sums are checked at run time.
   Each goes further, unless it had hardly moved, and never more than twice as far, measured along its
   longer axis.
 - Proved: each crow gets its whole turn, and never two at once, however the shows overlap.
-- Only tested: for the four ready-made flings, the last impression is still like its own fling and
-  unlike the other three, and each bubble's sketch is its own crow's version. Each face is ruder than
+- Only tested: for the seven ready-made flings, the last impression is still like its own fling and
+  unlike the other six, and each bubble's sketch is its own crow's version. Each face is ruder than
   the last. Flings are sorted into the right kinds, and no two kinds share a remark.
 
 **On the screen too, each crow goes further than the one before, with its face in view.**
@@ -80,16 +97,18 @@ The speech bubbles stay where they are, and their tails follow.
 
 - Proved: its press, a slip of under 12 pixels and its lift don't begin, end or displace any fling,
   or jog a button's. At 12 pixels it does begin one.
+- Proved: a fling button works unless a hand or another button is really pulling him.
 - Proved: from one pull until the next, holding him still doesn't change which flings are reviewed,
   when, or how long they are.
 - Only tested: that a whole run of flings, by hand or by the buttons, gets the same reviews with
-  clicks as without.
+  clicks as without, and that the 12 pixels still count from the same place after a resize.
 - A click does stop him. So the crows copy the pause that it puts in his lashing, the next pull finds
-  him somewhere else, and a fling button does nothing while he's held.
+  him somewhere else, and another finger can't take him while he's held.
 
 **The crowd** is proved never to outgrow the field's 100 seats. That it fills them is only tested, and
 so are the single star, the last crow's twang, the plucking, the pointers and buttons, and that
-every hint and button fits in the bar of a window that's 320 pixels wide or more.
+every hint and button fits in the bar of a window that's 320 pixels wide or more. Every rumor is
+tested to be whole in six small windows. In a smaller one, such as 320 by 480, bubbles can touch.
 The notes of the sound are tested for range, but nobody has listened to them.
 
 ## Choices that the brief left open
@@ -99,10 +118,11 @@ The notes of the sound are tested for range, but nobody has listened to them.
 - A press is a click until its pointer has moved 12 pixels across or up or down. A click holds him
   still while it lasts, but it takes a real pull to interrupt one of the buttons' flings, or to
   bring the critic down.
-- Several rumors can be on the bunting at once. Of the flings that are made while the critic is busy,
-  it reviews only the latest.
-- One pointer can hold the scarecrow while another holds the bunting. An interrupted touch, or
-  switching to another window, lets go.
+- Several rumors can be on the bunting at once.
+- The twang throws the last crow's two neighbors even while you hold the bunting, unless they're in
+  the air already.
+- One pointer can hold the scarecrow while another holds the bunting. An interrupted touch, a right
+  click, or switching to another window, lets go.
 - If the device asks for less motion, the glitter and the scenery keep still, and there are no sparks
   or fireworks. The scarecrow and the crows still move.
 - Time stands still while the tab is hidden.
@@ -118,4 +138,4 @@ events, and field.stet, gossip.stet and playbill.stet are the views.
 
 The page uses Stet's look and icons. It leaves out extra/gestures, which is for panning and zooming,
 toasts and tooltips, since the speech bubbles stay up and sit behind the performers, and shortcuts,
-since the keyboard already reaches all six buttons.
+since the keyboard already reaches all nine buttons.
