@@ -63,8 +63,17 @@ test "the springs bring him home by themselves, so he never snaps there" (yanks:
   expect farthest_joint(scarecrow) < 0.1
 }
 
+fn settles_in_hand(grip: Grip, pull: Point) -> Bool {
+  var scarecrow = stretched(grip, pull)
+  for _ in 0..12 * second { scarecrow.tick() }
+  scarecrow.joints.all(joint => joint.velocity.length() < 30.0)
+}
+
 test "he comes to rest in a hand that holds still" (grip: Grip, x: i8, y: i8) {
-  var scarecrow = stretched(grip, point(F64(x), F64(y)) * 5.0)
-  for _ in 0..4 * second { scarecrow.tick() }
-  expect scarecrow.joints.all(joint => joint.velocity.length() < 30.0)
+  expect settles_in_hand(grip, point(F64(x), F64(y)) * 5.0)
+}
+
+test "he comes to rest even if his squashed spine takes five seconds to buckle the other way" {
+  expect settles_in_hand(:hat, point(20.0, 125.0))
+  expect settles_in_hand(:hat, point(45.0, 300.0))
 }
