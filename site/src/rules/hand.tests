@@ -30,19 +30,27 @@ test "a stretched sleeve can be caught by its very end" {
   expect Hand.grasping(scarecrow, end)?.grip == :left_sleeve
 }
 
-test "however he's stretched, a press on any tile of his hat or his forearms catches him" (
-  grip: Grip,
-  x: i8,
-  y: i8,
-  lashing: u8,
-) {
-  var scarecrow = stretched(grip, point(F64(x), F64(y)) * 10.0)
+fn expect_every_tile_to_catch(grip: Grip, pull: Point, lashing: Int) {
+  var scarecrow = stretched(grip, pull)
   scarecrow.let_go()
-  for _ in 0..lashing / 4 { scarecrow.tick() }
+  for _ in 0..lashing { scarecrow.tick() }
 
   for row in rows {
     if row.down > 12.0 or not Grip.all.any(handle => handle.limb == row.limb) { continue }
     section = section_at(scarecrow, row.limb, row.down)
     expect row.tiles.all(tile => Hand.grasping(scarecrow, section.place(tile).center) is not none)
   }
+}
+
+test "however he's stretched, a press on any tile of his hat or his forearms catches him" (
+  grip: Grip,
+  x: i8,
+  y: i8,
+  lashing: u8,
+) {
+  expect_every_tile_to_catch(grip, point(F64(x), F64(y)) * 10.0, lashing / 4)
+}
+
+test "his brim can be caught while it's squashed, and bulges" {
+  expect_every_tile_to_catch(:right_sleeve, point(0.0, -970.0), 37)
 }
