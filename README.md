@@ -18,18 +18,35 @@ It's written in Stet, whose pages are experimental. It has only been tried in Ch
     stet prove
     stet release        # writes the site to site/dist
 
-## Questions for the owner
+## Which flings the crows see
 
-The claims permit each of these, and each can lose some or all of a fling.
+Each of these rules can lose some or all of a fling.
 
-- **Should every fling be reviewed?** Of those that are made while the critic is busy, it reviews
-  only the latest. A queue would keep them all, but the crows would fall ever further behind you.
-- **Should a second finger be able to pull him while another only rests on him?** The first to press
-  has him, so the second one's drag does nothing. He could go to whichever moves first.
-- **Should a click stop him while he lashes?** It does, so the crows copy the pause, and a long press
-  leaves them no lashing to copy. If he ignored it, he'd swing away from a hand that had caught him.
-- **Is three seconds of pull enough?** The crows leave out the start of a longer one. More would make
-  every crow's turn longer.
+- **The busy critic reviews only the latest fling** of those that are made meanwhile.
+- **The first finger has him.** While it rests on him, another's drag does nothing.
+- **A click stops his lashing.** The crows copy the pause, and a long press leaves them no lashing.
+- **Three seconds of pull are kept.** The crows leave out the start of a longer one.
+
+## The scrapbook
+
+- **The book** has a place for each of the seventeen rumors, grouped by kind, and says how to make
+  each kind. An empty place gives away no words. Opening it lets go of whatever a pointer holds, and
+  time stands still until it's closed.
+- **A cutting** is pasted in when the last crow says its punch line. It has the review, the six
+  remarks and their sketches, and keeps the first fling that earned it.
+- **A new fling** gets the first rumor of its kind that's neither in the book nor on its way. If
+  there's none, it gets the one after that kind's latest in this visit, so they take turns. After
+  four reviews, the hint suggests a kind with an empty place, while there is one.
+- **An encore** is a cutting's rumor again, fitted to the present window. It earns no star, crowd or
+  cutting, and doesn't change which rumor comes next. It waits until the critic is free and no fling
+  is being made or is waiting. Only the latest waiting encore is kept, and the bar says that it's
+  coming. Once it has begun, new flings wait for the critic as usual.
+- **The book is saved** in the browser, though the crowd and the rating aren't. Tabs share it. A
+  damaged cutting is left out, and can be earned again. If the browser won't save, the book works
+  for this visit and says so.
+- **Start afresh** asks first, and then empties the book and drops a waiting encore.
+- **His Lifetime Achievement Award** is one star, which he wears whenever the book is full. The crows
+  hold a ceremony after the finale of the rumor that filled it.
 
 ## The rules that it keeps
 
@@ -126,7 +143,8 @@ The notes of the sound are tested for range, but nobody has listened to them.
 - If the device asks for less motion, the glitter and the scenery keep still, and there are no sparks
   or fireworks. The scarecrow and the crows still move.
 - Time stands still while the tab is hidden.
-- Nothing is saved, so a reload restores his reputation.
+- Neither he at rest nor the pumpkin covers a placard, and a bubble's tail stays thick enough to
+  follow however far its crow goes.
 
 ## The code
 
