@@ -4,6 +4,7 @@ import math { pi }
 import ../rules/chance { jitter, pick }
 import ../rules/crowd { Crowd }
 import ../rules/festival { Festival }
+import ../rules/placards { Placard, placards_on, slogans, stick_for, widest_sway }
 import ../rules/plane { origin, point }
 import ../rules/seating { Seat, seats_on }
 import ../rules/stage { Stage }
@@ -18,15 +19,9 @@ import ./sprite { Sprite }
 
 const hats: List<Hat> = [:bare, :bare, :beret, :top_hat, :party_hat, :boater]
 
-const slogans: List<Text> = [
-  "BOO", "MEH", "REFUND", "YAWN", "CAWFUL", "NOT SCARED", "CORNY", "LAST STRAW",
-]
-
-// The early guests sit the furthest apart, so they bring the signs.
-const first_sign_holder = 3
-
 pub type Audience {
   seats: List<Seat>,
+  placards: Map<Int, Placard>,
   trunk: Sprite,
   heads: List<Sprite>,
   star_card: Sprite,
@@ -36,8 +31,10 @@ pub type Audience {
 const standing = Puppet { face: Face { side: 1.0, gaze: point(0.8, 0.0) } }
 
 pub fn Audience.new(stage: Stage, density: F64) -> Audience {
+  seats = seats_on(stage)
   Audience {
-    seats: seats_on(stage),
+    seats,
+    placards: placards_on(stage, seats),
     trunk: trunk_sprite(density),
     heads: hats.map(hat => head_sprite(Face { ..standing.face, hat }, density)),
     star_card: Sprite(point(-28.0, -112.0), point(56.0, 116.0), density, props.paint_star_card),
@@ -63,8 +60,8 @@ pub fn Audience.paint(self, pen: Pen, stage: Stage, festival: Festival) {
     flight_left = festival.crowd.flight_left(seat.guest, festival.now)
     if flight_left > 1.0 { continue }
 
-    // Each guest faces the middle, and glides in from beyond the nearer edge.
-    side = if seat.feet.x < stage.foot().x { 1.0 } else { -1.0 }
+    // Each guest glides in from beyond the nearer edge.
+    side = seat.side(stage)
     glide = point(-side * (stage.width / 2.0 + 90.0), -380.0 * (flight_left * pi / 2.0).sin())
     feet = seat.feet + point(glide.x * flight_left.powi(2), glide.y)
 
@@ -103,13 +100,12 @@ fn Audience.paint_guest(self, pen: Pen, guest: Int, puppet: Puppet) {
   @heads[pick(@heads.size, guest, 1)].stamp(pen, point(puppet.neck.tip.x * side, puppet.neck.tip.y))
 }
 
-// A few guests have brought signs. Half of the rest second each star that the critic awards.
+// A sign is always up, and a star seconds each one that the critic awards.
 fn Audience.paint_placard(self, pen: Pen, guest: Int, holder: Face, since_award: Int) {
-  (grip, sway) = (point(holder.side * 24.0, -38.0), (holder.time * 2.2).sin() * 0.12)
+  (grip, sway) = (stick_for(holder.side), (holder.time * 2.2).sin() * widest_sway)
   raised = min(1.0, 6.0 * in_seconds(min(since_award, 3 * second - since_award)))
-  if @signs.get(guest - first_sign_holder) is some(sign) {
-    placed(pen, grip, sway, 1.0, () => sign.stamp(pen, origin))
-  } else if guest % 2 == 0 and raised > 0.0 {
-    placed(pen, grip, sway, raised, () => @star_card.stamp(pen, origin))
+  match @placards.get(guest) else return {
+    :sign(slogan) => placed(pen, grip, sway, 1.0, () => @signs[slogan].stamp(pen, origin))
+    :star => if raised > 0.0 { placed(pen, grip, sway, raised, () => @star_card.stamp(pen, origin)) }
   }
 }

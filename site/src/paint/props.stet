@@ -1,6 +1,7 @@
 // The things that critics sit on and hold up.
 import browser
 import ../rules/chance { jitter }
+import ../rules/placards { Card, card_depth, card_for, star_card }
 import ../rules/plane { Point, point }
 import ./pen {
   Color, Pen, cream, cutout, gold, hsl, ink, line, outline, oval, polygon, shadow, star,
@@ -8,7 +9,7 @@ import ./pen {
 
 // One star out of five.
 pub fn paint_scorecard(pen: Pen) {
-  paint_placard(pen, 80, 100)
+  paint_placard(pen, Card { half_width: 80, height: 100 })
   paint_gold_star(pen, point(-55.0, -74.0), 19.0)
   for place in 0..4 {
     star(pen, point(-20.0 + 27.0 * F64(place), -74.0), 5, 12.0, 0.48, cream)
@@ -17,7 +18,7 @@ pub fn paint_scorecard(pen: Pen) {
 }
 
 pub fn paint_star_card(pen: Pen) {
-  paint_placard(pen, 24, 108)
+  paint_placard(pen, star_card)
   paint_gold_star(pen, point(0.0, -82.0), 19.0)
 }
 
@@ -27,17 +28,18 @@ pub fn paint_gold_star(pen: Pen, center: Point, radius: F64) {
 }
 
 pub fn paint_sign(pen: Pen, slogan: Str) {
-  half_width = min(86, 16 + 9 * slogan.size)
-  paint_placard(pen, half_width, 122)
+  card = card_for(slogan)
+  paint_placard(pen, card)
   pen.font = "bold 26px Georgia, serif"
   pen.text_align = :center
   pen.fill_style = "#c2213f"
-  pen.fill_text(slogan, 0, -89, max_width: 2 * half_width - 14)
+  pen.fill_text(slogan, 0, -89, max_width: 2 * card.half_width - 14)
 }
 
 // A blank card on a stick, with the origin at the bottom of the stick.
-fn paint_placard(pen: Pen, half_width: Int, height: Int) {
-  (left, right, top, bottom) = (-half_width, half_width, -height, 48 - height)
+fn paint_placard(pen: Pen, card: Card) {
+  Card { half_width, height } = card
+  (left, right, top, bottom) = (-half_width, half_width, -height, card_depth - height)
   line(pen, [point(0.0, 0.0), point(0.0, F64(bottom))], 5.0, "#7a3410")
   cutout(pen, [(left, top), (right, top), (right, bottom), (left, bottom)], cream)
   outline(pen, 3.0, ink)
