@@ -4,16 +4,12 @@
   list-style: none;
 }
 
-/* A bubble is placed by its tail, which is --tail of the way along its bottom edge. The tail's tip
-   follows a crow that has moved --aside and --lower. One that's too tall for the --sky above that
-   place slides down. */
+/* A bubble is placed by its tail, which is --tail of the way along its bottom edge. One that's too
+   tall for the --sky above that place slides down. */
 .bubble {
   --tail: 50%;
   --sky: 100cqh;
   --rise: 0px;
-  --aside: 0px;
-  --lower: 0px;
-  --length: calc(var(--rise) + var(--lower) + 13px);
   --paper: var(--cream);
 
   position: absolute;
@@ -36,29 +32,33 @@
   animation: speak 0.3s cubic-bezier(0.3, 1.7, 0.6, 1);
 }
 
-.bubble::before,
-.bubble::after {
+/* A bubble that has had to --rise comes back down to its tail by a stem. */
+.bubble::before {
   content: "";
   position: absolute;
   top: 100%;
-  left: var(--tail);
+  left: calc(var(--tail) - 8px);
+  box-sizing: border-box;
   width: 16px;
-  height: var(--length);
-  translate: -50% 0;
-  transform: skewX(atan2(var(--aside), var(--length)));
-  transform-origin: top;
-  background: var(--ink);
-  clip-path: polygon(0 0, 100% 0, 50% 100%);
-}
-
-.bubble::after {
-  top: calc(100% - 1px);
-  width: 12px;
-  height: calc(var(--length) * 0.8);
+  height: calc(var(--rise) + 1px);
+  border-inline: 2px solid var(--ink);
   background: var(--paper);
 }
 
-svg {
+.tail {
+  position: absolute;
+  top: calc(100% + var(--rise));
+  left: var(--tail);
+  width: 1px;
+  height: 1px;
+  overflow: visible;
+  fill: var(--paper);
+  stroke: var(--ink);
+  stroke-width: 2;
+  stroke-linejoin: round;
+}
+
+.sketch {
   flex: none;
   width: 3.5em;
   height: 3.5em;
@@ -72,7 +72,7 @@ svg {
 .rank-3 { --paper: #ffe19e }
 .rank-4 { --paper: #ffd066; font-weight: bold }
 .rank-5 { --paper: #c2213f; color: white; font-weight: bold }
-.rank-5 svg { stroke: #ffe19e }
+.rank-5 .sketch { stroke: #ffe19e }
 .stale { opacity: 0.55 }
 
 .review {
@@ -92,7 +92,7 @@ li.rank-5 { --tail: 38%; max-width: 19.5cqw }
 /* A narrow window has no room for six in a row, so every other bubble goes higher. */
 @container (aspect-ratio < 0.76) or ((width < 540px) and (aspect-ratio < 1.2)) {
   li.bubble { max-width: 29.5cqw; font-size: max(10px, min(2.5cqw, 1.6cqh)) }
-  svg { width: 2.3em; height: 2.3em }
+  .sketch { width: 2.3em; height: 2.3em }
   li.rank-1, li.rank-3, li.rank-5 { --tail: 60%; --rise: 5.2em }
   li.rank-0, li.rank-2, li.rank-4 { --tail: 40%; z-index: 1 }
   .gossip { isolation: isolate; position: absolute; inset: 0 }
@@ -101,7 +101,7 @@ li.rank-5 { --tail: 38%; max-width: 19.5cqw }
 /* In a small window, the words need all the room. */
 @container (width < 350px) or (height < 460px)
   or ((width < 760px) and ((aspect-ratio >= 0.76) or (height < 530px))) {
-  svg { display: none }
+  .sketch { display: none }
   li.bubble { padding: 0.1em 0.3em; text-align: center }
 }
 

@@ -4,9 +4,11 @@ import ./rules/doodle { doodle_of }
 import ./rules/festival { Festival }
 import ./rules/manner { Manner }
 import ./rules/perch { perch_knots }
+import ./rules/plane { Point, origin }
 import ./rules/rumor { cast_size }
 import ./rules/show { Show }
 import ./rules/stage { Room, Stage }
+import ./rules/tail { tail_outline }
 import ./rules/verdicts { Script, script_for }
 
 // `doodle` is the points of an SVG polyline.
@@ -31,8 +33,11 @@ pub fn overhear(cue: Cue, festival: Festival) {
 // Each crow takes the story from the one before, which is still in the middle of telling it.
 fn pass_on(show: Show, rank: Int) {
   script = (if rank == 0 { @newest_script } else { @remarks[rank - 1]?.script }) else return
-  points = doodle_of(show.rumor, rank).map(at => "{at.x.round_to(1)},{at.y.round_to(1)}")
-  @remarks[rank] = Remark { show: show.number, script, doodle: points.join(" ") }
+  @remarks[rank] = Remark { show: show.number, script, doodle: in_svg(doodle_of(show.rumor, rank)) }
+}
+
+fn in_svg(points: [Point]) -> Text {
+  points.map(at => "{at.x.round_to(1)},{at.y.round_to(1)}").join(" ")
 }
 
 // A remark fades once its show is over, if a newer rumor has begun.
@@ -65,12 +70,15 @@ view Bubble(remark: Remark, rank: Int, stage: Stage, room: Room, is_stale: Bool)
     style.left="{perch.x * stage.zoom}px"
     style.top="{sky}px"
     style.--sky="{sky}px"
-    style.--aside="{moved.x}px"
-    style.--lower="{moved.y}px"
   >
-    <svg viewBox="-56 -56 112 112" aria-hidden="true"><polyline points={remark.doodle}/></svg>
+    <svg class="sketch" viewBox="-56 -56 112 112" aria-hidden="true"><polyline points={remark.doodle}/></svg>
     <span>{remark.script.lines[rank]}</span>
+    <Tail moved={moved} zoom={stage.zoom}/>
   </li>
+}
+
+view Tail(moved: Point, zoom: F64) {
+  <svg class="tail" aria-hidden="true"><path d="M{in_svg(tail_outline(moved, zoom))}"/></svg>
 }
 
 // This goes above the critic's scorecard.
@@ -81,5 +89,6 @@ pub view Review(stage: Stage) {
     style.top="{(stage.pumpkin().y - 205.0) * stage.zoom}px"
   >
     {@review else ""}
+    <Tail moved={origin} zoom={stage.zoom}/>
   </p>
 }

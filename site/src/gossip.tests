@@ -90,12 +90,6 @@ test "every rumor can be read whole, in each of the bubbles' layouts" {
   }
 }
 
-// How far the tip of one bubble's tail has moved across.
-fn tail_shift(tab: BrowserTab, rank: Int) -> F64? {
-  style = try tab.attribute(css(".rank-{rank}"), "style")
-  (try style.cut_text("--aside: ").1).cut_text("px").0.to_float()
-}
-
 test "a bubble's tail follows its crow along the bunting, and back" {
   set_time_limit(3m)
   tab = open_field()
@@ -103,9 +97,10 @@ test "a bubble's tail follows its crow along the bunting, and back" {
   wait(13s)
 
   // The fifth crow has gone from 928 to about 690.
-  expect tail_shift(tab, 4) is some(shift) and -250.0 < shift < -230.0
+  expect 678.0 < tab.bounding_box(css(".rank-4 .tail path")).x < 698.0
   wait(7s)
-  expect tail_shift(tab, 4) == 0.0
+  tail = tab.bounding_box(css(".rank-4 .tail path"))
+  expect (tail.x + tail.width / 2.0 - 928.0).abs() < 0.5
 }
 
 // Any wait runs a frame, so this has none between the press and the lift.
