@@ -2,38 +2,25 @@
 import ./rules/cue { Cue }
 import ./rules/doodle { doodle_of }
 import ./rules/festival { Festival }
-import ./rules/manner { Manner }
 import ./rules/perch { perch_knots }
 import ./rules/plane { Point, origin }
 import ./rules/rumor { cast_size }
-import ./rules/show { Show }
 import ./rules/stage { Room, Stage }
 import ./rules/tail { tail_outline }
-import ./rules/verdicts { Script, script_for }
 
 // `doodle` is the points of an SVG polyline.
-data Remark { show: Int, script: Script, doodle: Text }
+data Remark { show: Int, line: Text, doodle: Text }
 
-var times_told = Map<Manner, Int>()
-var newest_script: Script? = none
+pub var review: Text? = none
 var remarks: List<Remark?> = List.filled(cast_size, none)
-
-pub live review: Text? = @newest_script?.review
 
 pub fn overhear(cue: Cue, festival: Festival) {
   if cue is :star_awarded and festival.shows.last() is some(show) {
-    edit told = @times_told.get_or_insert(show.rumor.manner, 0)
-    @newest_script = script_for(show.rumor.manner, told)
-    told += 1
+    @review = show.tale.script().review
   } else if cue is :turn_began(rank) and festival.show_of(rank) is some(show) {
-    pass_on(show, rank)
+    doodle = in_svg(doodle_of(show.rumor, rank))
+    @remarks[rank] = Remark { show: show.number, line: show.tale.script().lines[rank], doodle }
   }
-}
-
-// Each crow takes the story from the one before, which is still in the middle of telling it.
-fn pass_on(show: Show, rank: Int) {
-  script = (if rank == 0 { @newest_script } else { @remarks[rank - 1]?.script }) else return
-  @remarks[rank] = Remark { show: show.number, script, doodle: in_svg(doodle_of(show.rumor, rank)) }
 }
 
 fn in_svg(points: [Point]) -> Text {
@@ -71,8 +58,10 @@ view Bubble(remark: Remark, rank: Int, stage: Stage, room: Room, is_stale: Bool)
     style.top="{sky}px"
     style.--sky="{sky}px"
   >
-    <svg class="sketch" viewBox="-56 -56 112 112" aria-hidden="true"><polyline points={remark.doodle}/></svg>
-    <span>{remark.script.lines[rank]}</span>
+    <svg class="sketch" viewBox="-56 -56 112 112" aria-hidden="true">
+      <polyline points={remark.doodle}/>
+    </svg>
+    <span>{remark.line}</span>
     <Tail moved={moved} zoom={stage.zoom}/>
   </li>
 }

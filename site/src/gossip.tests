@@ -1,5 +1,7 @@
 import test_tabs { BrowserTab, TestColor, css, wait }
+import ./rules/manner { Manner }
 import ./rules/stunt { Stunt }
+import ./rules/verdicts { tales_of }
 import ./visitor { color_at, drag_to, fling, is_painted, open_field, press_at }
 
 with test_tabs
@@ -77,15 +79,12 @@ test "every rumor can be read whole, in each of the bubbles' layouts" {
   stunt = Stunt.all[each(0..Stunt.all.size)]
   manner = Manner.from_name(stunt.name) else panic("each stunt is named for its kind")
   tab = open_field()
-  for told in 0..3 {
-    script = script_for(manner, told)
-    if told > 0 and script == script_for(manner, 0) { break }
-
+  for tale in tales_of(manner) {
     // A small window is quicker to paint.
     tab.resize(320, 320)
     tab.press_in(stunt.label, "enter")
     wait(15s)
-    expect tab.texts(css(".gossip li")) == script.lines
+    expect tab.texts(css(".gossip li")) == tale.script().lines
     for (width, height) in small_windows { expect_bubbles_to_fit(tab, width, height) }
   }
 }

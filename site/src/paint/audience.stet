@@ -106,6 +106,8 @@ fn Audience.paint_placard(self, pen: Pen, guest: Int, holder: Face, since_award:
   raised = min(1.0, 6.0 * in_seconds(min(since_award, 3 * second - since_award)))
   match @placards.get(guest) else return {
     :sign(slogan) => placed(pen, grip, sway, 1.0, () => @signs[slogan].stamp(pen, origin))
-    :star => if raised > 0.0 { placed(pen, grip, sway, raised, () => @star_card.stamp(pen, origin)) }
+    :star => if raised > 0.0 {
+      placed(pen, grip, sway, raised, () => @star_card.stamp(pen, origin))
+    }
   }
 }

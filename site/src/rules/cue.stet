@@ -1,4 +1,5 @@
 // Something that has just happened at the festival, for the page to show or to sound.
+import ./verdicts { Tale }
 
 // A strength is from 0 to 1.
 pub type Cue =
@@ -6,6 +7,7 @@ pub type Cue =
   | clacked(joint: Int)
   | star_awarded
   | turn_began(rank: Int)
+  | pasted(Tale)
   | twanged
   | plucked(strength: F64)
   | tossed(rank: Int)

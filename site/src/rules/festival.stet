@@ -4,16 +4,19 @@ import ./critic { Critic, prelude_ticks }
 import ./crowd { Crowd }
 import ./cue { Cue }
 import ./fling { Fling, Recording, adds_to_lashing, adds_to_pull, pose_of }
+import ./manner { Manner }
 import ./mosaic { parted_joints }
 import ./perch { Perch, perch_knots }
 import ./plane { Point }
 import ./rumor { Rumor, cast_size }
 import ./scarecrow { Scarecrow }
+import ./scrapbook { Cutting, Scrapbook }
 import ./show { Performance, Show, last_rank }
 import ./skeleton { Grip }
 import ./stage { Room, Stage }
 import ./staging { Staging }
 import ./ticks { second }
+import ./verdicts { Tale }
 
 part proofs/clicks
 
@@ -36,6 +39,9 @@ pub type Festival {
 
   // Several rumors can be on their way along the bunting at once. The oldest is first.
   pub readonly shows: List<Show> = [],
+
+  pub readonly book: Scrapbook = Scrapbook(),
+  latest_tales: Map<Manner, Tale> = Map(),
 
   // A fling is recorded, and then waits for the critic, who only remembers the latest.
   recording: Recording? = none,
@@ -135,6 +141,7 @@ pub fn Festival.take_cues(edit self) -> List<Cue> { replace(edit @cues, []) }
 pub fn Festival.tick(edit self) {
   claim @now == old @now + 1 and @is_winding_up == old @is_winding_up
   claim moves_the_flings_on(old self, self)
+  claim pastes_the_punch_lines(old self, self)
   claim (@scarecrow.hold is none) == (old @scarecrow.hold is none)
   claim if @scarecrow.hold is none {
     @scarecrow.wobble_left == max(0, old @scarecrow.wobble_left - 1)
@@ -144,6 +151,7 @@ pub fn Festival.tick(edit self) {
   @record()
   @perform()
   @spread_news()
+  @paste_cuttings()
   @shake_bunting()
   @critic.tick(@is_critic_wanted())
   @now += 1
@@ -186,10 +194,25 @@ fn Festival.review(edit self) {
   @critic = Critic { duty: :judging }
   rumor = Rumor(fling)
   staging = Staging.fitting(rumor, @stage)
-  @shows.push(Show { number: @reviews, rumor, start: @now + prelude_ticks, staging })
+  tale = @book.next_tale(rumor.manner, @tales_on_their_way(), @latest_tales.get(rumor.manner))
+  @latest_tales[rumor.manner] = tale
+  @shows.push(Show { number: @reviews, tale, rumor, start: @now + prelude_ticks, staging })
   @reviews += 1
   @last_award = @now
   @cues.push(:star_awarded)
+}
+
+fn Festival.tales_on_their_way(self) -> List<Tale> {
+  @shows.filter_map(show => if @now <= show.punch_line() { show.tale } else { none })
+}
+
+fn Festival.paste_cuttings(edit self) {
+  for show in @shows {
+    if @now != show.punch_line() { continue }
+    if @book.paste(Cutting { tale: show.tale, fling: show.rumor.fling }) {
+      @cues.push(:pasted(show.tale))
+    }
+  }
 }
 
 fn Festival.perform(edit self) {
@@ -358,4 +381,22 @@ spec fn moves_the_critic(before: Festival, after: Festival) -> Bool {
   } else {
     after.critic == moved and after.reviews == before.reviews
   }
+}
+
+// No cutting is changed or lost. An empty place is filled just when the last crow says its punch
+// line, and with the fling that it's performing.
+spec fn pastes_the_punch_lines(before: Festival, after: Festival) -> Bool {
+  every tale: Tale {
+    if before.book.has(tale) {
+      after.book.fling_of(tale) == before.book.fling_of(tale)
+    } else if after.book.fling_of(tale) is some(fling) {
+      any show in before.shows { earns(show, tale, before.now) and show.rumor.fling == fling }
+    } else {
+      every show in before.shows { not earns(show, tale, before.now) }
+    }
+  }
+}
+
+spec fn earns(show: Show, tale: Tale, now: Int) -> Bool {
+  show.tale == tale and now == show.start + 5 * (7 * second / 4)
 }

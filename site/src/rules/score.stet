@@ -24,6 +24,7 @@ pub fn notes_for(cue: Cue, festival: Festival) -> List<Note> {
     :clacked(joint) => [clack(festival.now + joint * 31)]
     :star_awarded => [Note { timbre: :pure, pitches: [1568.0, 1568.0], seconds: 1.2, volume: 0.15 }]
     :turn_began(rank) => if festival.show_of(rank) is some(show) { [song(show, rank)] } else { [] }
+    :pasted(_) => []
     :twanged => [boing(70.0, 1.4, 0.4)] + laughter(festival.crowd.seated(festival.now) / 6)
     :plucked(strength) => [boing(80.0 + 40.0 * strength, 0.8, 0.2 + 0.15 * strength)]
     :tossed(rank) => [caw(620.0 + 70.0 * F64(rank))]

@@ -8,7 +8,9 @@ import ./stage { Stage }
 pub data Seat { guest: Int, feet: Point, scale: F64 }
 
 // Each guest faces the middle. This is 1 if that's to its right, and otherwise -1.
-pub fn Seat.side(self, stage: Stage) -> F64 { if @feet.x < stage.foot().x { 1.0 } else { -1.0 } }
+pub fn Seat.side(self, stage: Stage) -> F64 {
+  if @feet.x < stage.foot().x { 1.0 } else { -1.0 }
+}
 
 // These are in order from back to front.
 pub fn seats_on(stage: Stage) -> List<Seat> {

@@ -6,6 +6,7 @@ import ./rumor { Rumor, cast_size }
 import ./stage { Room }
 import ./staging { Staging }
 import ./ticks { second }
+import ./verdicts { Tale }
 
 // Each crow starts this long after the one before, so it only ever copies what it has seen.
 const handover_ticks = 7 * second / 4
@@ -16,7 +17,7 @@ const easing_ticks = second / 5
 pub const last_rank = cast_size - 1
 
 // Shows are numbered from 0, and `start` is the tick at which the first crow begins.
-pub data Show { number: Int, rumor: Rumor, start: Int, staging: Staging = Staging {} }
+pub data Show { number: Int, tale: Tale, rumor: Rumor, start: Int, staging: Staging = Staging {} }
 
 // `frame` is the pose's place in the impression, and `strength` is 1 except while easing in or out.
 pub data Performance { pose: Pose, frame: Int, strength: F64 }
@@ -26,6 +27,9 @@ pub fn Show.turn_start(self, rank: Int) -> Int { @start + rank * handover_ticks 
 pub fn Show.turn_end(self, rank: Int) -> Int {
   @turn_start(rank) + @rumor.fling.poses.size + 2 * easing_ticks
 }
+
+// The tick at which the last crow says its line.
+pub fn Show.punch_line(self) -> Int { @turn_start(last_rank) }
 
 // The bunting twangs when the last crow gets to the part where the scarecrow was let go.
 pub fn Show.climax(self) -> Int { @turn_start(last_rank) + easing_ticks + @rumor.fling.windup }

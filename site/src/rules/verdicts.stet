@@ -4,10 +4,32 @@ import ./rumor { cast_size }
 
 pub data Script { review: Text, lines: List<Text> } where lines.size == cast_size
 
-// `told` is how many flings of this manner have been reviewed already.
-pub fn script_for(manner: Manner, told: Int) -> Script {
-  scripts = repertoire(manner).split_text("\n\n").list()
-  (review, some(lines)) = scripts[told.floor_mod(scripts.size)].cut('\n') else panic("no lines")
+// Each of the seventeen rumors, named for its punch line, and its place among those of its manner.
+pub table Tale | manner: Manner | place: Int {
+  moth         | :twitch        | 0
+  mice         | :twitch        | 1
+  soup         | :droop         | 0
+  compost      | :droop         | 1
+  turnip       | :droop         | 2
+  egg          | :boing         | 0
+  moon         | :boing         | 1
+  county       | :lash          | 0
+  sparrow      | :lash          | 1
+  hedge        | :lash          | 2
+  corn         | :wave          | 0
+  cow          | :wave          | 1
+  straw        | :shake         | 0
+  peas         | :shake         | 1
+  oil          | :spin          | 0
+  tornado      | :spin          | 1
+  vicar        | :spin          | 2
+}
+
+pub fn tales_of(manner: Manner) -> List<Tale> { Tale.all.filter(tale => tale.manner == manner) }
+
+pub fn Tale.script(self) -> Script {
+  scripts = repertoire(@manner).split_text("\n\n").list()
+  (review, some(lines)) = scripts[@place].cut('\n') else panic("no lines")
   Script { review, lines: lines.replace("\n", "/").split('/').list().map(line => "{line.trim()}") }
 }
 
@@ -103,16 +125,19 @@ const spins = """
     Straw everywhere! / It hit the vicar! / THE VICAR IS IN ORBIT!
     """
 
-test "no two manners of fling share a remark, and the last crow always shouts" {
-  var said_of = Map<Text, Manner>()
-  for manner in Manner.all {
-    for told in 0..6 {
-      script = script_for(manner, told)
-      expect script != script_for(manner, told + 1)
-      expect script.lines[5] == script.lines[5].upper_ascii()
-      for line in script.lines + [script.review] {
-        expect said_of.get_or_insert(line, manner) == manner
-      }
+test "no two rumors share a remark, and the last crow always shouts" {
+  var said = Set<Text>()
+  for tale in Tale.all {
+    script = tale.script()
+    expect script.lines[5] == script.lines[5].upper_ascii()
+    for line in script.lines + [script.review] {
+      expect not said.has(line)
+      said.add(line)
     }
   }
+}
+
+test "every script is a tale, and each manner's tales are in order" (manner: Manner) {
+  scripts = repertoire(manner).split_text("\n\n").list()
+  expect tales_of(manner).map(tale => tale.place) == List.filled_by(scripts.size, place => place)
 }
