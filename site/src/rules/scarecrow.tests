@@ -63,9 +63,11 @@ test "the springs bring him home by themselves, so he never snaps there" (yanks:
   expect farthest_joint(scarecrow) < 0.1
 }
 
+// A hat that's held below its home squashes his spine, which can buckle late.
 fn settles_in_hand(grip: Grip, pull: Point) -> Bool {
   var scarecrow = stretched(grip, pull)
-  for _ in 0..12 * second { scarecrow.tick() }
+  seconds = if grip == :hat and pull.y > 0.0 { 12 } else { 4 }
+  for _ in 0..seconds * second { scarecrow.tick() }
   scarecrow.joints.all(joint => joint.velocity.length() < 30.0)
 }
 
