@@ -1,5 +1,7 @@
 // The One Star Scarecrow: fling him, and the crows pass on ever ruder impressions of it.
+import ./book { Book }
 import ./field { Field }
+import ./play
 import ./playbill { Playbill }
 import ./sound
 
@@ -12,5 +14,6 @@ view Page() {
   >
     <div class="stage"><Field/></div>
     <Playbill/>
+    if play.is_book_open { <Book/> }
   </main>
 }

@@ -1,6 +1,6 @@
 // The crows' speech bubbles. They stay up, so that a whole rumor can be read from left to right.
 import ./rules/cue { Cue }
-import ./rules/doodle { doodle_of }
+import ./rules/doodle { doodle_of, in_svg }
 import ./rules/festival { Festival }
 import ./rules/perch { perch_knots }
 import ./rules/plane { Point, origin }
@@ -21,10 +21,6 @@ pub fn overhear(cue: Cue, festival: Festival) {
     doodle = in_svg(doodle_of(show.rumor, rank))
     @remarks[rank] = Remark { show: show.number, line: show.tale.script().lines[rank], doodle }
   }
-}
-
-fn in_svg(points: [Point]) -> Text {
-  points.map(at => "{at.x.round_to(1)},{at.y.round_to(1)}").join(" ")
 }
 
 // A remark fades once its show is over, if a newer rumor has begun.

@@ -7,6 +7,7 @@ import ./rules/score
 import ./rules/stage { Stage }
 import ./rules/stunt { Stunt }
 import ./rules/ticks { second, tick_seconds }
+import ./rules/verdicts { Tale }
 import ./sound
 
 // A hidden tab gets no frames, and shouldn't race to catch up when it's shown again.
@@ -14,11 +15,13 @@ const longest_frame_seconds = 0.25
 
 pub var game = Game()
 pub var recent = List<Happening>()
+pub var is_book_open = false
 
 var is_over_handle = false
 var unspent_seconds = 0.0
 
 pub live stage = @game.festival.stage
+pub live tally = "{@game.festival.book.count()} of {Tale.all.size}"
 
 pub live cursor: Literal = if @game.is_grabbing() {
   "grabbing"
@@ -31,6 +34,7 @@ pub live cursor: Literal = if @game.is_grabbing() {
 pub fn resize(width: F64, height: F64) { @game.move_to(Stage.fitting(width, height)) }
 
 pub fn advance(seconds: F64) {
+  if @is_book_open { return }
   @unspent_seconds += min(seconds, longest_frame_seconds)
   while @unspent_seconds >= tick_seconds { tick() }
 
@@ -62,6 +66,17 @@ pub action pluck() {
   if not @game.begin_pluck() { return }
   await sleep(300ms)
   @game.end_pluck()
+}
+
+pub fn open_book() {
+  lift_all()
+  @is_book_open = true
+  sound.set_paused(true)
+}
+
+pub fn close_book() {
+  @is_book_open = false
+  sound.set_paused(false)
 }
 
 fn on_stage(event: PointerEvent) -> Point { point(event.x, event.y) / @stage.zoom }

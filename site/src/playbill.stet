@@ -18,6 +18,7 @@ pub view Playbill() {
         <Icon name={if sound.is_on { icons.volume_2 } else { icons.volume_x }}/>
       </button>
     </div>
+    <ScrapbookButton/>
     <p class="sr-only" role="status">
       if gossip.review is some(review) { "One star. {review}" }
     </p>
@@ -29,6 +30,19 @@ view StuntButtons(is_in_bar: Bool) {
     if stunt.is_in_bar != is_in_bar { continue }
     <button on.click={play.start_stunt(stunt)}>{stunt.label}</button>
   }
+}
+
+view ScrapbookButton() {
+  live is_celebrating = play.recent.any(happening => happening.cue is :pasted(_))
+
+  <button
+    class="scrapbook"
+    class.celebrating={@is_celebrating}
+    aria-haspopup="dialog"
+    on.click={play.open_book()}
+  >
+    "Scrapbook " <small>{play.tally}</small>
+  </button>
 }
 
 view Rating() {

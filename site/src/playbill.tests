@@ -42,8 +42,8 @@ test "each hint is whole and inside the bar of a phone that's held sideways" {
 test "everything fits in the bar, whatever the hint and the window's width" {
   set_time_limit(3m)
   with_each_hint(tab => {
-    // These are common phones, and both ends of each of the bar's three layouts.
-    for width in [320, 360, 390, 568, 740, 799, 800, 844, 932, 1023, 1024, 1280] {
+    // These are common phones, and both ends of each of the bar's four layouts.
+    for width in [320, 360, 390, 479, 480, 568, 740, 799, 800, 844, 932, 1023, 1024, 1280] {
       expect_bar_to_fit(tab, width, 360)
     }
   })

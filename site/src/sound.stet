@@ -8,13 +8,14 @@ data Speaker { context: AudioContext, limiter: DynamicsCompressorNode }
 const attack_seconds = 0.004
 
 pub var is_on = true
+var is_paused = false
 var speaker: Speaker? = none
 
 // A browser allows sound only after a press, a key or a lifted finger, so each of those calls this.
 pub action wake() {
   overlap if running
 
-  if not @is_on or not window.supports("AudioContext") { return }
+  if not @is_on or @is_paused or not window.supports("AudioContext") { return }
   if @speaker is none {
     context = AudioContext()
     limiter = DynamicsCompressorNode(context)
@@ -37,6 +38,19 @@ pub action toggle() {
   if @is_on { return wake() }
   context = @speaker.take()?.context else return
   await context.close() catch _ { return }
+}
+
+// The notes that are playing wait too, so that a crow's song stays in time with its impression.
+pub action set_paused(paused: Bool) {
+  overlap if running
+
+  @is_paused = paused
+  context = @speaker?.context else return
+  if paused {
+    await context.suspend() catch _ { return }
+  } else {
+    await context.resume() catch _ { return }
+  }
 }
 
 pub fn play(note: Note) {

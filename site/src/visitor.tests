@@ -37,3 +37,8 @@ pub fn fling(tab: BrowserTab, x: F64, y: F64) {
   drag_to(tab, 640.0 + x, 356.0 + y)
   tab.pointer_up()
 }
+
+pub fn open_book(tab: BrowserTab) { tab.click(css(".scrapbook")) }
+
+// What the Scrapbook button says, such as "3 of 17".
+pub fn count_of(tab: BrowserTab) -> Text { tab.texts(css(".scrapbook small")).join("") }

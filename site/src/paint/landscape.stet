@@ -70,6 +70,12 @@ const sky_colors = [
   hsl(-4.0, 85.0, 68.0),
 ]
 
+// The depth is from 0 at the top of the sky to 6 at the horizon.
+pub fn sky_at(depth: F64) -> Color {
+  band = depth.to_int_clamped(0, 5)
+  sky_colors[band].mix(sky_colors[band + 1], depth.clamp(0.0, 6.0) - F64(band))
+}
+
 fn sky_color(stage: Stage, at: Point, from_sun: F64, angle: F64) -> Color {
   if from_sun < sun_radius {
     return hsl(50.0, 100.0, 90.0 - 16.0 * (from_sun / sun_radius).powi(3))
@@ -78,9 +84,7 @@ fn sky_color(stage: Stage, at: Point, from_sun: F64, angle: F64) -> Color {
   if from_sun < sun_radius + course { return hsl(38.0, 100.0, 58.0) }
 
   dither = jitter((at.x * 7.0 + at.y * 131.0).to_int_clamped(), 0) * 0.16
-  depth = (at.y / stage.horizon() * 6.0 + dither).clamp(0.0, 6.0)
-  band = depth.to_int_clamped(0, 5)
-  color = sky_colors[band].mix(sky_colors[band + 1], depth - F64(band))
+  color = sky_at(at.y / stage.horizon() * 6.0 + dither)
   is_in_ray = (angle * 14.0 + (from_sun / 55.0).sin() * 0.7).sin() > 0.25
   if is_in_ray { color.lighter(7.0) } else { color }
 }

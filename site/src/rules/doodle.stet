@@ -14,3 +14,7 @@ pub fn doodle_of(rumor: Rumor, rank: Int) -> List<Point> {
   scale = size / max((high - low).max_abs_component(), 1.0)
   path.map(at => (at - low.mix(high, 0.5)) * scale)
 }
+
+pub fn in_svg(points: [Point]) -> Text {
+  points.map(at => "{at.x.round_to(1)},{at.y.round_to(1)}").join(" ")
+}

@@ -6,6 +6,16 @@ import ./pose { Offset }
 
 pub type Manner = twitch | droop | boing | lash | wave | shake | spin
 
+pub table recipe(manner: Manner) -> Str {
+  :twitch => "Tug him a little to one side."
+  :droop  => "Pull him a little way down."
+  :boing  => "Stretch him straight up."
+  :lash   => "Haul his hat far to one side."
+  :wave   => "Haul a sleeve far to one side."
+  :shake  => "Drag him to and fro a few times."
+  :spin   => "Whirl him round in circles."
+}
+
 // A droop is shorter than this, which is about half his height.
 const droop_limit = 220.0
 

@@ -24,7 +24,7 @@ pub fn notes_for(cue: Cue, festival: Festival) -> List<Note> {
     :clacked(joint) => [clack(festival.now + joint * 31)]
     :star_awarded => [Note { timbre: :pure, pitches: [1568.0, 1568.0], seconds: 1.2, volume: 0.15 }]
     :turn_began(rank) => if festival.show_of(rank) is some(show) { [song(show, rank)] } else { [] }
-    :pasted(_) => []
+    :pasted(_) => chimes([1047.0, 1319.0, 1568.0], 0.09)
     :twanged => [boing(70.0, 1.4, 0.4)] + laughter(festival.crowd.seated(festival.now) / 6)
     :plucked(strength) => [boing(80.0 + 40.0 * strength, 0.8, 0.2 + 0.15 * strength)]
     :tossed(rank) => [caw(620.0 + 70.0 * F64(rank))]
@@ -45,6 +45,16 @@ fn boing(pitch: F64, seconds: F64, volume: F64) -> Note {
   })
 
   Note { timbre: :hollow, pitches, seconds, volume, sustain: 0.15 }
+}
+
+fn chimes(tune: [F64], beat: F64) -> List<Note> {
+  List.filled_by(tune.size, place => Note {
+    timbre: :pure,
+    pitches: [tune[place], tune[place]],
+    seconds: 4.0 * beat,
+    volume: 0.08,
+    delay: beat * F64(place),
+  })
 }
 
 fn clack(seed: Int) -> Note {

@@ -1,0 +1,63 @@
+// The scrapbook, lying open.
+import browser
+import icons { Icon }
+import widgets/dialog
+import ./paint/frieze
+import ./play
+import ./rules/doodle { doodle_of, in_svg }
+import ./rules/fling { Fling }
+import ./rules/manner { Manner, recipe }
+import ./rules/rumor { Rumor }
+import ./rules/verdicts { Tale, tales_of }
+
+pub view Book() {
+  <dialog.Dialog class="book light" aria-label="Scrapbook" on.close={play.close_book()}>
+    <header>
+      <h2>"His Scrapbook"</h2>
+      <p>{play.tally}</p>
+      <button aria-label="Close" on.click={play.close_book()}><Icon name={icons.x}/></button>
+    </header>
+    <canvas
+      aria-hidden="true"
+      on.mount={if element.get_context("2d") is some(pen) { frieze.paint(pen) }}
+    ></canvas>
+    for manner in Manner.all {
+      <Chapter manner={manner}/>
+    }
+  </dialog.Dialog>
+}
+
+view Chapter(manner: Manner) {
+  <section class="chapter {manner.name}" aria-label={manner.name}>
+    <hgroup><h3>"The {manner.name}"</h3><p>{recipe(manner)}</p></hgroup>
+    <ul>
+      for tale in tales_of(manner) {
+        if play.game.festival.book.fling_of(tale) is some(fling) {
+          <Clipping tale={tale} fling={fling}/>
+        } else {
+          <li class="gap">"Not heard yet"</li>
+        }
+      }
+    </ul>
+  </section>
+}
+
+view Clipping(tale: Tale, fling: Fling) {
+  live script = tale.script()
+  live rumor = Rumor(fling)
+
+  <li class="cutting">
+    <span class="stars" role="img" aria-label="One star out of five">"★☆☆☆☆"</span>
+    <h4>{@script.review}</h4>
+    <ol>
+      for rank, line in @script.lines key rank {
+        <li>
+          <svg viewBox="-56 -56 112 112" aria-hidden="true">
+            <polyline points={in_svg(doodle_of(@rumor, rank))}/>
+          </svg>
+          {line}
+        </li>
+      }
+    </ol>
+  </li>
+}

@@ -1,0 +1,81 @@
+import test_tabs { css, role, wait }
+import ./visitor { count_of, drag_to, is_painted, open_book, open_field, press_at }
+
+with test_tabs
+
+const soup_lines: List<Text> = [
+  "He drooped a bit.", "He sagged.", "He simply wilted.", "Fainted, I heard.", "Melted! Sobbing!",
+  "HE IS SOUP NOW!",
+]
+
+test "an empty book has seventeen places, says how to fill them, and gives nothing away" {
+  set_time_limit(3m)
+  tab = open_field()
+  open_book(tab)
+  expect Manner.all.map(manner => tab.count(css(".{manner.name} .gap"))) == [2, 3, 2, 3, 2, 2, 3]
+  expect tab.texts(css(".droop hgroup")) == ["The droop Pull him a little way down."]
+  expect tab.count(css(".chapter hgroup p")) == 7
+  for tale in Tale.all {
+    for line in tale.script().lines + [tale.script().review] {
+      expect not tab.screen().contains(line)
+    }
+  }
+}
+
+test "time stands still while the book is open, and then the droop is pasted in" {
+  set_time_limit(3m)
+  tab = open_field()
+  tab.click("Droop")
+  wait(12s)
+  expect count_of(tab) == "0 of 17"
+  open_book(tab)
+  tab.set_frame_rate(1)
+  wait(1m)
+  tab.set_frame_rate(5)
+  expect tab.count(css(".cutting")) == 0 and tab.texts(css(".gossip li")) == soup_lines[..5]
+  tab.click("Close")
+  wait(1s)
+  expect count_of(tab) == "0 of 17" and tab.count(css(".celebrating")) == 0
+  wait(2s)
+  expect count_of(tab) == "1 of 17" and tab.count(css(".celebrating")) == 1
+  wait(4s)
+  expect tab.count(css(".celebrating")) == 0
+
+  open_book(tab)
+  expect tab.texts(css(".droop h4")) == ["I have been menaced more by lettuce."]
+  expect tab.texts(css(".cutting li")) == soup_lines and tab.count(css(".gap")) == 16
+  for rank in 0..6 {
+    sketch = tab.attribute(css(".cutting li:nth-child({rank + 1}) polyline"), "points")
+    expect sketch is not none and sketch == tab.attribute(css(".rank-{rank} polyline"), "points")
+  }
+}
+
+test "opening the book lets go of him and of the bunting, and Escape closes it" {
+  set_time_limit(3m)
+  (from, to) = each(((645.0, 390.0), (1200.0, 450.0)), ((256.0, 275.0), (256.0, 440.0)))
+  tab = open_field()
+  press_at(tab, from.0, from.1)
+  drag_to(tab, to.0, to.1)
+  tab.press_in(css(".scrapbook"), "enter")
+  wait(2s)
+  expect tab.is_visible(role(:dialog, "Scrapbook")) and is_painted(tab, to.0, to.1)
+  tab.press("escape")
+  expect tab.count(css("dialog")) == 0 and tab.is_focused(css(".scrapbook"))
+  wait(5s)
+  expect is_painted(tab, 645.0, 390.0) and not is_painted(tab, to.0, to.1)
+}
+
+test "a finger opens the book, scrolls it and closes it" {
+  set_time_limit(3m)
+  tab = open_field()
+  tab.resize(320, 568)
+  tab.tap(css(".scrapbook"))
+  wait(600ms)
+  top = tab.bounding_box(css(".twitch")).y
+  tab.finger_down(css(".twitch"), 150.0, 250.0)
+  tab.finger_move(css(".twitch"), 150.0, 50.0)
+  tab.finger_up()
+  expect tab.bounding_box(css(".twitch")).y < top - 100.0
+  tab.tap("Close")
+  expect tab.count(css("dialog")) == 0
+}
