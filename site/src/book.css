@@ -52,6 +52,8 @@ canvas {
   touch-action: auto;
 }
 
+.unsaved { padding: 0.7rem 1rem; background: var(--red); color: white; text-align: center }
+
 .twitch { --dye: #11806a }
 .droop { --dye: #2f62c4 }
 .boing { --dye: #b8500c }

@@ -9,6 +9,7 @@ import ./rules/fling { Fling }
 import ./rules/manner { Manner, recipe }
 import ./rules/rumor { Rumor }
 import ./rules/verdicts { Tale, tales_of }
+import ./shelf
 
 pub view Book() {
   <dialog.Dialog class="book light" aria-label="Scrapbook" on.close={play.close_book()}>
@@ -21,6 +22,11 @@ pub view Book() {
       aria-hidden="true"
       on.mount={if element.get_context("2d") is some(pen) { frieze.paint(pen) }}
     ></canvas>
+    if shelf.has_failed {
+      <p class="unsaved">
+        "The scrapbook can't be saved in this browser, so new cuttings last only for this visit."
+      </p>
+    }
     for manner in Manner.all {
       <Chapter manner={manner}/>
     }

@@ -1,13 +1,17 @@
 // The page's state, and what the pointers and the clock do to it.
+import storage
 import ./gossip
 import ./rules/cue { Happening }
 import ./rules/game { Game }
+import ./rules/keepsake
 import ./rules/plane { Point, point }
 import ./rules/score
+import ./rules/scrapbook { Cutting }
 import ./rules/stage { Stage }
 import ./rules/stunt { Stunt }
 import ./rules/ticks { second, tick_seconds }
 import ./rules/verdicts { Tale }
+import ./shelf
 import ./sound
 
 // A hidden tab gets no frames, and shouldn't race to catch up when it's shown again.
@@ -31,6 +35,17 @@ pub live cursor: Literal = if @game.is_grabbing() {
   "default"
 }
 
+task read_saved_book { restock() }
+
+live other_tabs = storage.watch(keepsake.key_prefix, on.outside_change: restock())
+
+fn restock() { @game.restock(shelf.read_book()) }
+
+fn save(tale: Tale) {
+  fling = @game.festival.book.fling_of(tale) else return
+  if not shelf.keep(Cutting { tale, fling }) { restock() }
+}
+
 pub fn resize(width: F64, height: F64) { @game.move_to(Stage.fitting(width, height)) }
 
 pub fn advance(seconds: F64) {
@@ -52,6 +67,7 @@ fn tick() {
   }
 
   for cue in @game.take_cues() {
+    if cue is :pasted(tale) { save(tale) }
     gossip.overhear(cue, @game.festival)
     for note in score.notes_for(cue, @game.festival) { sound.play(note) }
     @recent.push(Happening { cue, at: @game.festival.now })

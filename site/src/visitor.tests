@@ -1,13 +1,32 @@
 // Helpers for the page's tests. In this window a pixel is a unit of the stage, and the foot of the
 // scarecrow's post is at (640, 788).
-import test_tabs { BrowserTab, TestColor, css, open_tab, wait }
+import test_tabs { BrowserTab, TestColor, css, open_blank_tab, wait }
+import ./rules/gestures { fling_of }
+import ./rules/keepsake { key_of, text_of }
+import ./rules/stunt { Stunt }
+import ./rules/verdicts { Tale }
 
-pub fn open_field() -> BrowserTab {
-  tab = open_tab("/")
+pub fn open_field() -> BrowserTab { open_field_with([]) }
+
+// These cuttings have been saved already, each from its button's fling.
+pub fn open_field_with(tales: [Tale]) -> BrowserTab {
+  tab = open_blank_tab()
+  for tale in tales {
+    stunt = Stunt.from_name(tale.manner.name) else panic("each stunt is named for its kind")
+    tab.store(:local, key_of(tale), text_of(fling_of(stunt)))
+  }
+
+  tab.visit("/")
   tab.resize(1280, 920)
   tab.set_frame_rate(5)
   wait(600ms)
   tab
+}
+
+pub fn reload(tab: BrowserTab) {
+  tab.reload()
+  tab.set_frame_rate(5)
+  wait(600ms)
 }
 
 pub fn color_at(tab: BrowserTab, x: F64, y: F64) -> TestColor { tab.color_at(css("#cast"), x, y) }
@@ -42,3 +61,18 @@ pub fn open_book(tab: BrowserTab) { tab.click(css(".scrapbook")) }
 
 // What the Scrapbook button says, such as "3 of 17".
 pub fn count_of(tab: BrowserTab) -> Text { tab.texts(css(".scrapbook small")).join("") }
+
+pub fn reviews_in_book(tab: BrowserTab) -> List<Text> {
+  open_book(tab)
+  reviews = tab.texts(css(".cutting h4"))
+  tab.click("Close")
+  reviews
+}
+
+// Presses a fling's button, and waits until the last crow has spoken.
+pub fn finish(tab: BrowserTab, stunt: Str) {
+  tab.press_in(stunt, "enter")
+  wait(15s)
+}
+
+pub fn punch_line(tab: BrowserTab) -> Text { tab.texts(css(".rank-5")).join("") }

@@ -79,6 +79,9 @@ pub fn Festival.move_to(edit self, stage: Stage) {
   @make_room()
 }
 
+// Takes the book as it's been saved, by this tab or another.
+pub fn Festival.restock(edit self, take book: Scrapbook) { @book = book }
+
 // Stops this part of him where it is, which neither begins a fling nor ends one.
 pub fn Festival.hold_still(edit self, grip: Grip) { @scarecrow.grab(grip) }
 

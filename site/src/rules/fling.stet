@@ -1,6 +1,7 @@
 // Records a fling as the critic sees it, from the grab until the worst of the lashing is over.
+import json { Json }
 import ./pose { Offset, Pose }
-import ./scarecrow { Scarecrow }
+import ./scarecrow { Scarecrow, longest_pull }
 import ./skeleton { Grip }
 import ./ticks { second }
 
@@ -16,11 +17,23 @@ const shortest_pull = 12
 
 // There's a pose for each tick, and the first `windup` of them are from before he was let go.
 pub data Fling { grip: Grip, poses: List<Pose> = [], windup: Int = 0 }
+Fling is Json
 
 // The path that the hand took.
 pub fn Fling.pull(self) -> List<Offset> { @poses[..@windup].map(pose => pose.at(@grip)) }
 
 pub fn Fling.reach(self) -> Int { @poses.map(pose => pose.at(@grip).reach()).max() else 0 }
+
+// Whether a recording could have come to this. No part of him lashes anywhere near `farthest`.
+pub fn Fling.is_plausible(self) -> Bool {
+  farthest = 10.0 * longest_pull
+  0 < @windup <= min(@poses.size, longest_windup)
+    and @poses.size <= @windup + lash_ticks
+    and @poses.all(pose => pose.parts().all(part => part.to_point().length() < farthest))
+    and @has_left_home()
+}
+
+fn Fling.has_left_home(self) -> Bool { @pull().any(offset => offset.reach() >= shortest_pull) }
 
 pub fn pose_of(scarecrow: Scarecrow) -> Pose {
   Pose {
@@ -123,5 +136,5 @@ pub fn Recording.is_complete(self) -> Bool {
 pub fn Recording.finish(self) -> Fling? {
   claim if @fling.is_worth_copying() { result == @fling } else { result is none }
 
-  if @fling.pull().any(offset => offset.reach() >= shortest_pull) { @fling } else { none }
+  if @fling.has_left_home() { @fling } else { none }
 }

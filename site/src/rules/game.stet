@@ -8,6 +8,7 @@ import ./mosaic { rows, section_at }
 import ./plane { Point, origin }
 import ./puppeteer { Puppeteer, has_same_stunt }
 import ./scarecrow { Scarecrow }
+import ./scrapbook { Scrapbook }
 import ./stage { Stage }
 import ./stunt { Stunt }
 import ./ticks { second }
@@ -79,6 +80,8 @@ fn Game.is_on_bunting(self, at: Point) -> Bool {
 }
 
 pub fn Game.move_to(edit self, stage: Stage) { @puppeteer.move_to(edit @festival, stage) }
+
+pub fn Game.restock(edit self, take book: Scrapbook) { @festival.restock(book) }
 
 pub fn Game.take_cues(edit self) -> List<Cue> { @festival.take_cues() }
 

@@ -31,6 +31,8 @@ pub data Pose {
   body: Offset = Offset {},
 }
 
+pub fn Pose.parts(self) -> [Offset; 4] { [@head, @left, @right, @body] }
+
 pub fn Pose.at(self, grip: Grip) -> Offset {
   match grip {
     :hat => @head

@@ -1,0 +1,42 @@
+// A cutting as the browser keeps it. What's read back may have been damaged in any way.
+import json { Json }
+import ./fling { Fling }
+import ./manner { manner_of }
+import ./scrapbook { Cutting }
+import ./verdicts { Tale }
+
+data Keepsake { fling: Fling, checksum: Int }
+Keepsake is Json { is_saved = true }
+
+pub const key_prefix = "scrapbook/"
+
+pub fn key_of(tale: Tale) -> Text { "{key_prefix}{tale.name}" }
+
+pub fn text_of(fling: Fling) -> Text {
+  json.encode(Keepsake { fling, checksum: checksum_of(fling) })
+}
+
+// Returns none if the text is damaged.
+pub fn cutting_from(tale: Tale, text: Str) -> Cutting? {
+  claim if result is some(cutting) {
+    cutting.tale == tale
+      and 0 < cutting.fling.windup <= cutting.fling.poses.size
+      and manner_of(cutting.fling) == tale.manner
+  }
+
+  Keepsake { fling, checksum } = try json.try_decode<Keepsake>(text)
+  if not fling.is_plausible() or checksum != checksum_of(fling) { return none }
+  if manner_of(fling) == tale.manner { Cutting { tale, fling } } else { none }
+}
+
+// A fling with a pose missing, or a digit changed, would still look like a fling.
+fn checksum_of(fling: Fling) -> Int {
+  var sum = 3 * fling.windup + Int(fling.grip)
+  for pose in fling.poses {
+    for part in pose.parts() {
+      sum = (sum * 961 + part.x * 31 + part.y).floor_mod(1_000_000_007)
+    }
+  }
+
+  sum
+}
