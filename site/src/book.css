@@ -158,3 +158,14 @@ ol svg {
   stroke-width: 3.5;
   stroke-linejoin: round;
 }
+
+.cutting button {
+  margin-top: 0.3rem;
+  border: 2px solid var(--ink);
+  background: var(--gold);
+  color: var(--ink);
+  font-weight: bold;
+}
+
+.cutting button:hover { background: #ffe19e }
+.cutting button:focus-visible { outline: 3px solid var(--ink); outline-offset: 2px }

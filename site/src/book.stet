@@ -65,5 +65,8 @@ view Clipping(tale: Tale, fling: Fling) {
         </li>
       }
     </ol>
+    <button aria-label="Encore: {@script.review}" on.click={play.ask_for_encore(tale)}>
+      <Icon name={icons.repeat}/>"Encore"
+    </button>
   </li>
 }

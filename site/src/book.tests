@@ -1,5 +1,9 @@
-import test_tabs { css, role, wait }
-import ./visitor { count_of, drag_to, is_painted, open_book, open_field, press_at }
+import test_tabs { BrowserTab, css, role, wait }
+import ./rules/plane { heading }
+import ./visitor {
+  ask_for_encore, count_of, drag_to, is_painted, open_book, open_field, open_field_with, press_at,
+  punch_line, reload,
+}
 
 with test_tabs
 
@@ -78,4 +82,57 @@ test "a finger opens the book, scrolls it and closes it" {
   expect tab.bounding_box(css(".twitch")).y < top - 100.0
   tab.tap("Close")
   expect tab.count(css("dialog")) == 0
+}
+
+fn sketches(tab: BrowserTab) -> List<Text?> {
+  List.filled_by(6, rank => tab.attribute(css(".rank-{rank} polyline"), "points"))
+}
+
+test "a spin by hand has its encore on a phone after a reload, and earns nothing more" {
+  set_time_limit(3m)
+  tab = open_field()
+  press_at(tab, 640.0, 356.0)
+  for step in 0..14 {
+    hand = heading(F64(step) * 0.9) * 250.0
+    tab.point_at(css("#cast"), 640.0 + hand.x, 400.0 + hand.y)
+    wait(200ms)
+  }
+
+  tab.pointer_up()
+  wait(14s)
+  expect punch_line(tab) == "HE DRILLED FOR OIL!"
+  (lines, drawn) = (tab.texts(css(".gossip li")), sketches(tab))
+
+  tab.resize(390, 800)
+  reload(tab)
+  expect is_painted(tab, 45.0, 95.0)  // This is the title.
+  ask_for_encore(tab, :oil)
+  wait(400ms)
+  expect tab.count(css("dialog, .review")) == 0
+  wait(1s)
+  expect tab.texts(css(".gossip li")) == ["He twirled."]
+  wait(16s)
+  expect tab.texts(css(".gossip li")) == lines and sketches(tab) == drawn
+  expect not is_painted(tab, 45.0, 95.0)
+  expect tab.texts(css(".rating")) == ["No reviews yet"] and count_of(tab) == "1 of 17"
+}
+
+test "a fling goes before an encore, and only the latest encore is kept" {
+  set_time_limit(3m)
+  tab = open_field_with([:soup, :compost])
+  tab.click("Lash")
+  wait(1s)
+  ask_for_encore(tab, :compost)
+  ask_for_encore(tab, :soup)
+  expect tab.texts(css(".hint")) == ["Your encore is coming, once the critic is free."]
+  var heard = Set<Text>()
+  for _ in 0..25 {
+    wait(1s)
+    for line in tab.texts(css(".rank-0, .rank-5")) { heard.add(line) }
+  }
+
+  expect heard.into_list()
+    == ["He went like this.", "He drooped a bit.", "INTO THE NEXT COUNTY!", "HE IS SOUP NOW!"]
+  expect tab.texts(css(".rating")) == ["★☆☆☆☆ 21 in the crowd"] and count_of(tab) == "3 of 17"
+  expect tab.texts(css(".hint")) == ["A small droop and a wild spin start different rumors."]
 }

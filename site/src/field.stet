@@ -16,12 +16,13 @@ data CanvasSize { width: F64, height: F64, sharpness: F64 }
 
 // The speech bubbles go between the canvases, so that they never hide a performer.
 pub view Field() {
-  live is_judging = play.game.festival.critic.duty is :judging | :flying_up
+  live is_judging = (play.game.festival.critic.duty is :judging | :flying_up)
+    and play.game.festival.shows.last()?.billing != :encore
   live room = play.game.festival.room
-  live shows_finished = play.game.festival.reviews - play.game.festival.shows.size
+  live running = play.game.festival.shows.map(show => show.start)
 
   <canvas id="backdrop" aria-hidden="true"></canvas>
-  <gossip.Bubbles stage={play.stage} room={@room} shows_finished={@shows_finished}/>
+  <gossip.Bubbles stage={play.stage} room={@room} running={@running}/>
   if @is_judging { <gossip.Review stage={play.stage}/> }
   <canvas
     id="cast"

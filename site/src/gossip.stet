@@ -8,7 +8,7 @@ import ./rules/rumor { cast_size }
 import ./rules/stage { Room, Stage }
 import ./rules/tail { tail_outline }
 
-// `doodle` is the points of an SVG polyline.
+// A show is known by the tick at which it starts. `doodle` is the points of an SVG polyline.
 data Remark { show: Int, line: Text, doodle: Text }
 
 pub var review: Text? = none
@@ -19,16 +19,16 @@ pub fn overhear(cue: Cue, festival: Festival) {
     @review = show.tale.script().review
   } else if cue is :turn_began(rank) and festival.show_of(rank) is some(show) {
     doodle = in_svg(doodle_of(show.rumor, rank))
-    @remarks[rank] = Remark { show: show.number, line: show.tale.script().lines[rank], doodle }
+    @remarks[rank] = Remark { show: show.start, line: show.tale.script().lines[rank], doodle }
   }
 }
 
 // A remark fades once its show is over, if a newer rumor has begun.
-pub view Bubbles(stage: Stage, room: Room, shows_finished: Int) {
+pub view Bubbles(stage: Stage, room: Room, running: [Int]) {
   <ol class="gossip" aria-label="What the crows are saying">
     for rank, said in @remarks key rank {
       remark = said else continue
-      is_stale = remark.show < shows_finished and @remarks[0]?.show != remark.show
+      is_stale = not running.has(remark.show) and @remarks[0]?.show != remark.show
       <Bubble
         key={remark.show}
         remark={remark}

@@ -95,6 +95,11 @@ pub fn close_book() {
   sound.set_paused(false)
 }
 
+pub fn ask_for_encore(tale: Tale) {
+  @game.ask_for_encore(tale)
+  close_book()
+}
+
 fn on_stage(event: PointerEvent) -> Point { point(event.x, event.y) / @stage.zoom }
 
 pub fn press(event: PointerEvent) {

@@ -66,8 +66,11 @@ fn attendance(seated: Int) -> Text {
 
 view Hint() {
   live reviews = play.game.festival.reviews
+  live is_encore_waiting = play.game.festival.encore is not none
 
-  <p class="hint">{hint_after(@reviews)}</p>
+  <p class="hint" aria-live="polite">
+    if @is_encore_waiting { "Your encore is coming, once the critic is free." } else { {hint_after(@reviews)} }
+  </p>
 }
 
 table hint_after(reviews: Int) -> Str {

@@ -2,8 +2,8 @@ import test_tabs { css, wait }
 import ./rules/gestures { fling_of }
 import ./rules/verdicts { tales_of }
 import ./visitor {
-  count_of, finish, fling, open_book, open_field, open_field_with, punch_line, reload,
-  reviews_in_book,
+  ask_for_encore, count_of, finish, fling, open_book, open_field, open_field_with, punch_line,
+  reload, reviews_in_book,
 }
 
 with test_tabs
@@ -77,6 +77,12 @@ test "two tabs keep each other's cuttings, and damage to one cutting spares the 
   expect count_of(first) == "2 of 17"
   expect reviews_in_book(first)
     == ["I have been menaced more by lettuce.", "Goes round and round. Goes nowhere."]
+  for (tale, line) in [(Tale.soup, "HE IS SOUP NOW!"), (:oil, "HE DRILLED FOR OIL!")] {
+    ask_for_encore(first, tale)
+    wait(10s)
+    expect punch_line(first) == line
+  }
+
   finish(first, "Wave")
   expect first.has_text(css("[role=status]"), "I felt warmly welcomed.")
   expect first.stored(:local, "scrapbook/corn") == whole
@@ -106,7 +112,9 @@ test "with the storage full, the book works and says so, until there's room agai
   expect tab.texts(css(".unsaved"))
     == ["The scrapbook can't be saved in this browser, so new cuttings last only for this visit."]
   expect tab.count(css(".cutting")) == 1
-  tab.click("Close")
+  tab.click("Encore: I have been menaced more by lettuce.")
+  wait(2s)
+  expect tab.texts(css(".stale")).size == 5 and tab.texts(css(".rank-0:not(.stale)")).size == 1
 
   tab.set_storage_full(false)
   finish(tab, "Wave")

@@ -76,3 +76,8 @@ pub fn finish(tab: BrowserTab, stunt: Str) {
 }
 
 pub fn punch_line(tab: BrowserTab) -> Text { tab.texts(css(".rank-5")).join("") }
+
+pub fn ask_for_encore(tab: BrowserTab, tale: Tale) {
+  open_book(tab)
+  tab.click("Encore: {tale.script().review}")
+}

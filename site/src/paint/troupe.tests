@@ -1,8 +1,9 @@
 import ../rules/fling { pose_of }
 import ../rules/pose { Pose }
-import ../rules/gestures { straight_to }
+import ../rules/gestures { fling_along, straight_to }
 import ../rules/plane { heading }
 import ../rules/scarecrow
+import ../rules/scrapbook { Cutting, Scrapbook }
 import ../rules/skeleton { Grip, homes }
 
 // What's left of windows of 1280 by 920 and 390 by 800, above the bar.
@@ -205,6 +206,30 @@ test "every face stays in view, however wild the flings and however their shows 
         if festival.show_of(rank) is none or perch.toss is not none { continue }
         expect clearance_of(stage, festival, rank) >= 0.0
       }
+    }
+  }
+}
+
+test "an encore is fitted to the present window, with every face in view" (
+  size: (Pixels, Pixels),
+  sweep: Sweep,
+) {
+  stage = each(phone, Stage.fitting(F64(size.0), F64(size.1)))
+  pull = pull_to_spot(desktop, sweep.grip, sweep.spot)
+  if pull.length() < 20.0 { return }
+  circle = List.filled_by(sweep.ticks, tick => pull.rotate(heading(F64(tick) * 0.05)))
+  var book = Scrapbook(), festival = Festival()
+  _ = book.paste(Cutting { tale: :oil, fling: fling_along(sweep.grip, straight_to(pull) + circle) })
+  festival.restock(book)
+  festival.move_to(stage)
+
+  // The first begins from the pumpkin, and the second from the bunting.
+  for tick in 0..3000 {
+    if tick == 0 or tick == 1 + 4 * Int(sweep.pause) { festival.ask_for_encore(:oil) }
+    festival.tick()
+    for rank, perch in festival.perches {
+      if festival.show_of(rank) is none or perch.toss is not none { continue }
+      expect clearance_of(stage, festival, rank) >= 0.0
     }
   }
 }

@@ -25,20 +25,15 @@ const last_word = """
     """
 
 pub fn paint_title(pen: Pen, stage: Stage, festival: Festival) {
-  fallen_for = if festival.reviews == 0 {
-    0.0
-  } else {
-    in_seconds(festival.now - festival.last_award)
-  }
-
-  if festival.reviews > 1 or fallen_for > 3.0 { return }
+  fallen_for = in_seconds(festival.now - (festival.opened_at else festival.now))
+  if fallen_for > 3.0 { return }
 
   top = point(stage.width / 2.0, 27.0 + stage.spare() * 0.2)
   paint_lettering(pen, first_words, top, 8.5, fallen_for)
   paint_lettering(pen, last_word, top + point(0.0, 56.0), 14.0, fallen_for)
 }
 
-// The first review knocks the title out of the sky.
+// The first review or encore knocks the title out of the sky.
 fn paint_lettering(pen: Pen, pattern: Str, top: Point, size: F64, fallen_for: F64) {
   rows = pattern.lines()
   middle = F64(rows[rows.size - 1].size - 1) / 2.0

@@ -2,12 +2,13 @@
 import ./ticks { second }
 
 const judging_ticks = 8 * second / 5
-const flight_ticks = 7 * second / 10
+pub const flight_ticks = 7 * second / 10
 
 // The time from raising its scorecard to landing on the bunting.
 pub const prelude_ticks = judging_ticks + flight_ticks
 
-pub type Duty = watching | judging | flying_up | on_bunting | flying_down
+// It warms up for an encore if it's on the bunting already, for as long as it would have flown.
+pub type Duty = watching | judging | flying_up | warming_up | on_bunting | flying_down
 
 pub data Critic { duty: Duty = :watching, elapsed: Int = 0 }
 
@@ -15,7 +16,7 @@ pub fn Critic.tick(edit self, is_wanted_below: Bool) {
   @elapsed += 1
   next: Duty = match @duty {
     :judging if @elapsed >= judging_ticks => :flying_up
-    :flying_up if @elapsed >= flight_ticks => :on_bunting
+    :flying_up | :warming_up if @elapsed >= flight_ticks => :on_bunting
     :on_bunting if is_wanted_below => :flying_down
     :flying_down if @elapsed >= flight_ticks => :watching
     else => return
@@ -30,19 +31,19 @@ pub fn Critic.ascent(self) -> F64 {
   match @duty {
     :watching | :judging => 0.0
     :flying_up => flown
-    :on_bunting => 1.0
+    :warming_up | :on_bunting => 1.0
     :flying_down => 1.0 - flown
   }
 }
 
-// How long it will be until the critic lands on the bunting, if it's taking a fling there.
+// How long it will be until the critic is ready on the bunting, if it has a show to begin.
 pub spec fn Critic.ticks_to_landing(self) -> Int {
   (if @duty == :judging { prelude_ticks } else { flight_ticks }) - @elapsed
 }
 
 pub spec fn Critic.is_overdue(self) -> Bool {
   @duty == :judging and @elapsed >= judging_ticks
-    or @duty == :flying_up and @elapsed >= flight_ticks
+    or (@duty is :flying_up | :warming_up) and @elapsed >= flight_ticks
 }
 
 // This is for claims, which can't call a method that edits.

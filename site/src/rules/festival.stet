@@ -1,6 +1,6 @@
 // Everything in the field, and how each part sets off the others.
 import ./bunting { Bunting, Pluck }
-import ./critic { Critic, prelude_ticks }
+import ./critic { Critic, flight_ticks, prelude_ticks }
 import ./crowd { Crowd }
 import ./cue { Cue }
 import ./fling { Fling, Recording, adds_to_lashing, adds_to_pull, pose_of }
@@ -11,7 +11,7 @@ import ./plane { Point }
 import ./rumor { Rumor, cast_size }
 import ./scarecrow { Scarecrow }
 import ./scrapbook { Cutting, Scrapbook }
-import ./show { Performance, Show, last_rank }
+import ./show { Billing, Performance, Show, last_rank }
 import ./skeleton { Grip }
 import ./stage { Room, Stage }
 import ./staging { Staging }
@@ -37,6 +37,9 @@ pub type Festival {
   pub readonly reviews: Int = 0,
   pub readonly last_award: Int = 0,
 
+  // The tick at which the first show was announced, which may have been an encore.
+  pub readonly opened_at: Int? = none,
+
   // Several rumors can be on their way along the bunting at once. The oldest is first.
   pub readonly shows: List<Show> = [],
 
@@ -46,6 +49,9 @@ pub type Festival {
   // A fling is recorded, and then waits for the critic, who only remembers the latest.
   recording: Recording? = none,
   unreviewed: Fling? = none,
+
+  // This waits until the critic has no fling to see to.
+  pub readonly encore: Cutting? = none,
 
   // This is false while he's only being held still.
   pub readonly is_winding_up: Bool = false,
@@ -67,6 +73,8 @@ pub type Festival {
     @recording is some(recording) and recording.fling.lashing() == 0
   }
   claim if @is_winding_up { @scarecrow.hold is not none }
+  // An encore that's waiting is of a cutting that's in the book.
+  claim if @encore is some(cutting) { @book.fling_of(cutting.tale) == cutting.fling }
   // Only a new pull or the clock can do anything to a fling.
   claim every pub method except [grab, tick] { has_same_flings(old self, self) }
 
@@ -80,7 +88,20 @@ pub fn Festival.move_to(edit self, stage: Stage) {
 }
 
 // Takes the book as it's been saved, by this tab or another.
-pub fn Festival.restock(edit self, take book: Scrapbook) { @book = book }
+pub fn Festival.restock(edit self, take book: Scrapbook) {
+  claim identical(@book, book)
+
+  if @encore is some(cutting) and book.fling_of(cutting.tale) != cutting.fling { @encore = none }
+  @book = book
+}
+
+// This takes the place of any encore that's waiting.
+pub fn Festival.ask_for_encore(edit self, tale: Tale) {
+  claim if @book.has(tale) { @encore?.tale == tale }
+  claim identical(self, Festival { ..old self, encore: @encore })
+
+  if @book.fling_of(tale) is some(fling) { @encore = Cutting { tale, fling } }
+}
 
 // Stops this part of him where it is, which neither begins a fling nor ends one.
 pub fn Festival.hold_still(edit self, grip: Grip) { @scarecrow.grab(grip) }
@@ -117,7 +138,7 @@ pub fn Festival.release_bunting(edit self) {
 pub fn Festival.is_away(self, rank: Int) -> Bool {
   claim every show in @shows { not (result and show.is_turn_of(rank, @now)) }
 
-  rank == 0 and @critic.duty != :on_bunting
+  rank == 0 and @critic.duty is not :warming_up | :on_bunting
 }
 
 // The show that this crow is performing in, if it is.
@@ -159,6 +180,7 @@ pub fn Festival.tick(edit self) {
   @critic.tick(@is_critic_wanted())
   @now += 1
   @review()
+  @begin_encore()
   @make_room()
 }
 
@@ -196,22 +218,37 @@ fn Festival.review(edit self) {
   fling = @unreviewed.take() else return
   @critic = Critic { duty: :judging }
   rumor = Rumor(fling)
-  staging = Staging.fitting(rumor, @stage)
   tale = @book.next_tale(rumor.manner, @tales_on_their_way(), @latest_tales.get(rumor.manner))
   @latest_tales[rumor.manner] = tale
-  @shows.push(Show { number: @reviews, tale, rumor, start: @now + prelude_ticks, staging })
+  @announce(:premiere(@reviews), tale, rumor, @now + prelude_ticks)
   @reviews += 1
   @last_award = @now
   @cues.push(:star_awarded)
 }
 
+// There's no judging, so the critic goes straight to the bunting, or stays there.
+fn Festival.begin_encore(edit self) {
+  is_free = (@critic.duty is :watching | :on_bunting) and @show_of(0) is none
+  if not is_free or @recording is not none or @unreviewed is not none { return }
+
+  cutting = @encore.take() else return
+  @critic = Critic { duty: if @critic.duty == :watching { :flying_up } else { :warming_up } }
+  @announce(:encore, cutting.tale, Rumor(cutting.fling), @now + flight_ticks)
+}
+
+fn Festival.announce(edit self, billing: Billing, tale: Tale, take rumor: Rumor, start: Int) {
+  staging = Staging.fitting(rumor, @stage)
+  @shows.push(Show { billing, tale, rumor, start, staging })
+  @opened_at = @opened_at else @now
+}
+
 fn Festival.tales_on_their_way(self) -> List<Tale> {
-  @shows.filter_map(show => if @now <= show.punch_line() { show.tale } else { none })
+  @shows.filter(show => show.billing != :encore and @now <= show.punch_line()).map(show => show.tale)
 }
 
 fn Festival.paste_cuttings(edit self) {
   for show in @shows {
-    if @now != show.punch_line() { continue }
+    if show.billing == :encore or @now != show.punch_line() { continue }
     if @book.paste(Cutting { tale: show.tale, fling: show.rumor.fling }) {
       @cues.push(:pasted(show.tale))
     }
@@ -250,11 +287,13 @@ fn Festival.make_room(edit self) {
   for show in @shows { @room = @room.max(show.room_needed(@now)) }
 }
 
-// Every impression draws more critics, and the worse his reputation, the more it draws.
+// Every new impression draws more critics, and the worse his reputation, the more it draws.
 fn Festival.spread_news(edit self) {
   for show in @shows {
     for rank in 0..cast_size {
-      if @now == show.turn_start(rank) { @crowd.invite(1 + rank + 3 * show.number, @now) }
+      if show.billing is :premiere(number) and @now == show.turn_start(rank) {
+        @crowd.invite(1 + rank + 3 * number, @now)
+      }
     }
 
     if @now == show.climax() { @crowd.chorus = Show { ..show, start: @now + second } }
@@ -308,7 +347,7 @@ spec fn is_ahead(first: Show, next: Show) -> Bool {
 spec fn is_in_time(critic: Critic, show: Show, now: Int) -> Bool {
   if show.start + show.turn_length() <= now { return true }
   match critic.duty {
-    :judging | :flying_up => show.start == now + critic.ticks_to_landing()
+    :judging | :flying_up | :warming_up => show.start == now + critic.ticks_to_landing()
     :on_bunting => show.start <= now
     :flying_down | :watching => false
   }
@@ -358,32 +397,57 @@ spec fn with_critic(before: Festival, after: Festival) -> Fling? {
   if after.reviews == before.reviews { after.unreviewed } else { after.shows.last()?.rumor.fling }
 }
 
+spec fn begins_an_encore(before: Festival, after: Festival) -> Bool {
+  before.encore is not none and after.encore is none
+}
+
 // A show stays as it is until the last crow has finished. A critic that's watching takes a fling at
-// once, and adds one show, all of which is still to come.
+// once. That or an encore adds one show, all of which is still to come.
 spec fn keeps_the_shows(before: Festival, after: Festival) -> Bool {
   unfinished = before.shows.filter(show => not show.is_over(before.now))
-  if after.reviews == before.reviews {
+  if after.reviews == before.reviews and not begins_an_encore(before, after) {
     return identical(after.shows, unfinished)
       and (after.unreviewed is none or after.critic.duty != :watching)
+      and after.encore == before.encore
   }
 
   newest = after.shows.last() else return false
-  identical(after.shows, unfinished + [newest])
-    and newest.start == after.now + prelude_ticks
-    and after.reviews == before.reviews + 1
-    and after.unreviewed is none
+  if not identical(after.shows, unfinished + [newest]) { return false }
+  if after.unreviewed is not none { return false }
+  if newest.billing == :encore {
+    before.encore == Cutting { tale: newest.tale, fling: newest.rumor.fling }
+      and after.encore is none
+      and newest.start == after.now + flight_ticks
+      and after.reviews == before.reviews
+  } else {
+    newest.start == after.now + prelude_ticks
+      and after.reviews == before.reviews + 1
+      and after.encore == before.encore
+  }
 }
 
-// Only a fling brings the critic down, and never during its own turn.
+// Only a fling brings the critic down, and never during its own turn. An encore begins as soon as
+// the critic is free and no fling is being made or is waiting, and no sooner.
 spec fn moves_the_critic(before: Festival, after: Festival) -> Bool {
   is_waiting = with_critic(before, after) is not none
-  is_free = every show in before.shows { not show.is_turn_of(0, before.now) }
-  moved = before.critic.ticked((is_waiting or after.recording is not none) and is_free)
+  has_fling = is_waiting or after.recording is not none
+  moved = before.critic.ticked(has_fling and is_between_turns(before.shows, before.now))
+  is_free = (moved.duty is :watching | :on_bunting) and is_between_turns(before.shows, after.now)
+  is_encore_due = before.encore is not none and is_free and not has_fling
+  if begins_an_encore(before, after) != is_encore_due { return false }
+
   if moved.duty == :watching and is_waiting {
     after.critic == Critic { duty: :judging } and after.reviews != before.reviews
+  } else if is_encore_due {
+    after.critic == Critic { duty: if moved.duty == :watching { :flying_up } else { :warming_up } }
+      and after.reviews == before.reviews
   } else {
     after.critic == moved and after.reviews == before.reviews
   }
+}
+
+spec fn is_between_turns(shows: [Show], now: Int) -> Bool {
+  every show in shows { not show.is_turn_of(0, now) }
 }
 
 // No cutting is changed or lost. An empty place is filled just when the last crow says its punch
@@ -401,5 +465,5 @@ spec fn pastes_the_punch_lines(before: Festival, after: Festival) -> Bool {
 }
 
 spec fn earns(show: Show, tale: Tale, now: Int) -> Bool {
-  show.tale == tale and now == show.start + 5 * (7 * second / 4)
+  show.billing != :encore and show.tale == tale and now == show.start + 5 * (7 * second / 4)
 }

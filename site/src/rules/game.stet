@@ -12,6 +12,7 @@ import ./scrapbook { Scrapbook }
 import ./stage { Stage }
 import ./stunt { Stunt }
 import ./ticks { second }
+import ./verdicts { Tale }
 
 pub type Game {
   pub readonly festival: Festival = Festival(),
@@ -46,9 +47,10 @@ pub type Game {
   claim @festival.is_winding_up == (@puppeteer.is_pulling() or @puppeteer.stunt_ticks_left() > 0)
   claim not (@puppeteer.is_pulling() and @puppeteer.stunt_ticks_left() > 0)
 
-// No fling has been begun, ended or displaced, and a stunt hasn't even been jogged.
+// No fling or encore has been begun, ended or displaced, and a stunt hasn't even been jogged.
 spec fn costs_nothing(before: Game, after: Game) -> Bool {
   has_same_flings(before.festival, after.festival)
+    and after.festival.encore == before.festival.encore
     and after.festival.is_winding_up == before.festival.is_winding_up
     and has_same_stunt(before.puppeteer, after.puppeteer)
     and (before.puppeteer.stunt_ticks_left() == 0
@@ -82,6 +84,8 @@ fn Game.is_on_bunting(self, at: Point) -> Bool {
 pub fn Game.move_to(edit self, stage: Stage) { @puppeteer.move_to(edit @festival, stage) }
 
 pub fn Game.restock(edit self, take book: Scrapbook) { @festival.restock(book) }
+
+pub fn Game.ask_for_encore(edit self, tale: Tale) { @festival.ask_for_encore(tale) }
 
 pub fn Game.take_cues(edit self) -> List<Cue> { @festival.take_cues() }
 

@@ -4,7 +4,7 @@ import ./rumor { Rumor }
 import ./ticks { second }
 
 test "each crow sings higher than the one before" {
-  show = Show { number: 0, tale: :county, rumor: Rumor(fling_of(:lash)), start: 0 }
+  show = Show { billing: :premiere(0), tale: :county, rumor: Rumor(fling_of(:lash)), start: 0 }
   tops = List.filled_by(6, rank => song(show, rank).pitches.max() else 0.0)
   for rank in 1..6 { expect tops[rank] > tops[rank - 1] }
 }

@@ -1,4 +1,7 @@
 import ./game { Game }
+import ./keepsake
+import ./pose { Pose }
+import ./rumor { cast_size }
 import ./stage { Stage }
 import ./stunt { Stunt }
 import ./ticks { second }
@@ -67,4 +70,101 @@ test "a gap in the book is filled first, and the same rumor never comes twice ru
   expect book.next_tale(:droop, [], none) == :compost
   expect book.next_tale(:droop, [:compost], :compost) == :turnip
   expect book.next_tale(:droop, [:compost, :turnip], :turnip) == :soup
+}
+
+// What each crow strikes at full strength, until the last show is over.
+fn Game.watch(edit self) -> List<List<Pose>> {
+  var struck = List.filled(cast_size, List<Pose>())
+  while @festival.shows.is_empty() { @tick() }
+  while not @festival.shows.is_empty() {
+    @tick()
+    for rank in 0..cast_size {
+      performance = @festival.performance(rank) else continue
+      if performance.strength == 1.0 { struck[rank].push(performance.pose) }
+    }
+  }
+
+  struck
+}
+
+test "an encore is the same poses and a twang, with no scarecrow, star or crowd" (
+  stunt: Stunt,
+  size: (u8, u8),
+  is_reloaded: Bool,
+) {
+  var game = Game()
+  game.start_stunt(stunt)
+  premiere = game.watch()
+  tale = Tale.all.first_where(tale => game.festival.book.has(tale)) else panic("none was pasted")
+  if is_reloaded {
+    text = keepsake.text_of(game.festival.book.fling_of(tale) else panic("it has gone"))
+    var book = Scrapbook()
+    _ = book.paste(keepsake.cutting_from(tale, text) else panic("it's unreadable"))
+    game = Game()
+    game.restock(book)
+  }
+
+  game.move_to(Stage.fitting(F64(size.0) * 10.0, F64(size.1) * 10.0))
+  _ = game.take_cues()
+  before = copy game.festival
+  game.ask_for_encore(tale)
+  encore = game.watch()
+  expect encore == premiere
+  cues = game.take_cues()
+  expect cues.has(:twanged) and cues.has(:tossed(3)) and cues.has(:tossed(4))
+  expect not cues.any(cue => cue is :star_awarded | :pasted(_) | :clacked(_) | :flung(_))
+  expect game.festival.scarecrow.is_home() and game.festival.book == before.book
+  expect game.festival.reviews == before.reviews
+  expect game.festival.crowd.landings == before.crowd.landings
+}
+
+test "an encore doesn't change which rumor comes next, even while it's on its way" {
+  var game = Game()
+  for _ in 0..3 { _ = game.tell(:droop, 12) }
+  game.ask_for_encore(each(Tale.soup, :compost))
+  game.run(second)
+  expect game.festival.shows.last()?.billing == :encore
+  next = game.tell(:droop, 0)
+  expect next == :soup
+}
+
+test "an encore of a cutting that has since gone doesn't bring it back, or stand in for it" {
+  var game = Game()
+  _ = game.tell(:droop, 15)
+  game.ask_for_encore(:soup)
+  game.tick()
+  game.restock(Scrapbook())
+  next = game.tell(:droop, 5)
+  expect next == :soup and game.festival.book.count() == 0
+}
+
+// One request comes during the fling, and another after a pause, and then there's another pause.
+data Round { stunt: Stunt, early: u8, late: u8, pause: u8 }
+
+test "among encores at any pace, each fling is reviewed first, and no crow has two turns" (
+  rounds: [Round; 3],
+) {
+  var game = Game()
+  _ = game.tell(:wave, 12)
+  for round in rounds {
+    reviews = copy game.festival.reviews
+    game.start_stunt(round.stunt)
+    var tick = 0
+    while game.festival.reviews == reviews or tick <= 3 * Int(round.late) + 3 * Int(round.pause) {
+      if tick == round.early or tick == 3 * Int(round.late) { game.ask_for_encore(:corn) }
+      was_waiting = game.festival.encore is not none
+      game.tick()
+      tick += 1
+      expect tick < 20 * second
+      expect game.festival.reviews > reviews or (game.festival.encore is not none) == was_waiting
+      for rank in 0..cast_size {
+        turns =
+          game.festival.shows.count(show => show.performance(rank, game.festival.now) is not none)
+        expect turns <= (if game.festival.is_away(rank) { 0 } else { 1 })
+      }
+    }
+  }
+
+  game.run(8 * second)
+  expect game.festival.reviews == 4 and game.festival.encore is none
 }

@@ -1,5 +1,5 @@
 // The timetable by which one rumor travels along the bunting.
-import ./critic { prelude_ticks }
+import ./critic { flight_ticks, prelude_ticks }
 import ./mimicry { is_overdone_pose }
 import ./pose { Pose }
 import ./rumor { Rumor, cast_size }
@@ -16,8 +16,11 @@ const easing_ticks = second / 5
 
 pub const last_rank = cast_size - 1
 
-// Shows are numbered from 0, and `start` is the tick at which the first crow begins.
-pub data Show { number: Int, tale: Tale, rumor: Rumor, start: Int, staging: Staging = Staging {} }
+// Premieres are numbered from 0.
+pub type Billing = premiere(number: Int) | encore
+
+// `start` is the tick at which the first crow begins, and no two shows have the same.
+pub data Show { billing: Billing, tale: Tale, rumor: Rumor, start: Int, staging: Staging = Staging {} }
 
 // `frame` is the pose's place in the impression, and `strength` is 1 except while easing in or out.
 pub data Performance { pose: Pose, frame: Int, strength: F64 }
@@ -34,10 +37,11 @@ pub fn Show.punch_line(self) -> Int { @turn_start(last_rank) }
 // The bunting twangs when the last crow gets to the part where the scarecrow was let go.
 pub fn Show.climax(self) -> Int { @turn_start(last_rank) + easing_ticks + @rumor.fling.windup }
 
-// Room is made while the critic is judging. But only the last crows need any on the right, so that
-// comes slowly and late, and the first ones aren't crowded.
+// Room is made while the critic is getting ready. But only the last crows need any on the right, so
+// that comes slowly and late, and the first ones aren't crowded.
 pub fn Show.room_needed(self, now: Int) -> Room {
-  early = progress(@start - prelude_ticks, @start, now)
+  notice = if @billing == :encore { flight_ticks } else { prelude_ticks }
+  early = progress(@start - notice, @start, now)
   late = progress(@turn_start(2), @turn_start(last_rank), now)
   room = @staging.room
   Room { left: room.left * early, right: room.right * late, drop: room.drop * early }

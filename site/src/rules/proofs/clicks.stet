@@ -24,6 +24,7 @@ spec fn are_in_step(one: Festival, other: Festival) -> Bool {
   (one.now, one.critic, one.reviews) == (other.now, other.critic, other.reviews)
     and is_same_but_for_lashing(one.recording?.fling, other.recording?.fling)
     and is_same_but_for_lashing(one.unreviewed, other.unreviewed)
+    and is_same_but_for_lashing(one.encore?.fling, other.encore?.fling)
     and are_all_among(one.shows, other.shows)
     and are_all_among(other.shows, one.shows)
 }
@@ -31,6 +32,7 @@ spec fn are_in_step(one: Festival, other: Festival) -> Bool {
 // A click's press, slip and lift each leave the flings as they were, and so keep the two in step.
 pub proof fn click_keeps_step(quiet: Festival, before: Festival, clicked: Festival) {
   require are_in_step(quiet, before) and has_same_flings(before, clicked)
+  require clicked.encore == before.encore
   claim are_in_step(quiet, clicked)
 }
 
@@ -61,7 +63,9 @@ proof fn review_alike(a: Festival, next_a: Festival, b: Festival, next_b: Festiv
   require are_in_step(a, b) and moves_the_critic(a, next_a) and moves_the_critic(b, next_b)
   require (next_a.recording is none) == (next_b.recording is none)
   require (with_critic(a, next_a) is none) == (with_critic(b, next_b) is none)
+  require next_a.now == next_b.now
   claim next_a.critic == next_b.critic
+  claim begins_an_encore(a, next_a) == begins_an_encore(b, next_b)
   claim (next_a.reviews == a.reviews) == (next_b.reviews == b.reviews)
 }
 
@@ -72,5 +76,7 @@ proof fn keep_alike(a: Festival, next_a: Festival, b: Festival, next_b: Festival
   require a.now == b.now and next_a.now == next_b.now
   require (next_a.reviews == a.reviews) == (next_b.reviews == b.reviews)
   require is_same_but_for_lashing(with_critic(a, next_a), with_critic(b, next_b))
+  require begins_an_encore(a, next_a) == begins_an_encore(b, next_b)
+  require is_same_but_for_lashing(a.encore?.fling, b.encore?.fling)
   claim are_all_among(next_a.shows, next_b.shows)
 }
