@@ -169,3 +169,7 @@ ol svg {
 
 .cutting button:hover { background: #ffe19e }
 .cutting button:focus-visible { outline: 3px solid var(--ink); outline-offset: 2px }
+
+footer { display: flex; justify-content: center; padding: 1.2rem }
+footer button { border: 2px solid var(--red); background: #fffcf2; color: var(--red) }
+footer button:focus-visible { outline: 3px solid var(--ink); outline-offset: 2px }

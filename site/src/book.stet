@@ -30,7 +30,22 @@ pub view Book() {
     for manner in Manner.all {
       <Chapter manner={manner}/>
     }
+    <footer><button on.click={ask_to_start_afresh()}>"Start afresh"</button></footer>
   </dialog.Dialog>
+}
+
+action ask_to_start_afresh() {
+  skip if running
+
+  is_agreed = await dialog.confirm(
+    "Empty the scrapbook?",
+    detail: "Every cutting will be thrown away, for good.",
+    accept: "Empty it",
+    decline: "Keep it",
+    is_destructive: true,
+  )
+
+  if is_agreed { play.start_afresh() }
 }
 
 view Chapter(manner: Manner) {

@@ -100,6 +100,11 @@ pub fn ask_for_encore(tale: Tale) {
   close_book()
 }
 
+pub fn start_afresh() {
+  shelf.erase()
+  restock()
+}
+
 fn on_stage(event: PointerEvent) -> Point { point(event.x, event.y) / @stage.zoom }
 
 pub fn press(event: PointerEvent) {

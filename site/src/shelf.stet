@@ -29,3 +29,10 @@ pub fn keep(cutting: Cutting) -> Bool {
 fn save(cutting: Cutting) -> Bool {
   saved(cutting.tale) is none and Storage.set(:local, key_of(cutting.tale), text_of(cutting.fling))
 }
+
+pub fn erase() {
+  @unsaved.clear()
+
+  // A browser that refuses this has refused to store anything.
+  for tale in Tale.all { _ = Storage.set(:local, key_of(tale), none) }
+}

@@ -137,3 +137,40 @@ test "a full book fits any window, with every word inside its cutting" {
     expect not tab.overflows_horizontally(css(".book, .book header, .cutting, .cutting li"))
   }
 }
+
+test "starting afresh asks first, and empties the book in every tab, and for good" {
+  set_time_limit(3m)
+  (other, tab) = (open_field_with([:soup, :oil]), open_field())
+  tab.set_storage_full(each(false, true))
+  open_book(tab)
+  tab.click("Start afresh")
+  tab.click("Keep it")
+  tab.press_in("Start afresh", "enter")
+  tab.press("escape")
+  expect tab.count(css(".cutting")) == 2 and tab.stored_keys(:local).size == 2
+  tab.click("Start afresh")
+  tab.click("Empty it")
+  expect tab.count(css(".gap")) == 17 and tab.stored_keys(:local).is_empty()
+  tab.click("Close")
+  expect count_of(tab) == "0 of 17" and count_of(other) == "0 of 17"
+  reload(tab)
+  expect count_of(tab) == "0 of 17"
+}
+
+test "starting afresh drops a waiting encore and an unsaved cutting, but not a fling" {
+  set_time_limit(3m)
+  tab = open_field()
+  tab.set_storage_full(true)
+  finish(tab, "Droop")
+  tab.click("Lash")
+  ask_for_encore(tab, :soup)
+  expect tab.has_text(css(".hint"), "encore")
+  open_book(tab)
+  tab.click("Start afresh")
+  tab.click("Empty it")
+  tab.click("Close")
+  expect count_of(tab) == "0 of 17" and not tab.has_text(css(".hint"), "encore")
+  wait(15s)
+  expect tab.texts(css(".rank-0")) == ["He went like this."]
+  expect reviews_in_book(tab) == ["Frankly, a stretch."]
+}
