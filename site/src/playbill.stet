@@ -3,6 +3,8 @@ import icons { Icon }
 import ./gossip
 import ./play
 import ./rules/crowd
+import ./rules/festival { Festival }
+import ./rules/manner { recipe }
 import ./rules/stunt { Stunt }
 import ./sound
 
@@ -65,12 +67,18 @@ fn attendance(seated: Int) -> Text {
 }
 
 view Hint() {
-  live reviews = play.game.festival.reviews
-  live is_encore_waiting = play.game.festival.encore is not none
+  live hint = hint_for(play.game.festival)
 
-  <p class="hint" aria-live="polite">
-    if @is_encore_waiting { "Your encore is coming, once the critic is free." } else { {hint_after(@reviews)} }
-  </p>
+  <p class="hint" aria-live="polite">{@hint}</p>
+}
+
+fn hint_for(festival: Festival) -> Text {
+  if festival.encore is not none { return "Your encore is coming, once the critic is free." }
+  if festival.reviews >= 4 and festival.suggestion() is some(manner) {
+    return "Try a {manner.name}. {recipe(manner)}"
+  }
+
+  hint_after(festival.reviews)
 }
 
 table hint_after(reviews: Int) -> Str {

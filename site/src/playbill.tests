@@ -1,5 +1,8 @@
 import test_tabs { BrowserTab, css, role, wait }
-import ./visitor { drag_to, is_crow, is_painted, open_field, press_at }
+import ./rules/verdicts { Tale }
+import ./visitor {
+  ask_for_encore, drag_to, is_crow, is_painted, open_field, open_field_with, press_at,
+}
 
 with test_tabs
 
@@ -17,17 +20,29 @@ fn expect_bar_to_fit(tab: BrowserTab, width: Int, height: Int) {
   }
 }
 
-// The last look is at the longest rating.
+// The later looks are at the longest rating, and the longest suggestion.
 fn with_each_hint(look: fn(BrowserTab)) {
-  tab = open_field()
+  tab = open_field_with(Tale.all.filter(tale => tale != :peas))
   for reviews in 0..5 {
-    expect tab.texts(css(".hint")) == ["{hint_after(reviews)}"]
+    hint = if reviews < 4 {
+      hint_after(reviews)
+    } else {
+      "Try a shake. Drag him to and fro a few times."
+    }
+
+    expect tab.texts(css(".hint")) == ["{hint}"]
     look(tab)
     tab.click("Lash")
     wait(7s)
   }
 
   expect tab.texts(css(".rating")) == ["★☆☆☆☆ Sold out: 100 critics"]
+  ask_for_encore(tab, :soup)
+  look(tab)
+  expect tab.has_text(css(".hint"), "encore")
+  tab.store(:local, "scrapbook/peas", tab.stored(:local, "scrapbook/straw"))
+  wait(4s)
+  expect tab.texts(css(".hint")) == ["Surely the next one will get two stars."]
   look(tab)
 }
 

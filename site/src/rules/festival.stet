@@ -159,6 +159,8 @@ pub fn Festival.performance(self, rank: Int) -> Performance? {
   (try @show_of(rank)).performance(rank, @now)
 }
 
+pub fn Festival.suggestion(self) -> Manner? { @book.suggestion(@tales_on_their_way()) }
+
 // What has happened since this was last called.
 pub fn Festival.take_cues(edit self) -> List<Cue> { replace(edit @cues, []) }
 

@@ -33,6 +33,18 @@ pub fn Scrapbook.paste(edit self, cutting: Cutting) -> Bool {
   true
 }
 
+// A manner that has an empty place. One that a rumor on its way will fill is the last resort.
+pub fn Scrapbook.suggestion(self, coming: [Tale]) -> Manner? {
+  claim if result is some(manner) {
+    any tale: Tale { tale.manner == manner and not @has(tale) }
+  } else {
+    every tale: Tale { @has(tale) }
+  }
+
+  empty = Tale.all.filter(tale => not @has(tale))
+  (empty.first_where(tale => not coming.has(tale)) else try empty.first()).manner
+}
+
 // The tale for a new fling. `coming` are those on their way, and `latest` is the one that the last
 // fling of this manner got.
 pub fn Scrapbook.next_tale(self, manner: Manner, coming: [Tale], latest: Tale?) -> Tale {

@@ -168,3 +168,11 @@ test "among encores at any pace, each fling is reviewed first, and no crow has t
   game.run(8 * second)
   expect game.festival.reviews == 4 and game.festival.encore is none
 }
+
+test "the suggestion moves on to another kind once this one's places are spoken for" {
+  var game = Game()
+  for suggested in [Manner.twitch, :twitch, :droop] {
+    expect game.festival.suggestion() == suggested
+    _ = game.tell(:twitch, 0)
+  }
+}
