@@ -1,8 +1,8 @@
-import test_tabs { BrowserTab, css, role, wait }
+import test_tabs { BrowserTab, TestColor, css, role, wait }
 import ./rules/plane { heading }
 import ./visitor {
-  ask_for_encore, count_of, drag_to, is_painted, open_book, open_field, open_field_with, press_at,
-  punch_line, reload,
+  ask_for_encore, color_at, count_of, drag_to, is_painted, open_book, open_field, open_field_with,
+  press_at, punch_line, reload,
 }
 
 with test_tabs
@@ -135,4 +135,70 @@ test "a fling goes before an encore, and only the latest encore is kept" {
     == ["He went like this.", "He drooped a bit.", "INTO THE NEXT COUNTY!", "HE IS SOUP NOW!"]
   expect tab.texts(css(".rating")) == ["★☆☆☆☆ 21 in the crowd"] and count_of(tab) == "3 of 17"
   expect tab.texts(css(".hint")) == ["A small droop and a wild spin start different rumors."]
+}
+
+const award_hint = "His Lifetime Achievement Award is one star."
+
+fn wears_the_star(tab: BrowserTab) -> Bool {
+  [-5.0, 0.0, 5.0].all(aside => {
+    color_at(tab, 640.0 + aside, 581.0) == TestColor { r: 255, g: 198, b: 41, a: 255 }
+  })
+}
+
+fn shows_the_citation(tab: BrowserTab) -> Bool {
+  color_at(tab, 420.0, 795.0) == TestColor { r: 255, g: 246, b: 223, a: 255 }
+    and color_at(tab, 860.0, 795.0) == TestColor { r: 255, g: 246, b: 223, a: 255 }
+}
+
+test "the seventeenth cutting earns a ceremony, and a star that he wears until the book is emptied" {
+  set_time_limit(5m)
+  tab = open_field_with(Tale.all.filter(tale => tale != :peas))
+  for _ in 0..4 {
+    tab.click("Droop")
+    wait(6s)
+  }
+
+  expect tab.texts(css(".hint")) == ["Try a shake. Drag him to and fro a few times."]
+  wait(2s)
+  expect not wears_the_star(tab)
+  tab.press_in("Shake", "enter")
+  wait(4s)
+  expect tab.texts(css(".review")) == ["Jelly has done this better."]
+  wait(11s)
+  expect punch_line(tab) == "THE PEAS HAVE SUED!" and count_of(tab) == "17 of 17"
+  expect not shows_the_citation(tab) and tab.texts(css(".hint")) != [award_hint]
+  wait(4s)
+  expect shows_the_citation(tab) and tab.texts(css(".hint")) == [award_hint]
+
+  reload(tab)
+  for _ in 0..5 {
+    expect wears_the_star(tab) and not shows_the_citation(tab)
+    wait(1s)
+  }
+
+  for (answer, count) in [("Keep it", "17 of 17"), ("Empty it", "0 of 17")] {
+    open_book(tab)
+    for button in ["Start afresh", answer, "Close"] { tab.click(button) }
+    wait(200ms)
+    expect count_of(tab) == count and wears_the_star(tab) == (answer == "Keep it")
+  }
+
+  reload(tab)
+  expect count_of(tab) == "0 of 17" and not wears_the_star(tab)
+}
+
+test "the ceremony keeps still for someone who asks for less motion" {
+  set_time_limit(3m)
+  tab = open_field_with(Tale.all.filter(tale => tale != :peas))
+  tab.press_in("Shake", "enter")
+  wait(19s)
+  for is_reduced in [false, true] {
+    tab.set_reduced_motion(is_reduced)
+    wait(200ms)
+    before = List.filled_by(12, y => color_at(tab, 640.0, 690.0 + 2.0 * F64(y)))
+    wait(600ms)
+    expect (List.filled_by(12, y => color_at(tab, 640.0, 690.0 + 2.0 * F64(y))) == before)
+      == is_reduced
+    expect shows_the_citation(tab)
+  }
 }

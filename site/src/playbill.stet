@@ -74,6 +74,7 @@ view Hint() {
 
 fn hint_for(festival: Festival) -> Text {
   if festival.encore is not none { return "Your encore is coming, once the critic is free." }
+  if festival.ceremony_age() is not none { return "His Lifetime Achievement Award is one star." }
   if festival.reviews >= 4 and festival.suggestion() is some(manner) {
     return "Try a {manner.name}. {recipe(manner)}"
   }

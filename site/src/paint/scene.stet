@@ -6,6 +6,7 @@ import ../rules/plane { point }
 import ../rules/stage { Stage }
 import ../rules/ticks { in_seconds }
 import ./audience { Audience }
+import ./award
 import ./backdrop
 import ./effects
 import ./fairground { Fairground }
@@ -54,9 +55,12 @@ pub fn Scene.paint(self, pen: Pen, festival: Festival, recent: [Happening], is_c
   welcome.paint_title(pen, @stage, festival)
   @audience.paint(pen, @stage, festival)
   @pumpkin.stamp(pen, @stage.pumpkin())
+  award.paint_spotlight(pen, @stage, festival, is_calm)
   flags.paint(pen, @stage, festival.bunting, festival.room, time)
   troupe.paint_onlookers(pen, @stage, festival)
   placed(pen, @stage.foot(), 0.0, 1.0, () => figure.paint(pen, festival.scarecrow, time))
+  award.paint_medal(pen, @stage, festival, is_calm)
+  award.paint_citation(pen, @stage, festival, time, is_calm)
   troupe.paint_performers(pen, @stage, festival)
   welcome.paint_handles(pen, @stage, festival, time)
   for happening in recent { effects.paint_in_front(pen, @stage, festival, happening) }

@@ -94,6 +94,11 @@ fn idle_puppet(stage: Stage, festival: Festival, rank: Int) -> Puppet {
   } else if festival.perches[rank].toss is not none {
     puppet.flap(time)
     puppet.face = Face { ..puppet.face, gape: 1.0, eyelids: 0.0 }
+  } else if festival.ceremony_age() is not none {
+    // They dress for the occasion, and salute him.
+    puppet.face.hat = :top_hat
+    puppet.left = crow.spread_wing(-1.0, 0.7)
+    puppet.right = raised_wing
   }
 
   puppet

@@ -9,6 +9,7 @@ pub type Cue =
   | turn_began(rank: Int)
   | pasted(Tale)
   | twanged
+  | ceremony_began
   | plucked(strength: F64)
   | tossed(rank: Int)
 

@@ -23,6 +23,8 @@ part proofs/clicks
 // This is about twice a crow's own height.
 const twang_height = 200.0
 
+pub const ceremony_ticks = 9 * second
+
 pub type Festival {
   pub readonly now: Int = 0,
   pub readonly stage: Stage = Stage.fitting(1280.0, 740.0),
@@ -45,6 +47,9 @@ pub type Festival {
 
   pub readonly book: Scrapbook = Scrapbook(),
   latest_tales: Map<Manner, Tale> = Map(),
+
+  // When the finale ends of the rumor that filled the book, if that was told here.
+  ceremony_start: Int? = none,
 
   // A fling is recorded, and then waits for the critic, who only remembers the latest.
   recording: Recording? = none,
@@ -75,6 +80,8 @@ pub type Festival {
   claim if @is_winding_up { @scarecrow.hold is not none }
   // An encore that's waiting is of a cutting that's in the book.
   claim if @encore is some(cutting) { @book.fling_of(cutting.tale) == cutting.fling }
+  // There's a ceremony only while the book is full.
+  claim @ceremony_start is none or @book.is_full()
   // Only a new pull or the clock can do anything to a fling.
   claim every pub method except [grab, tick] { has_same_flings(old self, self) }
 
@@ -92,6 +99,7 @@ pub fn Festival.restock(edit self, take book: Scrapbook) {
   claim identical(@book, book)
 
   if @encore is some(cutting) and book.fling_of(cutting.tale) != cutting.fling { @encore = none }
+  if not book.is_full() { @ceremony_start = none }
   @book = book
 }
 
@@ -160,6 +168,12 @@ pub fn Festival.performance(self, rank: Int) -> Performance? {
 }
 
 pub fn Festival.suggestion(self) -> Manner? { @book.suggestion(@tales_on_their_way()) }
+
+// How long the ceremony has been going on, if it is.
+pub fn Festival.ceremony_age(self) -> Int? {
+  age = @now - (try @ceremony_start)
+  if 0 <= age < ceremony_ticks { age } else { none }
+}
 
 // What has happened since this was last called.
 pub fn Festival.take_cues(edit self) -> List<Cue> { replace(edit @cues, []) }
@@ -253,8 +267,11 @@ fn Festival.paste_cuttings(edit self) {
     if show.billing == :encore or @now != show.punch_line() { continue }
     if @book.paste(Cutting { tale: show.tale, fling: show.rumor.fling }) {
       @cues.push(:pasted(show.tale))
+      if @book.is_full() { @ceremony_start = show.turn_end(last_rank) }
     }
   }
+
+  if @ceremony_start == @now { @cues.push(:ceremony_began) }
 }
 
 fn Festival.perform(edit self) {

@@ -26,6 +26,7 @@ pub fn notes_for(cue: Cue, festival: Festival) -> List<Note> {
     :turn_began(rank) => if festival.show_of(rank) is some(show) { [song(show, rank)] } else { [] }
     :pasted(_) => chimes([1047.0, 1319.0, 1568.0], 0.09)
     :twanged => [boing(70.0, 1.4, 0.4)] + laughter(festival.crowd.seated(festival.now) / 6)
+    :ceremony_began => chimes([523.0, 659.0, 784.0, 1047.0, 784.0, 1047.0, 494.0], 0.25)
     :plucked(strength) => [boing(80.0 + 40.0 * strength, 0.8, 0.2 + 0.15 * strength)]
     :tossed(rank) => [caw(620.0 + 70.0 * F64(rank))]
   }

@@ -18,6 +18,12 @@ pub fn Scrapbook.count(self) -> Int { @flings.size }
 
 pub fn Scrapbook.has(self, tale: Tale) -> Bool { @flings.has(tale) }
 
+pub fn Scrapbook.is_full(self) -> Bool {
+  claim result == every tale: Tale { @has(tale) }
+
+  Tale.all.all(tale => @has(tale))
+}
+
 pub fn Scrapbook.fling_of(self, tale: Tale) -> read Fling? { @flings.get(tale) }
 
 // A cutting keeps the first fling that earned it, so this returns false if the place is taken.

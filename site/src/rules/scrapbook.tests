@@ -1,4 +1,5 @@
 import ./game { Game }
+import ./gestures
 import ./keepsake
 import ./pose { Pose }
 import ./rumor { cast_size }
@@ -174,5 +175,45 @@ test "the suggestion moves on to another kind once this one's places are spoken 
   for suggested in [Manner.twitch, :twitch, :droop] {
     expect game.festival.suggestion() == suggested
     _ = game.tell(:twitch, 0)
+  }
+}
+
+fn book_without(missing: Tale) -> Scrapbook {
+  var book = Scrapbook()
+  for tale in Tale.all.filter(tale => tale != missing) {
+    _ = book.paste(Cutting { tale, fling: gestures.fling_of(:droop) })
+  }
+
+  book
+}
+
+test "there's one ceremony, as the seventeenth cutting's finale ends, and none for a repeat" {
+  var game = Game()
+  game.restock(book_without(:peas))
+  _ = game.tell(:droop, 20)
+  _ = game.tell(:shake, 0)
+  while not game.festival.shows.is_empty() {
+    expect game.festival.ceremony_age() is none or game.festival.ceremony_age() == 0
+    game.tick()
+  }
+
+  expect game.festival.ceremony_age() == 1 and game.festival.book.is_full()
+  game.ask_for_encore(:peas)
+  _ = game.tell(:shake, 30)
+  expect game.take_cues().count(cue => cue == :ceremony_began) == 1
+  expect game.festival.ceremony_age() is none
+}
+
+test "emptying the book calls the ceremony off, and another tab's filling it doesn't call one" {
+  var game = Game()
+  game.restock(book_without(:peas))
+  _ = game.tell(:shake, each(12, 16))
+  full = copy game.festival.book
+  expect full.is_full()
+  game.restock(Scrapbook())
+  game.restock(full)
+  for _ in 0..10 * second {
+    game.tick()
+    expect game.festival.ceremony_age() is none
   }
 }
