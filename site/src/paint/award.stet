@@ -50,7 +50,11 @@ pub fn paint_medal(pen: Pen, stage: Stage, festival: Festival, is_calm: Bool) {
   lean = angle_of(coat.outward.perpendicular())
   placed(pen, stage.foot() + coat.center, lean, 1.0 + 1.2 * pomp_of(festival, is_calm), () => {
     for side in [-1, 1] {
-      cutout(pen, [(0, 0), (side * 2, 42), (side * 12, 35), (side * 22, 39), (side * 12, 0)], "#2f6fde")
+      cutout(
+        pen,
+        [(0, 0), (side * 2, 42), (side * 12, 35), (side * 22, 39), (side * 12, 0)],
+        "#2f6fde",
+      )
     }
 
     star(pen, origin, 14, 30.0, 0.84, cream)
@@ -104,6 +108,12 @@ fn paint_confetti(pen: Pen, stage: Stage, age: F64, pomp: F64) {
     fallen = (scatter(tile, 0) + age * (0.16 + 0.04 * jitter(tile, 1))).floor_mod(1.0)
     across = stage.width * scatter(tile, 2) + (age * 2.0 + F64(tile)).sin() * 24.0
     color = confetti_colors[pick(confetti_colors.size, tile, 3)]
-    square(pen, point(across, stage.height * fallen), heading(F64(tile) + age * 3.0), 11.0 * pomp, color)
+    square(
+      pen,
+      point(across, stage.height * fallen),
+      heading(F64(tile) + age * 3.0),
+      11.0 * pomp,
+      color,
+    )
   }
 }

@@ -11,7 +11,7 @@ import ./plane { Point }
 import ./rumor { Rumor, cast_size }
 import ./scarecrow { Scarecrow }
 import ./scrapbook { Cutting, Scrapbook }
-import ./show { Billing, Performance, Show, last_rank }
+import ./show { Performance, Show, last_rank }
 import ./skeleton { Grip }
 import ./stage { Room, Stage }
 import ./staging { Staging }
@@ -78,12 +78,15 @@ pub type Festival {
     @recording is some(recording) and recording.fling.lashing() == 0
   }
   claim if @is_winding_up { @scarecrow.hold is not none }
+  // A show's poses depend on its fling alone, so an encore has just those of its premiere.
+  claim every show in @shows { show.rumor == Rumor(show.rumor.fling) }
   // An encore that's waiting is of a cutting that's in the book.
   claim if @encore is some(cutting) { @book.fling_of(cutting.tale) == cutting.fling }
   // There's a ceremony only while the book is full.
   claim @ceremony_start is none or @book.is_full()
   // Only a new pull or the clock can do anything to a fling.
   claim every pub method except [grab, tick] { has_same_flings(old self, self) }
+  claim every pub method except [restock, tick] { identical(@book, old @book) }
 
 pub fn Festival.new() -> Festival { Festival {} }
 
@@ -181,7 +184,12 @@ pub fn Festival.take_cues(edit self) -> List<Cue> { replace(edit @cues, []) }
 pub fn Festival.tick(edit self) {
   claim @now == old @now + 1 and @is_winding_up == old @is_winding_up
   claim moves_the_flings_on(old self, self)
-  claim pastes_the_punch_lines(old self, self)
+  claim pastes_the_punch_lines(old @shows, old @now, old @book, @book)
+  claim if @reviews != old @reviews { tells_the_first_new_tale(self) }
+  claim if every show in old @shows { show.billing == :encore } {
+    @crowd.landings == old @crowd.landings
+  }
+
   claim (@scarecrow.hold is none) == (old @scarecrow.hold is none)
   claim if @scarecrow.hold is none {
     @scarecrow.wobble_left == max(0, old @scarecrow.wobble_left - 1)
@@ -197,6 +205,7 @@ pub fn Festival.tick(edit self) {
   @now += 1
   @review()
   @begin_encore()
+  if @opened_at is none and not @shows.is_empty() { @opened_at = @now }
   @make_room()
 }
 
@@ -229,6 +238,8 @@ fn Festival.is_critic_wanted(self) -> Bool {
 }
 
 fn Festival.review(edit self) {
+  claim if @reviews != old @reviews { tells_the_first_new_tale(self) }
+
   if @critic.duty != :watching { return }
 
   fling = @unreviewed.take() else return
@@ -236,7 +247,15 @@ fn Festival.review(edit self) {
   rumor = Rumor(fling)
   tale = @book.next_tale(rumor.manner, @tales_on_their_way(), @latest_tales.get(rumor.manner))
   @latest_tales[rumor.manner] = tale
-  @announce(:premiere(@reviews), tale, rumor, @now + prelude_ticks)
+  staging = Staging.fitting(rumor, @stage)
+  @shows.push(Show {
+    billing: :premiere(@reviews),
+    tale,
+    rumor,
+    start: @now + prelude_ticks,
+    staging,
+  })
+
   @reviews += 1
   @last_award = @now
   @cues.push(:star_awarded)
@@ -249,21 +268,33 @@ fn Festival.begin_encore(edit self) {
 
   cutting = @encore.take() else return
   @critic = Critic { duty: if @critic.duty == :watching { :flying_up } else { :warming_up } }
-  @announce(:encore, cutting.tale, Rumor(cutting.fling), @now + flight_ticks)
-}
-
-fn Festival.announce(edit self, billing: Billing, tale: Tale, take rumor: Rumor, start: Int) {
+  rumor = Rumor(cutting.fling)
   staging = Staging.fitting(rumor, @stage)
-  @shows.push(Show { billing, tale, rumor, start, staging })
-  @opened_at = @opened_at else @now
+  @shows.push(Show {
+    billing: :encore,
+    tale: cutting.tale,
+    rumor,
+    start: @now + flight_ticks,
+    staging,
+  })
 }
 
 fn Festival.tales_on_their_way(self) -> List<Tale> {
-  @shows.filter(show => show.billing != :encore and @now <= show.punch_line()).map(show => show.tale)
+  claim every tale: Tale {
+    result.has(tale) == any show in @shows { is_bringing(show, tale, @now) }
+  }
+
+  @shows
+    .filter(show => show.billing != :encore and @now <= show.punch_line())
+    .map(show => show.tale)
 }
 
 fn Festival.paste_cuttings(edit self) {
-  for show in @shows {
+  claim pastes_the_punch_lines(@shows, @now, old @book, @book)
+
+  for done, show in @shows {
+    invariant pastes_the_punch_lines(@shows[..done], @now, old @book, @book)
+
     if show.billing == :encore or @now != show.punch_line() { continue }
     if @book.paste(Cutting { tale: show.tale, fling: show.rumor.fling }) {
       @cues.push(:pasted(show.tale))
@@ -471,18 +502,44 @@ spec fn is_between_turns(shows: [Show], now: Int) -> Bool {
 
 // No cutting is changed or lost. An empty place is filled just when the last crow says its punch
 // line, and with the fling that it's performing.
-spec fn pastes_the_punch_lines(before: Festival, after: Festival) -> Bool {
+spec fn pastes_the_punch_lines(
+  shows: [Show],
+  now: Int,
+  before: Scrapbook,
+  after: Scrapbook,
+) -> Bool {
   every tale: Tale {
-    if before.book.has(tale) {
-      after.book.fling_of(tale) == before.book.fling_of(tale)
-    } else if after.book.fling_of(tale) is some(fling) {
-      any show in before.shows { earns(show, tale, before.now) and show.rumor.fling == fling }
+    if before.has(tale) {
+      after.fling_of(tale) == before.fling_of(tale)
+    } else if after.fling_of(tale) is some(fling) {
+      any show in shows { earns(show, tale, now) and show.rumor.fling == fling }
     } else {
-      every show in before.shows { not earns(show, tale, before.now) }
+      every show in shows { not earns(show, tale, now) }
     }
   }
 }
 
 spec fn earns(show: Show, tale: Tale, now: Int) -> Bool {
   show.billing != :encore and show.tale == tale and now == show.start + 5 * (7 * second / 4)
+}
+
+// The newest show has a tale of its own manner. That's the first which is neither in the book nor
+// on its way, if there is one. An encore doesn't count as on its way.
+spec fn tells_the_first_new_tale(festival: Festival) -> Bool {
+  newest = festival.shows.last() else return false
+  newest.tale.manner == newest.rumor.manner and every tale: Tale {
+    if tale.manner == newest.rumor.manner and is_new(tale, festival) {
+      is_new(newest.tale, festival) and newest.tale.place <= tale.place
+    }
+  }
+}
+
+spec fn is_new(tale: Tale, festival: Festival) -> Bool {
+  not festival.book.has(tale) and every index, show in festival.shows {
+    index == festival.shows.size - 1 or not is_bringing(show, tale, festival.now)
+  }
+}
+
+spec fn is_bringing(show: Show, tale: Tale, now: Int) -> Bool {
+  show.billing != :encore and show.tale == tale and now <= show.start + 5 * (7 * second / 4)
 }

@@ -20,7 +20,13 @@ pub const last_rank = cast_size - 1
 pub type Billing = premiere(number: Int) | encore
 
 // `start` is the tick at which the first crow begins, and no two shows have the same.
-pub data Show { billing: Billing, tale: Tale, rumor: Rumor, start: Int, staging: Staging = Staging {} }
+pub data Show {
+  billing: Billing,
+  tale: Tale,
+  rumor: Rumor,
+  start: Int,
+  staging: Staging = Staging {},
+}
 
 // `frame` is the pose's place in the impression, and `strength` is 1 except while easing in or out.
 pub data Performance { pose: Pose, frame: Int, strength: F64 }
