@@ -10,6 +10,7 @@ last twangs its neighbors into the sky. Three flings pack the field with critics
 - **Pull or tap the bunting** to bounce the crows, even while they perform.
 - **The buttons** do four ready-made flings and a pluck, work from a keyboard, and turn the sound off.
   Buttons for the other three kinds appear above the bar while a keyboard is in use.
+- **The Scrapbook** collects the crows' seventeen rumors, and has an Encore button for each.
 
 It's written in Stet, whose pages are experimental. It has only been tried in Chromium.
 
@@ -50,10 +51,10 @@ Each of these rules can lose some or all of a fling.
 
 ## The rules that it keeps
 
-The proofs are about the simulation, whatever presses, moves, lifts, buttons, resizes and ticks it's
-given, and in any order. They stop at its edges. That the browser's events and frames reach it, and
-all the drawing, are only tested. So is that it never panics: a proof covers only the calls that
-return, and some indexes and sums are checked at run time.
+The proofs are about the simulation, whatever presses, moves, lifts, buttons, resizes, saved books
+and ticks it's given, and in any order. They stop at its edges. That the browser's events and frames
+reach it, and all the drawing, are only tested. So is that it never panics: a proof covers only the
+calls that return, and some indexes and sums are checked at run time.
 
 **He always wobbles back, with every tile in place.**
 
@@ -66,7 +67,8 @@ return, and some indexes and sums are checked at run time.
 - Only tested: the springs have by then brought him to within a ninetieth of a tile, so that he
   doesn't snap. Each letter of the pattern becomes a tile. And the page does lift the pointer for an
   interrupted touch, a release beyond the field, a mouse that opens the browser's menu, or a window
-  that loses the focus.
+  that loses the focus, and when the book is opened. In a still hand he comes to rest within four
+  seconds, or twelve if his hat is held lower than its home.
 
 **The first crow performs your exact fling.**
 
@@ -88,10 +90,11 @@ return, and some indexes and sums are checked at run time.
   quarters earlier. Its head, wings and belly are each moved the same way, to within 18.5 degrees.
   Each goes further, unless it had hardly moved, and never more than twice as far, measured along its
   longer axis.
-- Proved: each crow gets its whole turn, and never two at once, however the shows overlap.
+- Proved: each crow gets its whole turn, and never two at once, however the shows and encores
+  overlap.
 - Only tested: for the seven ready-made flings, the last impression is still like its own fling and
   unlike the other six, and each bubble's sketch is its own crow's version. Each face is ruder than
-  the last. Flings are sorted into the right kinds, and no two kinds share a remark.
+  the last. Flings are sorted into the right kinds, and no two rumors share a remark.
 
 **On the screen too, each crow goes further than the one before, with its face in view.**
 
@@ -101,7 +104,7 @@ The speech bubbles stay where they are, and their tails follow.
 
 - Only tested: for a straight pull that ends anywhere in a window of 260 to 2600 pixels each way,
   each crow reaches at least 15% further that way from its own feet than the one before. Every
-  performer's face stays inside the window, in spins and overlapping shows too.
+  performer's face stays inside the window, in spins, encores and overlapping shows too.
 - These limits remain:
   - If the last crow still wouldn't fit, all six are scaled down together. In a window of 1280 by
     920, a haul to a corner is drawn at about an eighth. A huge spin, or a pull that goes on beyond
@@ -122,11 +125,37 @@ The speech bubbles stay where they are, and their tails follow.
 - A click does stop him. So the crows copy the pause that it puts in his lashing, the next pull finds
   him somewhere else, and another finger can't take him while he's held.
 
+**A cutting keeps the first fling that earned it.**
+
+- Proved: an empty place is filled just when the last crow begins that rumor, other than in an
+  encore, and with the fling that it's performing. Nothing else changes the book, apart from reading
+  the saved one.
+- Proved: a new fling gets a rumor of its own kind. That's the first which is neither in the book nor
+  on its way, if there is one, and an encore doesn't count as on its way.
+- Proved: the kind that's suggested has an empty place, and there's one until the book is full.
+  There's a ceremony only while it's full. The page erases what's saved only after a yes.
+- Only tested: that rumors take turns, that the hint shows the suggestion, that the ceremony comes
+  once and on time, and that he wears the star. So is all of saving: reloads, two tabs, full storage,
+  and that a fling reads back exactly, or is left out if it's damaged.
+- If two tabs earn the same cutting within a few milliseconds, the later one may keep it.
+
+**An encore is the very rumor that earned its cutting, and never displaces a fling.**
+
+- Proved: asking for one changes nothing but which encore is waiting, and that's always a cutting
+  that's in the book. It's performed with that cutting's fling and rumor, and every show's poses
+  depend on its fling alone.
+- Proved: it begins as soon as the critic is free and no fling is being made or is waiting, and no
+  sooner. It adds no review or cutting, and while only encores are on, nobody joins the crowd.
+- Only tested: that the bubbles have the rumor's words, that it ends in a twang, that he stands
+  still, and that it doesn't change whose turn it is among rumors that are all in the book.
+
 **The crowd** is proved never to outgrow the field's 100 seats. That it fills them is only tested, and
 so are the single star, the last crow's twang, the plucking, the pointers and buttons, and that
-every hint and button fits in the bar of a window that's 320 pixels wide or more. Every rumor is
-tested to be whole in six small windows. In a smaller one, such as 320 by 480, bubbles can touch.
-The notes of the sound are tested for range, but nobody has listened to them.
+the book, the buttons and the longest hints fit a window that's 320 pixels wide or more. So are that
+neither he at rest nor the pumpkin covers a placard, and that a bubble's tail stays thick however
+far its crow goes. Every rumor is tested to be whole in six small windows. In a smaller one, such as
+320 by 480, bubbles can touch. The notes of a show are tested for range, but nobody has listened to
+them, and neither the fanfare nor the sound's pause for the book is tested.
 
 ## Choices that the brief left open
 
@@ -141,19 +170,28 @@ The notes of the sound are tested for range, but nobody has listened to them.
 - One pointer can hold the scarecrow while another holds the bunting. An interrupted touch, a right
   click, or switching to another window, lets go.
 - If the device asks for less motion, the glitter and the scenery keep still, and there are no sparks
-  or fireworks. The scarecrow and the crows still move.
+  or fireworks. The ceremony has no confetti or flying, and the Scrapbook button lights up without
+  hopping. The scarecrow and the crows still move.
 - Time stands still while the tab is hidden.
-- Neither he at rest nor the pumpkin covers a placard, and a bubble's tail stays thick enough to
-  follow however far its crow goes.
+- An encore has no scorecard or review bubble. It has begun once the critic sets off or warms up,
+  which is 0.7 seconds before the first pose. A crowd that's there already joins in, as usual.
+- He wears the star from the seventeenth punch line on, and it swells for the ceremony. That lasts
+  nine seconds, stops no play, and is held only in the tab that earned it.
+- Start afresh empties the book in every tab, but stops no show. A fling's rumor that's still on its
+  way is pasted into the empty book.
+- A cutting that the browser refused is offered to it again with each new one.
+- A guest whose placard would be hidden has none, and its sign goes to a later guest.
 
 ## The code
 
 In site/src, rules/ has the simulation, with no vars or views. Start at game.stet, which knows
 which pointer has what, and festival.stet. Those two have most of the claims. There too,
 puppeteer.stet turns presses and buttons into pulls, and staging.stet fits a show into the window.
-paint/ draws it all, starting at scene.stet. play.stet holds the game and passes it the browser's
-events, and field.stet, gossip.stet and playbill.stet are the views.
+scrapbook.stet is the book, and keepsake.stet is how a cutting is saved. paint/ draws it all,
+starting at scene.stet. play.stet holds the game and passes it the browser's events, shelf.stet
+keeps the book in the browser, and field.stet, gossip.stet, playbill.stet and book.stet are the views.
 
-The page uses Stet's look and icons. It leaves out extra/gestures, which is for panning and zooming,
-toasts and tooltips, since the speech bubbles stay up and sit behind the performers, and shortcuts,
-since the keyboard already reaches all nine buttons.
+The page uses Stet's look, icons and dialogs. It leaves out extra/gestures, which is for panning and
+zooming, toasts and tooltips, since the speech bubbles stay up and sit behind the performers, tabs,
+since the book should show all of its empty places together, and shortcuts, since the keyboard
+already reaches every button.
