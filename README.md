@@ -119,7 +119,7 @@ The speech bubbles stay where they are, and their tails follow.
   or jog a button's. At 12 pixels it does begin one.
 - Proved: a fling button works unless a hand or another button is really pulling him.
 - Proved: from one pull until the next, holding him still doesn't change which flings are reviewed,
-  when, or how long they are.
+  when, or how long they are. That allows for a waiting encore, but not for asking for another.
 - Only tested: that a whole run of flings, by hand or by the buttons, gets the same reviews with
   clicks as without, and that the 12 pixels still count from the same place after a resize.
 - A click does stop him. So the crows copy the pause that it puts in his lashing, the next pull finds
