@@ -28,6 +28,19 @@ Each of these rules can lose some or all of a fling.
 - **A click stops his lashing.** The crows copy the pause, and a long press leaves them no lashing.
 - **Three seconds of pull are kept.** The crows leave out the start of a longer one.
 
+## How fast a rumor travels
+
+- **At the leisurely pace,** each crow begins a second and three quarters after the one before.
+- **Hot gossip** is a fling that gets its star while the bar says "Sold out". Each crow begins one
+  second after the one before. The judging takes as long, the first crow begins at the same time, and
+  each performs at its usual speed. The bubbles, sounds, cutting, twang and any ceremony come with
+  their crows. A neighbor that's twanged while it's still performing carries on in the air.
+- **Every other rumor is leisurely to its end,** even if the field sells out meanwhile. So is every
+  encore. A reload empties the field, so rumors are leisurely again until it sells out.
+- **Hot gossip never overtakes.** It can catch up with a leisurely rumor or an encore, and no crow
+  takes two turns at once. So a crow that's still busy with the earlier one finishes that, and then
+  begins straight away.
+
 ## The scrapbook
 
 - **The book** has a place for each of the seventeen rumors, grouped by kind, and says how to make
@@ -164,7 +177,8 @@ them, and neither the fanfare nor the sound's pause for the book is tested.
 - A press is a click until its pointer has moved 12 pixels across or up or down. A click holds him
   still while it lasts, but it takes a real pull to interrupt one of the buttons' flings, or to
   bring the critic down.
-- Several rumors can be on the bunting at once.
+- Several rumors can be on the bunting at once. Once one is over and a newer one has begun, its
+  bubbles look like old news, but are as solid as ever and easy to read.
 - The twang throws the last crow's two neighbors even while you hold the bunting, unless they're in
   the air already.
 - One pointer can hold the scarecrow while another holds the bunting. An interrupted touch, a right
