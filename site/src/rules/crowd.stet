@@ -27,6 +27,8 @@ pub fn Crowd.invite(edit self, guests: Int, now: Int) {
 
 pub fn Crowd.seated(self, now: Int) -> Int { @landings.count(landing => landing <= now) }
 
+pub fn Crowd.is_sold_out(self, now: Int) -> Bool { @seated(now) == capacity }
+
 // How much of its flight a guest has left. That's 0 once it has landed, and over 1 until it leaves.
 pub fn Crowd.flight_left(self, guest: Int, now: Int) -> F64 {
   max(0.0, F64(@landings[guest] - now) / F64(flight_ticks))

@@ -11,7 +11,7 @@ import ./plane { Point }
 import ./rumor { Rumor, cast_size }
 import ./scarecrow { Scarecrow }
 import ./scrapbook { Cutting, Scrapbook }
-import ./show { Performance, Show, last_rank }
+import ./show { Performance, Show, haste_behind, last_rank }
 import ./skeleton { Grip }
 import ./stage { Room, Stage }
 import ./staging { Staging }
@@ -248,13 +248,9 @@ fn Festival.review(edit self) {
   tale = @book.next_tale(rumor.manner, @tales_on_their_way(), @latest_tales.get(rumor.manner))
   @latest_tales[rumor.manner] = tale
   staging = Staging.fitting(rumor, @stage)
-  @shows.push(Show {
-    billing: :premiere(@reviews),
-    tale,
-    rumor,
-    start: @now + prelude_ticks,
-    staging,
-  })
+  start = @now + prelude_ticks
+  haste = if @crowd.is_sold_out(@now) { haste_behind(@shows, start) } else { 0 }
+  @shows.push(Show { billing: :premiere(@reviews), tale, rumor, start, haste, staging })
 
   @reviews += 1
   @last_award = @now
@@ -391,6 +387,7 @@ pub spec fn begins_a_fling(before: Festival, after: Festival) -> Bool {
 
 spec fn is_ahead(first: Show, next: Show) -> Bool {
   first.start + first.turn_length() <= next.start
+    and first.turn_due(last_rank) + first.turn_length() <= next.turn_due(last_rank)
 }
 
 // The critic lands just as its turn begins, and stays until that's over.
@@ -520,7 +517,7 @@ spec fn pastes_the_punch_lines(
 }
 
 spec fn earns(show: Show, tale: Tale, now: Int) -> Bool {
-  show.billing != :encore and show.tale == tale and now == show.start + 5 * (7 * second / 4)
+  show.billing != :encore and show.tale == tale and now == show.turn_due(5)
 }
 
 // The newest show has a tale of its own manner. That's the first which is neither in the book nor
@@ -541,5 +538,5 @@ spec fn is_new(tale: Tale, festival: Festival) -> Bool {
 }
 
 spec fn is_bringing(show: Show, tale: Tale, now: Int) -> Bool {
-  show.billing != :encore and show.tale == tale and now <= show.start + 5 * (7 * second / 4)
+  show.billing != :encore and show.tale == tale and now <= show.turn_due(5)
 }

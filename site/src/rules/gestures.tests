@@ -1,9 +1,11 @@
 // Helpers that fling the scarecrow for other tests.
+import ./festival { Festival }
 import ./fling { Fling, Recording, pose_of }
 import ./plane { Point }
 import ./scarecrow { Scarecrow }
 import ./skeleton { Grip }
 import ./stunt { Stunt }
+import ./ticks { second }
 
 // The path has a point for each tick.
 pub fn record(grip: Grip, path: [Point]) -> Fling? {
@@ -35,4 +37,20 @@ pub fn fling_of(stunt: Stunt) -> Fling {
 // Half a second's pull in a straight line.
 pub fn straight_to(end: Point) -> List<Point> {
   List.filled_by(60, tick => end * (F64(tick + 1) / 60.0))
+}
+
+// Three droops have filled the field and earned their cuttings, and all is quiet again.
+pub fn sold_out_festival() -> Festival {
+  var festival = Festival()
+  for _ in 0..3 {
+    festival.grab(:hat)
+    festival.pull_to(plane.point(0.0, 90.0))
+    for tick in 0..20 * second {
+      if tick == second / 2 { festival.let_go() }
+      festival.tick()
+    }
+  }
+
+  _ = festival.take_cues()
+  festival
 }

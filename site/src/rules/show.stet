@@ -9,7 +9,9 @@ import ./ticks { second }
 import ./verdicts { Tale }
 
 // Each crow starts this long after the one before, so it only ever copies what it has seen.
-const handover_ticks = 7 * second / 4
+const leisurely_handover = 7 * second / 4
+const hot_handover = second
+const gain_per_crow = leisurely_handover - hot_handover
 
 // A crow takes this long to get into its first pose, and as long again to get out of its last.
 const easing_ticks = second / 5
@@ -19,19 +21,39 @@ pub const last_rank = cast_size - 1
 // Premieres are numbered from 0.
 pub type Billing = premiere(number: Int) | encore
 
+// How many ticks sooner the punch line comes than it would at the leisurely pace.
+const most_haste = last_rank * gain_per_crow
+pub type Haste = Int where 0 <= it <= most_haste
+
 // `start` is the tick at which the first crow begins, and no two shows have the same.
 pub data Show {
   billing: Billing,
   tale: Tale,
   rumor: Rumor,
   start: Int,
+  haste: Haste = 0,
   staging: Staging = Staging {},
 }
 
 // `frame` is the pose's place in the impression, and `strength` is 1 except while easing in or out.
 pub data Performance { pose: Pose, frame: Int, strength: F64 }
 
-pub fn Show.turn_start(self, rank: Int) -> Int { @start + rank * handover_ticks }
+// Hot gossip gains all that it can, short of reaching a crow that's still busy with a show ahead.
+// It has gained the most by the last crow, so if that one is free, so are the rest.
+pub fn haste_behind(ahead: [Show], start: Int) -> Haste {
+  leisurely_punch_line = start + last_rank * leisurely_handover
+  var haste: Haste = most_haste
+  for show in ahead {
+    haste = min(haste, leisurely_punch_line - show.turn_end(last_rank))
+  }
+
+  haste
+}
+
+// A show gains on the leisurely pace with each crow, until it has used up its haste.
+pub fn Show.turn_start(self, rank: Int) -> Int {
+  @start + rank * leisurely_handover - min(rank * gain_per_crow, @haste)
+}
 
 pub fn Show.turn_end(self, rank: Int) -> Int {
   @turn_start(rank) + @rumor.fling.poses.size + 2 * easing_ticks
@@ -61,7 +83,11 @@ fn progress(from: Int, to: Int, now: Int) -> F64 {
 
 // Which of its poses a crow is due to strike. It eases in before the first, and out after the last.
 pub spec fn Show.frame_due(self, rank: Int, now: Int) -> Int {
-  now - @start - rank * handover_ticks - easing_ticks
+  now - @turn_due(rank) - easing_ticks
+}
+
+pub spec fn Show.turn_due(self, rank: Int) -> Int {
+  @start + max(rank * second, rank * (7 * second / 4) - @haste)
 }
 
 pub spec fn Show.turn_length(self) -> Int { @rumor.fling.poses.size + 2 * easing_ticks }
@@ -108,10 +134,11 @@ pub proof fn performs_the_fling(show: Show, now: Int) {
   claim if 0 <= due < poses.size { show.performance(0, now)?.pose == poses[due] }
 }
 
-// Each of the others overdoes what the crow before it performed a second and three quarters
-// earlier.
+// Each of the others overdoes what the crow before it performed, from one second to a second and
+// three quarters earlier.
 pub proof fn overdoes_what_it_saw(show: Show, rank: Int, earlier: Int, now: Int) {
-  require 0 < rank < cast_size and now - earlier == 7 * second / 4
+  require 0 < rank < cast_size and now - earlier == show.turn_due(rank) - show.turn_due(rank - 1)
+  claim second <= now - earlier <= 7 * second / 4
   claim match (show.performance(rank - 1, earlier), show.performance(rank, now)) {
     (some(seen), some(copied)) => is_overdone_pose(seen.pose, copied.pose)
     (none, none) => true
