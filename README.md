@@ -179,8 +179,8 @@ them, and neither the fanfare nor the sound's pause for the book is tested.
   bring the critic down.
 - Several rumors can be on the bunting at once. Once one is over and a newer one has begun, its
   bubbles look like old news, but are as solid as ever and easy to read.
-- The twang throws the last crow's two neighbors even while you hold the bunting, unless they're in
-  the air already.
+- The twang throws the last crow's two neighbors even while you hold the bunting. One that's in the
+  air already, from a pluck or from the twang before, is sent back up as high.
 - One pointer can hold the scarecrow while another holds the bunting. An interrupted touch, a right
   click, or switching to another window, lets go.
 - If the device asks for less motion, the glitter and the scenery keep still, and there are no sparks

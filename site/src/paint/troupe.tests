@@ -1,10 +1,11 @@
 import ../rules/fling { pose_of }
 import ../rules/pose { Pose }
-import ../rules/gestures { fling_along, straight_to }
+import ../rules/gestures { either_field, fling_along, record, sold_out_festival, straight_to }
 import ../rules/plane { heading }
 import ../rules/scarecrow
 import ../rules/scrapbook { Cutting, Scrapbook }
 import ../rules/skeleton { Grip, homes }
+import ../rules/stunt { Stunt }
 
 // What's left of windows of 1280 by 920 and 390 by 800, above the bar.
 const desktop = Stage.fitting(1280.0, 860.0)
@@ -51,12 +52,13 @@ fn fling(edit festival: Festival, grip: Grip, path: [Point]) {
   festival.let_go()
 }
 
-// Pulls him, holds him a moment, lets go, and watches the whole show.
+// Pulls him, holds him a moment, lets go, and watches the whole show, at each pace.
 fn watch(stage: Stage, grip: Grip, pull: Point) -> List<Sighting> {
-  var festival = Festival(), sightings = List.filled(cast_size, Sighting {})
+  var festival = either_field(), sightings = List.filled(cast_size, Sighting {})
+  reviews = copy festival.reviews
   festival.move_to(stage)
   fling(edit festival, grip, straight_to(pull) + List.filled(60, pull))
-  while festival.reviews == 0 or not festival.shows.is_empty() {
+  while festival.reviews == reviews or not festival.shows.is_empty() {
     festival.tick()
     for rank, perch in festival.perches {
       edit seen = sightings[rank]
@@ -194,7 +196,7 @@ test "every face stays in view, however wild the flings and however their shows 
   sweeps: [Sweep; 3],
 ) {
   stage = Stage.fitting(F64(size.0), F64(size.1))
-  var festival = Festival()
+  var festival = either_field()
   festival.move_to(stage)
   for index, sweep in sweeps {
     pull = pull_to_spot(stage, sweep.grip, sweep.spot)
@@ -232,4 +234,52 @@ test "an encore is fitted to the present window, with every face in view" (
       expect clearance_of(stage, festival, rank) >= 0.0
     }
   }
+}
+
+test "every face stays in view while hot gossip catches up with an encore" (
+  size: (Pixels, Pixels),
+  sweeps: [Sweep; 2],
+) {
+  stage = each(phone, Stage.fitting(F64(size.0), F64(size.1)))
+  paths = sweeps.map(sweep => {
+    pull = pull_to_spot(stage, sweep.grip, sweep.spot)
+    straight_to(pull) + List.filled_by(sweep.ticks, tick => pull.rotate(heading(F64(tick) * 0.05)))
+  })
+
+  var book = Scrapbook(), festival = sold_out_festival()
+  _ = book.paste(Cutting { tale: :oil, fling: record(sweeps[0].grip, paths[0]) else return })
+  festival.restock(book)
+  festival.move_to(stage)
+  festival.ask_for_encore(:oil)
+  festival.tick()
+  fling(edit festival, sweeps[1].grip, paths[1])
+  for _ in 0..3000 {
+    festival.tick()
+    for rank, perch in festival.perches {
+      if festival.show_of(rank) is none or perch.toss is not none { continue }
+      expect clearance_of(stage, festival, rank) >= 0.0
+    }
+  }
+}
+
+test "on a phone, a hot spin keeps every face in view, and twangs both neighbors" {
+  var festival = sold_out_festival(), thrown = [0.0; cast_size]
+  festival.move_to(phone)
+
+  // A button's fling is smaller in a narrow window.
+  fling(
+    edit festival,
+    :hat,
+    List.filled_by(Stunt.spin.ticks, tick => Stunt.spin.pull(tick + 1) * 0.6),
+  )
+  for _ in 0..2000 {
+    festival.tick()
+    for rank, perch in festival.perches {
+      thrown[rank] = max(thrown[rank], -perch.dip)
+      if festival.show_of(rank) is none or perch.toss is not none { continue }
+      expect clearance_of(phone, festival, rank) >= 0.0
+    }
+  }
+
+  expect festival.book.has(:oil) and thrown[3] > 150.0 and thrown[4] > 150.0
 }

@@ -1,4 +1,4 @@
-import ./gestures { straight_to }
+import ./gestures { either_field, fling_along, sold_out_festival, straight_to }
 import ./plane { point }
 import ./pose { Pose }
 
@@ -55,7 +55,7 @@ test "each crow performs its whole impression, behind the crow that it's copying
 
 test "only the last crow twangs its neighbors into the sky, and it always does" (grip: Grip) {
   (x, y) = each((15.0, 0.0), (20.0, 90.0), (0.0, -300.0), (-700.0, 100.0), (2500.0, 0.0))
-  var festival = Festival(), highest = [0.0; cast_size]
+  var festival = either_field(), highest = [0.0; cast_size]
   festival.fling(grip, x, y)
   while festival.performance(5) is none {
     festival.tick()
@@ -80,7 +80,7 @@ test "however suddenly he's yanked, every crow is still on the string when it tw
   held: u8,
 ) {
   if x == 0 and y == 0 { return }
-  var festival = Festival()
+  var festival = either_field()
   festival.grab(grip)
   festival.pull_to(point(F64(x), F64(y)) * 15.0)
   festival.run(10 + Int(held))
@@ -125,7 +125,7 @@ data Scribble { grip: Grip, size: u8, across: i8, down: i8, ticks: u8 }
 test "however he's flung, each twang throws both neighbors well over their own height" (
   scribbles: [Scribble; 3],
 ) {
-  var festival = Festival()
+  var festival = either_field()
   for scribble in scribbles {
     festival.grab(scribble.grip)
     for tick in 0..=Int(scribble.ticks).pow(2) / 150 {
@@ -164,7 +164,7 @@ test "a click between a fling and its review doesn't lose the fling" {
 test "flings at any pace never give a crow two turns at once, and the last is reviewed" (
   gaps: [u8; 4],
 ) {
-  var festival = Festival()
+  var festival = either_field()
   for gap in gaps {
     festival.fling(:hat, 300.0, 0.0)
     for _ in 0..Int(gap) * 2 {
@@ -203,4 +203,71 @@ test "his tiles clack as he lashes, and not while he's still" {
   later = festival.take_cues()
   expect not later.any(cue => cue is :clacked(_))
   expect later.count(cue => cue == :twanged) == 1 and later.has(:tossed(4))
+}
+
+// How high each twang throws the lower of the last crow's neighbors, until the shows are over.
+fn Festival.heights_of_twangs(edit self) -> List<F64> {
+  var fourths = List<F64>(), fifths = List<F64>(), twangs = List<Int>()
+  for tick in 0..25 * second {
+    @tick()
+    fourths.push(-@perches[3].dip)
+    fifths.push(-@perches[4].dip)
+    if @take_cues().has(:twanged) { twangs.push(tick) }
+  }
+
+  twangs.map(
+    at => min(fourths[at..at + second].max() else 0.0, fifths[at..at + second].max() else 0.0)
+  )
+}
+
+// An encore of a haul whose lashing was cut short, and a quick yank that follows close behind it.
+fn twangs_close_together(haul: Point, lashing: Int, yank: Point, held: Int) -> List<F64> {
+  whole = fling_along(:hat, straight_to(haul))
+  cut_short = Fling { ..whole, poses: whole.poses[..whole.windup + lashing].list() }
+  var festival = sold_out_festival(), book = Scrapbook()
+  _ = book.paste(Cutting { tale: :county, fling: cut_short })
+  festival.restock(book)
+  festival.ask_for_encore(:county)
+  festival.tick()
+  festival.grab(:hat)
+  festival.pull_to(yank)
+  festival.run(held)
+  festival.let_go()
+  festival.heights_of_twangs()
+}
+
+test "hot gossip twangs neighbors that are still coming down from the twang before" {
+  (haul, lashing, yank, held) = each((900.0, 60, 500.0, 5), (100.0, 30, 100.0, 23))
+  heights = twangs_close_together(point(haul, 0.0), lashing, point(yank, 0.0), held)
+  expect heights.size == 2 and heights.all(height => height > 150.0)
+}
+
+test "however closely hot gossip follows an encore, both twangs throw both neighbors" (
+  haul: (u8, i8),
+  yank: (u8, i8),
+  lashing: u8,
+  held: u8,
+) {
+  (hauled, yanked) = (pull_from(haul), pull_from(yank))
+  heights = twangs_close_together(hauled, min(Int(lashing), 180), yanked, 5 + Int(held) / 4)
+  expect heights.size == 2 and heights.all(height => height > 150.0)
+}
+
+fn pull_from(size: (u8, i8)) -> Point { point(100.0 + 8.0 * F64(size.0), 4.0 * F64(size.1)) }
+
+test "a neighbor that's twanged while it's still performing hot gossip carries on in the air" {
+  var festival = sold_out_festival(), struck = List<Pose>(), aloft = 0
+  festival.fling(:hat, 500.0, 0.0)
+  festival.run(2 * second)
+  impression = copy festival.shows[0].rumor.impressions[4]
+  while not festival.shows.is_empty() {
+    festival.tick()
+    performance = festival.performance(4) else continue
+    if performance.strength < 1.0 { continue }
+    struck.push(performance.pose)
+    if festival.perches[4].toss is not none { aloft += 1 }
+  }
+
+  // It began a second before the last crow, and so has half a second of lashing left.
+  expect struck == impression and aloft == second / 2 - 1
 }

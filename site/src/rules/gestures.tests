@@ -54,3 +54,8 @@ pub fn sold_out_festival() -> Festival {
   _ = festival.take_cues()
   festival
 }
+
+// A test that calls this is run at both paces.
+pub fn either_field() -> Festival {
+  if each(false, true) { sold_out_festival() } else { Festival() }
+}

@@ -36,12 +36,18 @@ pub fn Perch.ride(edit self, dip: F64, speed: F64, is_clinging: Bool) {
   self = Perch { dip, speed }
 }
 
-// Throws it at least this high above the resting string, unless it's in the air already.
+// Throws it at least this high above the resting string. One that's in the air already gets just
+// the lift that it lacks, and its somersault isn't begun again.
 pub fn Perch.throw_to(edit self, height: F64) {
-  if @toss is not none { return }
-  @speed = -(2.0 * gravity * (height + max(@dip, 0.0))).sqrt()
-  @toss = Toss { speed: -@speed }
+  if @toss is none {
+    @speed = -speed_to_rise(height + max(@dip, 0.0))
+    @toss = Toss { speed: -@speed }
+  } else if -@dip < height {
+    @speed = min(@speed, -speed_to_rise(height + @dip))
+  }
 }
+
+fn speed_to_rise(height: F64) -> F64 { (2.0 * gravity * height).sqrt() }
 
 // A crow that's thrown hard turns one somersault on the way. This is its angle.
 pub fn Perch.tumble(self) -> F64 {
