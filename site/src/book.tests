@@ -2,7 +2,7 @@ import test_tabs { BrowserTab, TestColor, css, role, wait }
 import ./rules/plane { heading }
 import ./visitor {
   ask_for_encore, color_at, count_of, drag_to, is_painted, open_book, open_field, open_field_with,
-  press_at, punch_line, reload,
+  press_at, punch_line, reload, sketches,
 }
 
 with test_tabs
@@ -82,10 +82,6 @@ test "a finger opens the book, scrolls it and closes it" {
   expect tab.bounding_box(css(".twitch")).y < top - 100.0
   tab.tap("Close")
   expect tab.count(css("dialog")) == 0
-}
-
-fn sketches(tab: BrowserTab) -> List<Text?> {
-  List.filled_by(6, rank => tab.attribute(css(".rank-{rank} polyline"), "points"))
 }
 
 test "a spin by hand has its encore on a phone after a reload, and earns nothing more" {

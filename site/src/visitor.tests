@@ -77,6 +77,10 @@ pub fn finish(tab: BrowserTab, stunt: Str) {
 
 pub fn punch_line(tab: BrowserTab) -> Text { tab.texts(css(".rank-5")).join("") }
 
+pub fn sketches(tab: BrowserTab) -> List<Text?> {
+  List.filled_by(6, rank => tab.attribute(css(".rank-{rank} polyline"), "points"))
+}
+
 pub fn ask_for_encore(tab: BrowserTab, tale: Tale) {
   open_book(tab)
   tab.click("Encore: {tale.script().review}")
