@@ -28,7 +28,7 @@
   line-height: 1.15;
   translate: calc(-1 * var(--tail)) max(-100% - var(--rise), 1px - var(--sky));
   transform-origin: var(--tail) 100%;
-  transition: opacity 0.6s;
+  transition: filter 0.6s;
   animation: speak 0.3s cubic-bezier(0.3, 1.7, 0.6, 1);
 }
 
@@ -73,7 +73,9 @@
 .rank-4 { --paper: #ffd066; font-weight: bold }
 .rank-5 { --paper: #c2213f; color: white; font-weight: bold }
 .rank-5 .sketch { stroke: #ffe19e }
-.stale { opacity: 0.55 }
+
+/* Old news turns as gray as newsprint. It stays solid, or the sky would show through its words. */
+.stale { filter: grayscale(0.85) contrast(0.85) brightness(0.92) }
 
 .review {
   --tail: 34%;

@@ -23,7 +23,7 @@ pub fn overhear(cue: Cue, festival: Festival) {
   }
 }
 
-// A remark fades once its show is over, if a newer rumor has begun.
+// A remark is old news once its show is over, if a newer rumor has begun.
 pub view Bubbles(stage: Stage, room: Room, running: [Int]) {
   <ol class="gossip" aria-label="What the crows are saying">
     for rank, said in @remarks key rank {

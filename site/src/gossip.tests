@@ -50,6 +50,19 @@ test "a droop spreads one rumor, and a lash then spreads another over it" {
   expect tab.texts(css(".stale")) == ["Melted! Sobbing!", "HE IS SOUP NOW!"]
 }
 
+test "nine seconds into a droop, the last three bubbles are still the lash's, as old news" {
+  set_time_limit(3m)
+  tab = open_field()
+  tab.click("Lash")
+  wait(20s)
+  tab.click("Droop")
+  wait(9s)
+  expect tab.texts(css(".gossip li:not(.stale)"))
+    == ["He drooped a bit.", "He sagged.", "He simply wilted."]
+  expect tab.texts(css(".stale"))
+    == ["Slapped his own face!", "Kicked his own rump!", "INTO THE NEXT COUNTY!"]
+}
+
 fn expect_bubbles_to_fit(tab: BrowserTab, width: Int, height: Int) {
   tab.resize(width, height)
   wait(200ms)
