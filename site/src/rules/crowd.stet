@@ -19,10 +19,17 @@ pub fn Crowd.new() -> Crowd { Crowd {} }
 
 pub fn Crowd.invite(edit self, guests: Int, now: Int) {
   claim @landings.size == min(old @landings.size + max(guests, 0), capacity)
+  claim @landings == with_guests(old @landings, guests, now)
 
   for place in 0..min(guests, capacity - @landings.size) {
     @landings.push(now + flight_ticks + place * ticks_between_guests)
   }
+}
+
+// As many as there are seats for land in two seconds, one after another.
+pub spec fn with_guests(landings: [Int], guests: Int, now: Int) -> [Int] {
+  admitted = max(0, min(guests, 100 - landings.size))
+  landings + range_list(0, admitted).map(place => now + 2 * second + place * (second / 9))
 }
 
 pub fn Crowd.seated(self, now: Int) -> Int { @landings.count(landing => landing <= now) }

@@ -1,7 +1,7 @@
 // Everything in the field, and how each part sets off the others.
 import ./bunting { Bunting, Pluck }
 import ./critic { Critic, flight_ticks, prelude_ticks }
-import ./crowd { Crowd }
+import ./crowd { Crowd, with_guests }
 import ./cue { Cue }
 import ./fling { Fling, Recording, adds_to_lashing, adds_to_pull, pose_of }
 import ./manner { Manner }
@@ -11,7 +11,7 @@ import ./plane { Point }
 import ./rumor { Rumor, cast_size }
 import ./scarecrow { Scarecrow }
 import ./scrapbook { Cutting, Scrapbook }
-import ./show { Performance, Show, haste_behind, last_rank }
+import ./show { Performance, Show, haste_behind, is_all_the_haste_there_is_room_for, last_rank }
 import ./skeleton { Grip }
 import ./stage { Room, Stage }
 import ./staging { Staging }
@@ -80,6 +80,8 @@ pub type Festival {
   claim if @is_winding_up { @scarecrow.hold is not none }
   // A show's poses depend on its fling alone, so an encore has just those of its premiere.
   claim every show in @shows { show.rumor == Rumor(show.rumor.fling) }
+  // An encore is for savoring.
+  claim every show in @shows { show.billing != :encore or show.is_leisurely() }
   // An encore that's waiting is of a cutting that's in the book.
   claim if @encore is some(cutting) { @book.fling_of(cutting.tale) == cutting.fling }
   // There's a ceremony only while the book is full.
@@ -185,7 +187,8 @@ pub fn Festival.tick(edit self) {
   claim @now == old @now + 1 and @is_winding_up == old @is_winding_up
   claim moves_the_flings_on(old self, self)
   claim pastes_the_punch_lines(old @shows, old @now, old @book, @book)
-  claim if @reviews != old @reviews { tells_the_first_new_tale(self) }
+  claim if @reviews != old @reviews { tells_the_first_new_tale(self) and sets_the_pace(self) }
+  claim @crowd.landings == after_the_news(old @crowd.landings, unfinished_shows(old self), old @now)
   claim if every show in old @shows { show.billing == :encore } {
     @crowd.landings == old @crowd.landings
   }
@@ -207,6 +210,9 @@ pub fn Festival.tick(edit self) {
   @begin_encore()
   if @opened_at is none and not @shows.is_empty() { @opened_at = @now }
   @make_room()
+  prove records_his_pose(old self, self)
+  prove moves_the_critic(old self, self)
+  prove keeps_the_shows(old self, self)
 }
 
 // Tiles clack when the gaps between them close.
@@ -238,7 +244,7 @@ fn Festival.is_critic_wanted(self) -> Bool {
 }
 
 fn Festival.review(edit self) {
-  claim if @reviews != old @reviews { tells_the_first_new_tale(self) }
+  claim if @reviews != old @reviews { tells_the_first_new_tale(self) and sets_the_pace(self) }
 
   if @critic.duty != :watching { return }
 
@@ -335,7 +341,11 @@ fn Festival.make_room(edit self) {
 
 // Every new impression draws more critics, and the worse his reputation, the more it draws.
 fn Festival.spread_news(edit self) {
-  for show in @shows {
+  claim @crowd.landings == after_the_news(old @crowd.landings, @shows, @now)
+
+  for done, show in @shows {
+    invariant @crowd.landings == after_the_news(old @crowd.landings, @shows[..done], @now)
+
     for rank in 0..cast_size {
       if show.billing is :premiere(number) and @now == show.turn_start(rank) {
         @crowd.invite(1 + rank + 3 * number, @now)
@@ -386,8 +396,7 @@ pub spec fn begins_a_fling(before: Festival, after: Festival) -> Bool {
 }
 
 spec fn is_ahead(first: Show, next: Show) -> Bool {
-  first.start + first.turn_length() <= next.start
-    and first.turn_due(last_rank) + first.turn_length() <= next.turn_due(last_rank)
+  first.free_at(0) <= next.turn_due(0) and first.free_at(last_rank) <= next.turn_due(last_rank)
 }
 
 // The critic lands just as its turn begins, and stays until that's over.
@@ -400,11 +409,12 @@ spec fn is_in_time(critic: Critic, show: Show, now: Int) -> Bool {
   }
 }
 
-// Every fling has got just as far in both, from its recording to the last crow.
+// Every fling has got just as far in both, from its recording to the crowd that it draws.
 pub spec fn has_same_flings(one: Festival, other: Festival) -> Bool {
   one.recording == other.recording
     and one.unreviewed == other.unreviewed
     and (one.now, one.critic, one.reviews) == (other.now, other.critic, other.reviews)
+    and one.crowd.landings == other.crowd.landings
     and one.shows.size == other.shows.size
     and every index, show in one.shows {
       identical(other.shows[index], Show { ..show, staging: other.shows[index].staging })
@@ -451,7 +461,7 @@ spec fn begins_an_encore(before: Festival, after: Festival) -> Bool {
 // A show stays as it is until the last crow has finished. A critic that's watching takes a fling at
 // once. That or an encore adds one show, all of which is still to come.
 spec fn keeps_the_shows(before: Festival, after: Festival) -> Bool {
-  unfinished = before.shows.filter(show => not show.is_over(before.now))
+  unfinished = unfinished_shows(before)
   if after.reviews == before.reviews and not begins_an_encore(before, after) {
     return identical(after.shows, unfinished)
       and (after.unreviewed is none or after.critic.duty != :watching)
@@ -468,9 +478,38 @@ spec fn keeps_the_shows(before: Festival, after: Festival) -> Bool {
       and after.reviews == before.reviews
   } else {
     newest.start == after.now + prelude_ticks
+      and newest.billing == :premiere(before.reviews)
       and after.reviews == before.reviews + 1
       and after.encore == before.encore
   }
+}
+
+spec fn unfinished_shows(festival: Festival) -> [Show] {
+  festival.shows.filter(show => not show.is_over(festival.now))
+}
+
+// The newest show is hot gossip just if all 100 guests have landed.
+spec fn sets_the_pace(festival: Festival) -> Bool {
+  newest = festival.shows.last() else return false
+  ahead = festival.shows[..festival.shows.size - 1]
+  if festival.crowd.landings.count(landing => landing <= festival.now) == 100 {
+    is_all_the_haste_there_is_room_for(ahead, newest.start, newest.haste)
+  } else {
+    newest.is_leisurely()
+  }
+}
+
+// Guests are invited as each crow begins a premiere, and at no other time.
+spec fn after_the_news(landings: [Int], shows: [Show], now: Int) -> [Int] {
+  newest = shows.last() else return landings
+  earlier = after_the_news(landings, shows[..shows.size - 1], now)
+  with_guests(earlier, guests_drawn(newest, now), now)
+}
+
+spec fn guests_drawn(show: Show, now: Int) -> Int {
+  :premiere(number) = show.billing else return 0
+  range_list(0, cast_size)
+    .sum(rank => if now == show.turn_due(rank) { 1 + rank + 3 * number } else { 0 })
 }
 
 // Only a fling brings the critic down, and never during its own turn. An encore begins as soon as

@@ -41,6 +41,9 @@ pub data Performance { pose: Pose, frame: Int, strength: F64 }
 // Hot gossip gains all that it can, short of reaching a crow that's still busy with a show ahead.
 // It has gained the most by the last crow, so if that one is free, so are the rest.
 pub fn haste_behind(ahead: [Show], start: Int) -> Haste {
+  proved require every show in ahead { show.free_at(0) <= start }
+  claim is_all_the_haste_there_is_room_for(ahead, start, result)
+
   leisurely_punch_line = start + last_rank * leisurely_handover
   var haste: Haste = most_haste
   for show in ahead {
@@ -48,6 +51,13 @@ pub fn haste_behind(ahead: [Show], start: Int) -> Haste {
   }
 
   haste
+}
+
+// The last crow begins five seconds after the first, or else just as it finishes a show ahead.
+pub spec fn is_all_the_haste_there_is_room_for(ahead: [Show], start: Int, haste: Int) -> Bool {
+  due = start + 5 * (7 * second / 4) - haste
+  (every show in ahead { show.free_at(0) <= start and show.free_at(last_rank) <= due })
+    and (due == start + 5 * second or any show in ahead { show.free_at(last_rank) == due })
 }
 
 // A show gains on the leisurely pace with each crow, until it has used up its haste.
@@ -90,7 +100,13 @@ pub spec fn Show.turn_due(self, rank: Int) -> Int {
   @start + max(rank * second, rank * (7 * second / 4) - @haste)
 }
 
+pub spec fn Show.is_leisurely(self) -> Bool {
+  every rank in 0..cast_size { @turn_due(rank) == @start + rank * (7 * second / 4) }
+}
+
 pub spec fn Show.turn_length(self) -> Int { @rumor.fling.poses.size + 2 * easing_ticks }
+
+pub spec fn Show.free_at(self, rank: Int) -> Int { @turn_due(rank) + @turn_length() }
 
 pub spec fn Show.is_turn_of(self, rank: Int, now: Int) -> Bool {
   0 <= @frame_due(rank, now) + easing_ticks < @turn_length()
@@ -125,6 +141,14 @@ pub fn Show.performance(self, rank: Int, now: Int) -> Performance? {
   frame = max(0, min(now - @turn_start(rank) - easing_ticks, poses.size - 1))
   strength = if margin < easing_ticks { F64(margin) / F64(easing_ticks) } else { 1.0 }
   Performance { pose: try poses.get(frame), frame, strength }
+}
+
+// Each crow begins hot gossip a second after the one before, unless it's still busy then, and in
+// that case it begins as soon as it's free.
+pub proof fn waits_only_for_a_busy_crow(ahead: [Show], hot: Show, rank: Int) {
+  require is_all_the_haste_there_is_room_for(ahead, hot.start, hot.haste) and 0 < rank < cast_size
+  claim hot.turn_due(rank) == hot.turn_due(rank - 1) + second
+    or any show in ahead { show.free_at(rank) == hot.turn_due(rank) }
 }
 
 // The first crow performs the recorded fling, pose for pose.

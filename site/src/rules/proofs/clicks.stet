@@ -11,12 +11,13 @@ spec fn is_same_but_for_lashing(one: Fling?, other: Fling?) -> Bool {
   }
 }
 
-spec fn are_all_among(shows: [Show], others: [Show]) -> Bool {
-  every show in shows {
-    any other in others {
-      other.start == show.start and is_same_but_for_lashing(show.rumor.fling, other.rumor.fling)
-    }
-  }
+spec fn is_alike(one: Show, other: Show) -> Bool {
+  (one.billing, one.start, one.haste) == (other.billing, other.start, other.haste)
+    and is_same_but_for_lashing(one.rumor.fling, other.rumor.fling)
+}
+
+spec fn are_alike(shows: [Show], others: [Show]) -> Bool {
+  shows.size == others.size and every index, show in shows { is_alike(show, others[index]) }
 }
 
 // Both have the same flings at the same stages. He may be held in one and free in the other.
@@ -25,8 +26,8 @@ spec fn are_in_step(one: Festival, other: Festival) -> Bool {
     and is_same_but_for_lashing(one.recording?.fling, other.recording?.fling)
     and is_same_but_for_lashing(one.unreviewed, other.unreviewed)
     and is_same_but_for_lashing(one.encore?.fling, other.encore?.fling)
-    and are_all_among(one.shows, other.shows)
-    and are_all_among(other.shows, one.shows)
+    and are_alike(one.shows, other.shows)
+    and one.crowd.landings == other.crowd.landings
 }
 
 // A click's press, slip and lift each leave the flings as they were, and so keep the two in step.
@@ -36,8 +37,9 @@ pub proof fn click_keeps_step(quiet: Festival, before: Festival, clicked: Festiv
   claim are_in_step(quiet, clicked)
 }
 
-// Between pulls, which flings are reviewed and when doesn't depend on where he is, or on whether a
-// click is holding him. The page doesn't call this, which is here to compare two of its ticks.
+// Between pulls, which flings are reviewed, when, and at what pace doesn't depend on where he is,
+// or on whether a click is holding him. The page doesn't call this, which is here to compare two of
+// its ticks.
 pub fn tick_both(edit one: Festival, edit other: Festival) {
   proved require are_in_step(one, other) and not one.is_winding_up and not other.is_winding_up
   claim are_in_step(one, other)
@@ -46,10 +48,29 @@ pub fn tick_both(edit one: Festival, edit other: Festival) {
   other.tick()
   proof record_alike(old one, one, old other, other)
   proof review_alike(old one, one, old other, other)
+  proof finish_alike(old one.shows, old other.shows, old one.now)
+  proof draw_alike(
+    old one.crowd.landings,
+    unfinished_shows(old one),
+    unfinished_shows(old other),
+    old one.now,
+  )
   proof keep_alike(old one, one, old other, other)
+}
 
-  // Neither has a show that the other lacks, so this is needed both ways round.
-  proof keep_alike(old other, other, old one, one)
+proof fn finish_alike(a: [Show], b: [Show], now: Int) {
+  require are_alike(a, b)
+  claim are_alike(a.filter(show => not show.is_over(now)), b.filter(show => not show.is_over(now)))
+
+  if a.size > 0 { finish_alike(a[..a.size - 1], b[..b.size - 1], now) }
+}
+
+// The crowd sets the pace, so it has to grow alike too.
+proof fn draw_alike(landings: [Int], a: [Show], b: [Show], now: Int) {
+  require are_alike(a, b)
+  claim after_the_news(landings, a, now) == after_the_news(landings, b, now)
+
+  if a.size > 0 { draw_alike(landings, a[..a.size - 1], b[..b.size - 1], now) }
 }
 
 proof fn record_alike(a: Festival, next_a: Festival, b: Festival, next_b: Festival) {
@@ -70,7 +91,7 @@ proof fn review_alike(a: Festival, next_a: Festival, b: Festival, next_b: Festiv
 }
 
 proof fn keep_alike(a: Festival, next_a: Festival, b: Festival, next_b: Festival) {
-  require are_all_among(a.shows, b.shows)
+  require are_alike(unfinished_shows(a), unfinished_shows(b))
     and keeps_the_shows(a, next_a)
     and keeps_the_shows(b, next_b)
   require a.now == b.now and next_a.now == next_b.now
@@ -78,5 +99,7 @@ proof fn keep_alike(a: Festival, next_a: Festival, b: Festival, next_b: Festival
   require is_same_but_for_lashing(with_critic(a, next_a), with_critic(b, next_b))
   require begins_an_encore(a, next_a) == begins_an_encore(b, next_b)
   require is_same_but_for_lashing(a.encore?.fling, b.encore?.fling)
-  claim are_all_among(next_a.shows, next_b.shows)
+  require next_a.crowd.landings == next_b.crowd.landings and a.reviews == b.reviews
+  require next_a.reviews == a.reviews or sets_the_pace(next_a) and sets_the_pace(next_b)
+  claim are_alike(next_a.shows, next_b.shows)
 }
