@@ -205,7 +205,9 @@ pub fn Festival.tick(edit self) {
   @paste_cuttings()
   @shake_bunting()
   @critic.tick(@is_critic_wanted())
+  prove identical(@shows, unfinished_shows(old self))
   @now += 1
+  prove is_between_turns(@shows, @now) == is_between_turns(old @shows, @now)
   @review()
   @begin_encore()
   if @opened_at is none and not @shows.is_empty() { @opened_at = @now }
@@ -342,9 +344,12 @@ fn Festival.make_room(edit self) {
 // Every new impression draws more critics, and the worse his reputation, the more it draws.
 fn Festival.spread_news(edit self) {
   claim @crowd.landings == after_the_news(old @crowd.landings, @shows, @now)
+  spec has_premiere = any show in old @shows { show.billing != :encore }
+  claim has_premiere or @crowd.landings == old @crowd.landings
 
   for done, show in @shows {
     invariant @crowd.landings == after_the_news(old @crowd.landings, @shows[..done], @now)
+    invariant has_premiere or @crowd.landings == old @crowd.landings
 
     for rank in 0..cast_size {
       if show.billing is :premiere(number) and @now == show.turn_start(rank) {
