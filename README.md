@@ -2,7 +2,8 @@
 
 A toy on a 2D canvas. Stretch a rubbery mosaic scarecrow and let him go. A crow awards him one star,
 and then six of them pass ever ruder impressions of your fling along the harvest bunting, until the
-last twangs its neighbors into the sky. Three flings pack the field with critics.
+last twangs its neighbors into the sky. Three flings pack the field with critics, and then gossip
+travels faster.
 
 - **Drag his hat or a sleeve,** and let go. The crows tell seven kinds of fling apart: a twitch, a
   droop, a boing, a lash, a wave, a shake and a spin. Each speech bubble has a sketch of that crow's
@@ -39,7 +40,7 @@ Each of these rules can lose some or all of a fling.
   encore. A reload empties the field, so rumors are leisurely again until it sells out.
 - **Hot gossip never overtakes.** It can catch up with a leisurely rumor or an encore, and no crow
   takes two turns at once. So a crow that's still busy with the earlier one finishes that, and then
-  begins straight away.
+  begins straight away. In practice that's the last crow, for up to three quarters of a second.
 
 ## The scrapbook
 
@@ -99,15 +100,27 @@ calls that return, and some indexes and sums are checked at run time.
 
 **Each impression recognizably comes from the one before.**
 
-- Proved: whatever a crow performs overdoes what the one before it performed a second and three
-  quarters earlier. Its head, wings and belly are each moved the same way, to within 18.5 degrees.
-  Each goes further, unless it had hardly moved, and never more than twice as far, measured along its
-  longer axis.
+- Proved: whatever a crow performs overdoes what the one before it performed at the same point in
+  its turn, from one second to a second and three quarters earlier. Its head, wings and belly are
+  each moved the same way, to within 18.5 degrees. Each goes further, unless it had hardly moved, and
+  never more than twice as far, measured along its longer axis.
 - Proved: each crow gets its whole turn, and never two at once, however the shows and encores
   overlap.
 - Only tested: for the seven ready-made flings, the last impression is still like its own fling and
   unlike the other six, and each bubble's sketch is its own crow's version. Each face is ruder than
   the last. Flings are sorted into the right kinds, and no two rumors share a remark.
+
+**Hot gossip is the same rumor, only sooner.**
+
+- Proved: a fling is hot gossip just if all 100 guests have landed when it gets its star. Each crow
+  then begins a second after the one before, or else just as it finishes an earlier show. In every
+  other rumor, and every encore, they're a second and three quarters apart. No show changes pace.
+- Proved: at either pace, the first crow begins as long after the star, and the poses depend on the
+  fling alone. The rules below, on which rumor a fling gets and what's pasted in, hold at both.
+- Only tested: that the bar says "Sold out" just then, that a reload ends it, and that the bubbles,
+  the twang and the ceremony come with their crows. So is that a fling gets the same words and
+  cutting as in an empty field, and that the twang throws both neighbors at either pace, even close
+  behind another twang.
 
 **On the screen too, each crow goes further than the one before, with its face in view.**
 
@@ -117,7 +130,8 @@ The speech bubbles stay where they are, and their tails follow.
 
 - Only tested: for a straight pull that ends anywhere in a window of 260 to 2600 pixels each way,
   each crow reaches at least 15% further that way from its own feet than the one before. Every
-  performer's face stays inside the window, in spins, encores and overlapping shows too.
+  performer's face stays inside the window, in spins, encores and overlapping shows too. Both are
+  tested at both paces.
 - These limits remain:
   - If the last crow still wouldn't fit, all six are scaled down together. In a window of 1280 by
     920, a haul to a corner is drawn at about an eighth. A huge spin, or a pull that goes on beyond
@@ -132,7 +146,8 @@ The speech bubbles stay where they are, and their tails follow.
   or jog a button's. At 12 pixels it does begin one.
 - Proved: a fling button works unless a hand or another button is really pulling him.
 - Proved: from one pull until the next, holding him still doesn't change which flings are reviewed,
-  when, or how long they are. That allows for a waiting encore, but not for asking for another.
+  when, how long they are, or their pace. That allows for a waiting encore, but not for asking for
+  another.
 - Only tested: that a whole run of flings, by hand or by the buttons, gets the same reviews with
   clicks as without, and that the 12 pixels still count from the same place after a resize.
 - A click does stop him. So the crows copy the pause that it puts in his lashing, the next pull finds
@@ -168,7 +183,8 @@ the book, the buttons and the longest hints fit a window that's 320 pixels wide 
 neither he at rest nor the pumpkin covers a placard, and that a bubble's tail stays thick however
 far its crow goes. Every rumor is tested to be whole in six small windows. In a smaller one, such as
 320 by 480, bubbles can touch. The notes of a show are tested for range, but nobody has listened to
-them, and neither the fanfare nor the sound's pause for the book is tested.
+them, and neither the fanfare nor the sound's pause for the book is tested. Which bubbles are old
+news is tested, but their gray has only been checked in pictures.
 
 ## Choices that the brief left open
 
@@ -178,7 +194,7 @@ them, and neither the fanfare nor the sound's pause for the book is tested.
   still while it lasts, but it takes a real pull to interrupt one of the buttons' flings, or to
   bring the critic down.
 - Several rumors can be on the bunting at once. Once one is over and a newer one has begun, its
-  bubbles look like old news, but are as solid as ever and easy to read.
+  bubbles turn gray as old news, but stay solid and easy to read.
 - The twang throws the last crow's two neighbors even while you hold the bunting. One that's in the
   air already, from a pluck or from the twang before, is sent back up as high.
 - One pointer can hold the scarecrow while another holds the bunting. An interrupted touch, a right
@@ -200,10 +216,11 @@ them, and neither the fanfare nor the sound's pause for the book is tested.
 
 In site/src, rules/ has the simulation, with no vars or views. Start at game.stet, which knows
 which pointer has what, and festival.stet. Those two have most of the claims. There too,
-puppeteer.stet turns presses and buttons into pulls, and staging.stet fits a show into the window.
-scrapbook.stet is the book, and keepsake.stet is how a cutting is saved. paint/ draws it all,
-starting at scene.stet. play.stet holds the game and passes it the browser's events, shelf.stet
-keeps the book in the browser, and field.stet, gossip.stet, playbill.stet and book.stet are the views.
+puppeteer.stet turns presses and buttons into pulls, show.stet has the two paces, and staging.stet
+fits a show into the window. scrapbook.stet is the book, and keepsake.stet is how a cutting is saved.
+paint/ draws it all, starting at scene.stet. play.stet holds the game and passes it the browser's
+events, shelf.stet keeps the book in the browser, and field.stet, gossip.stet, playbill.stet and
+book.stet are the views.
 
 The page uses Stet's look, icons and dialogs. It leaves out extra/gestures, which is for panning and
 zooming, toasts and tooltips, since the speech bubbles stay up and sit behind the performers, tabs,
