@@ -160,7 +160,10 @@ test "the seventeenth cutting earns a ceremony, and a star that he wears until t
   tab.press_in("Shake", "enter")
   wait(4s)
   expect tab.texts(css(".review")) == ["Jelly has done this better."]
-  wait(11s)
+
+  // This is hot gossip, so its finale is from 10.1 to 13.4 seconds after the press.
+  expect tab.has_text(css(".rating"), "Sold out")
+  wait(7200ms)
   expect punch_line(tab) == "THE PEAS HAVE SUED!" and count_of(tab) == "17 of 17"
   expect not shows_the_citation(tab) and tab.texts(css(".hint")) != [award_hint]
   wait(4s)
