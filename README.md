@@ -65,10 +65,13 @@ Each of these rules can lose some or all of a fling.
 
 ## The rules that it keeps
 
-The proofs are about the simulation, whatever presses, moves, lifts, buttons, resizes, saved books
-and ticks it's given, and in any order. They stop at its edges. That the browser's events and frames
-reach it, and all the drawing, are only tested. So is that it never panics: a proof covers only the
-calls that return, and some indexes and sums are checked at run time.
+The proofs cover the simulation, whatever presses, moves, lifts, buttons, resizes, saved books and
+ticks it's given, and in any order. That the browser's events and frames reach it, and all the
+drawing, are only tested. So is that it never panics: a proof covers only the calls that return, and
+some indexes and sums are checked at run time.
+
+Below, a tick is a 120th of a second, and a unit is a ninth of a tile, or one pixel in a window of
+1280 by 920. A show is one rumor's trip along the bunting.
 
 **He always wobbles back, with every tile in place.**
 
@@ -86,17 +89,19 @@ calls that return, and some indexes and sums are checked at run time.
 
 **The first crow performs your exact fling.**
 
-- Proved: a recording has the pose that each tick left him in, in order. It has the last three
-  seconds of the pull, with any pause of the grabbed part cut to a fifth of a second, and then a
-  second and a half of lashing unless he's pulled again. Once it has three seconds, a hand that only
-  trembles, within 11 units, replaces the newest pose and pushes out no more of the pull. A finished
-  recording goes to the critic unless the pull in it stayed under 12 units from home. A tile is 9.
+- Proved: a fling is recorded as his pose at each tick, in order. That's the last three seconds of the
+  pull, and then a second and a half of lashing unless he's pulled again. A pause in the pull is cut
+  to a fifth of a second. Once three seconds are recorded, a hand that only trembles, within 11
+  units, pushes out no more of the pull.
+- Proved: a finished recording goes to the critic, unless the pull stayed under 12 units from home.
+  While it waits there, only a newer fling can displace it.
 - Proved: a show is made of that very recording, and isn't altered or dropped until the last crow has
   finished. The first crow strikes every pose of it, in order and one to a tick, and is on the
   bunting for its whole turn.
-- Only tested: that a pose is his hat, sleeves and chest, each to the nearest unit, that the critic
-  always gets back down for a fling that's waiting, and that a crow's puppet follows its pose. So is
-  that a flick takes him at least four fifths of the way, even if it falls between two frames.
+- Only tested: that he follows the hand or the button, and that a flick takes him at least four fifths
+  of the way, even between two frames. That a pose is his hat, sleeves and chest, each to the nearest
+  unit, and that a crow is drawn in its pose. And that the critic always finishes flying down, which
+  a waiting fling or encore depends on.
 
 **Each impression recognizably comes from the one before.**
 
@@ -112,11 +117,12 @@ calls that return, and some indexes and sums are checked at run time.
 
 **Hot gossip is the same rumor, only sooner.**
 
-- Proved: a fling is hot gossip just if all 100 guests have landed when it gets its star. Each crow
-  then begins a second after the one before, or else just as it finishes an earlier show. In every
-  other rumor, and every encore, they're a second and three quarters apart. No show changes pace.
-- Proved: at either pace, the first crow begins as long after the star, and the poses depend on the
-  fling alone. The rules below, on which rumor a fling gets and what's pasted in, hold at both.
+- Proved: a fling is hot gossip if all 100 guests have landed when it gets its star, and only then.
+  Each crow begins it a second after the one before, but one that's still busy with an earlier show
+  begins as soon as it's free. In every other rumor, and every encore, the crows are a second and
+  three quarters apart. No show changes pace.
+- Proved: the pace changes neither the time from the star to the first crow's turn, nor the poses.
+  The rules below, on which rumor a fling gets and what's pasted in, hold at both paces.
 - Only tested: that the bar says "Sold out" just then, that a reload ends it, and that the bubbles,
   the twang and the ceremony come with their crows. So is that a fling gets the same words and
   cutting as in an empty field, and that the twang throws both neighbors at either pace, even close
@@ -142,12 +148,12 @@ The speech bubbles stay where they are, and their tails follow.
 
 **A click never costs you a fling.**
 
-- Proved: its press, a slip of under 12 pixels and its lift don't begin, end or displace any fling,
-  or jog a button's. At 12 pixels it does begin one.
-- Proved: a fling button works unless a hand or another button is really pulling him.
+- Proved: pressing him, slipping under 12 pixels and letting go doesn't begin, end or displace any
+  fling, or disturb a button's. At 12 pixels it does begin one.
+- Proved: a fling button begins a fling, unless a hand or a button is really pulling him already.
 - Proved: from one pull until the next, holding him still doesn't change which flings are reviewed,
-  when, how long they are, or their pace. That allows for a waiting encore, but not for asking for
-  another.
+  when, how long they are, or their pace. The proof covers an encore that's waiting already, but not
+  one that's asked for meanwhile.
 - Only tested: that a whole run of flings, by hand or by the buttons, gets the same reviews with
   clicks as without, and that the 12 pixels still count from the same place after a resize.
 - A click does stop him. So the crows copy the pause that it puts in his lashing, the next pull finds
@@ -155,16 +161,20 @@ The speech bubbles stay where they are, and their tails follow.
 
 **A cutting keeps the first fling that earned it.**
 
-- Proved: an empty place is filled just when the last crow begins that rumor, other than in an
-  encore, and with the fling that it's performing. Nothing else changes the book, apart from reading
-  the saved one.
+- Proved: when the last crow begins a rumor that isn't in the book, the fling that it's performing is
+  pasted in, unless it's an encore. Nothing else changes the book, apart from reading the saved one,
+  which replaces it whole.
 - Proved: a new fling gets a rumor of its own kind. That's the first which is neither in the book nor
   on its way, if there is one, and an encore doesn't count as on its way.
 - Proved: the kind that's suggested has an empty place, and there's one until the book is full.
-  There's a ceremony only while it's full. The page erases what's saved only after a yes.
+  There's a ceremony only while it's full.
+- Proved: only Start afresh and saving a cutting write to the browser's storage, and Start afresh
+  does so only after a yes.
+- Only tested: that saving a cutting never erases or replaces one that's saved already. So is the
+  rest of saving: reloads, two tabs, full storage, and that a fling reads back exactly, or is left
+  out if it's damaged.
 - Only tested: that rumors take turns, that the hint shows the suggestion, that the ceremony comes
-  once and on time, and that he wears the star. So is all of saving: reloads, two tabs, full storage,
-  and that a fling reads back exactly, or is left out if it's damaged.
+  once and on time, and that he wears the star.
 - If two tabs earn the same cutting within a few milliseconds, the later one may keep it.
 
 **An encore is the very rumor that earned its cutting, and never displaces a fling.**
@@ -173,7 +183,7 @@ The speech bubbles stay where they are, and their tails follow.
   that's in the book. It's performed with that cutting's fling and rumor, and every show's poses
   depend on its fling alone.
 - Proved: it begins as soon as the critic is free and no fling is being made or is waiting, and no
-  sooner. It adds no review or cutting, and while only encores are on, nobody joins the crowd.
+  sooner. It adds no review or cutting, and draws nobody to the crowd.
 - Only tested: that the bubbles have the rumor's words, that it ends in a twang, that he stands
   still, and that it doesn't change whose turn it is among rumors that are all in the book.
 
