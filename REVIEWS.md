@@ -53,3 +53,82 @@ Both of these fit what README.md says.
   those runs, each twang that was measured threw both neighbors at least 150 units up.
 - **The buttons' flings:** in 5,880 pairs, with the second begun while he still wobbled, the second
   was always sorted into its own kind.
+
+## 2027-01-08, a second review, of d755e24
+
+This looked where the first didn't: flings as a hand makes them, pinching, a graphics reset, the sound's
+output and long play. It found five more bugs, none of which loses a cutting. The code hasn't changed,
+so the two above are still open.
+
+### Bugs, worst first
+
+**1. A wild spin that changes direction spreads the droop's rumor.**
+
+- Input: in a window of 1280 by 920, take the tip of his hat at (640, 356). Whirl it twice round a
+  circle 200 pixels wide whose top is that point, at two turns a second. Whirl it twice back the other
+  way, and let go.
+- Right answer: a spin, or at least not a droop. The book's recipe for a spin is "Whirl him round in
+  circles.", and SPEC.md says that "a small droop and a wild spin spread quite different rumors".
+- What it did: "I have been menaced more by lettuce.", then "He drooped a bit." and so on to "HE IS SOUP
+  NOW!" Three turns each way were a droop too, and a circle 400 wide was a lash. The first two turns
+  alone were a spin. In the simulation, three figures of eight, 200 wide, were a twitch.
+
+**2. On a phone, zooming in on the book leaves you stuck in a corner of the field.**
+
+- Input: with touch, at 390 by 800, open a book that has a twitch's cutting. Scroll its Encore button
+  to the upper half of the screen, spread two fingers on it until it's twice the size, and tap it. Then
+  pinch to zoom out, or swipe to reach the bar.
+- Right answer: you can get back to the whole field and its buttons, as you can while the book is open.
+- What it did: the book closed, and left 200 by 410 pixels of the field filling the screen, with no
+  bar. Pinching, swiping, a double tap and a reload all left it just so. I saw this in Chromium's phone
+  emulation, and had no real phone.
+
+**3. A shake by hand is called a spin if the hand comes back a little lower than it went.**
+
+- Input: in a window of 1280 by 920, take the tip of his hat, and drag it to and fro four times in two
+  seconds, 200 pixels to each side. Let the path be a flat loop, 400 wide and 40 tall.
+- Right answer: a shake. The hint says "Try a shake. Drag him to and fro a few times.", and a path
+  that's ten times as wide as it's tall isn't "round in circles".
+- What it did: "Goes round and round. Goes nowhere.", then "He twirled.", and it earned a spin's cutting.
+  A loop 20 tall was a shake in the page, though a spin in the simulation, so the line is about there.
+
+**4. After the browser's graphics are reset, the mosaic is gone and he can't be grabbed where he's drawn.**
+
+- Input: open the page at 1000 by 600 in a Chromium that draws canvases on the GPU, and have it lose
+  and restore them, as a driver's reset does. I used `--use-angle=swiftshader --ignore-gpu-blocklist
+  --enable-gpu`, and DevTools' `Browser.crashGpuProcess`. Both canvases got `contextrestored`.
+- Right answer: the field is as it was, and dragging his hat stretches him.
+- What it did: the sky and field were plain dark purple. The rest was drawn 1.6 times too large, with
+  his body and the last crows out of the window. Dragging his hat, at (796, 380), did nothing, and
+  dragging the empty air at (500, 235) earned a lash. It stayed so until the window was resized.
+
+**5. The book goes on saying that it can't be saved, when all of it has been.**
+
+- Input: open tabs A and B, and fill the browser's storage. In A, press Droop and wait 15 seconds. Make
+  room. Press Droop in B, and then Wave and Lash in A, waiting 15 seconds after each. Open A's book.
+- Right answer: no warning, as when there's only one tab. All three cuttings are saved.
+- What it did: it said "The scrapbook can't be saved in this browser, so new cuttings last only for this
+  visit." A reload still had "3 of 17".
+
+### For the owner to decide
+
+- **If the browser refuses the seventeenth cutting, it's never offered again.** README.md says that a
+  refused cutting is offered "with each new one", and a full book gets no new ones. I earned the last
+  with the storage full, made room, and played three more flings. A reload then had "16 of 17", which
+  takes away his award until it's earned again. Should saving be tried at other times too?
+
+### What else was tried, and held
+
+All but the last of these were in the built site, in Chromium in real time.
+
+- **The sound, measured at its output:** it peaked at 0.86 of full scale in five minutes of flings and
+  plucks, and never clipped. Turning it off stopped it, even after 21 quick presses. Nobody listened.
+- **Long play:** in those five minutes the heap stayed at about 10 MB, and the page gained no nodes or
+  listeners. A full book opened in 0.15 seconds. Resizing to 3840 by 2160 stalled it for 0.35 seconds,
+  and to 2560 by 100 for 1.8.
+- **The book:** earning all seventeen from the keyboard, Escape three times over the question, Enter
+  held down on Start afresh, and double clicks on Scrapbook and on Start afresh. None emptied the book
+  or left a dialog stuck. Clearing the storage in one tab emptied the other's book.
+- **High contrast with a 24 pixel font:** the bubbles, the bar and the book were all readable.
+- **Plucks, in the simulation:** 120 taps and pulls along the bunting. All but three bounced a crow, and
+  those were a tap at its very end and two slight pulls upward.
