@@ -1,8 +1,11 @@
 import test_tabs { BrowserTab, TestColor, css, wait }
+import ./rules/gestures { figures_of_eight, round_oval }
 import ./rules/manner { Manner }
 import ./rules/stunt { Stunt }
 import ./rules/verdicts { tales_of }
-import ./visitor { color_at, drag_to, fling, is_painted, open_field, press_at }
+import ./visitor {
+  color_at, drag_to, fling, fling_along, is_painted, open_field, press_at, punch_line,
+}
 
 with test_tabs
 
@@ -48,6 +51,23 @@ test "a droop spreads one rumor, and a lash then spreads another over it" {
   expect tab.count(css(".stale")) == 0
   wait(2800ms)
   expect tab.texts(css(".stale")) == ["Melted! Sobbing!", "HE IS SOUP NOW!"]
+}
+
+test "a whirl there and back, a flat loop and a figure of eight each spread the right rumor" {
+  set_time_limit(3m)
+  spin = ("Goes round and round. Goes nowhere.", "HE DRILLED FOR OIL!")
+  (path, words) = each(
+    (round_oval(200.0, 200.0, [2, -2]), spin),
+    (round_oval(400.0, 40.0, [4]), ("Shaken. I was not stirred.", "HE WET HIS STRAW!")),
+    (figures_of_eight(3), spin),
+  )
+
+  tab = open_field()
+  fling_along(tab, path)
+  wait(2800ms)
+  expect tab.texts(css(".review")) == [words.0]
+  wait(11s)
+  expect punch_line(tab) == words.1
 }
 
 test "nine seconds into a droop, the last three bubbles are still the lash's, as old news" {

@@ -3,6 +3,7 @@
 import test_tabs { BrowserTab, TestColor, css, open_blank_tab, wait }
 import ./rules/gestures { fling_of }
 import ./rules/keepsake { key_of, text_of }
+import ./rules/plane { Point }
 import ./rules/stunt { Stunt }
 import ./rules/verdicts { Tale }
 
@@ -55,6 +56,19 @@ pub fn fling(tab: BrowserTab, x: F64, y: F64) {
   press_at(tab, 640.0, 356.0)
   drag_to(tab, 640.0 + x, 356.0 + y)
   tab.pointer_up()
+}
+
+// Takes the tip of his hat along a path that has a point for each tick, and lets go.
+pub fn fling_along(tab: BrowserTab, path: [Point]) {
+  tab.set_frame_rate(20)
+  press_at(tab, 640.0, 356.0)
+  for tick in 5..path.size by 6 {
+    tab.point_at(css("#cast"), 640.0 + path[tick].x, 356.0 + path[tick].y)
+    wait(50ms)
+  }
+
+  tab.pointer_up()
+  tab.set_frame_rate(5)
 }
 
 pub fn open_book(tab: BrowserTab) { tab.click(css(".scrapbook")) }

@@ -1,7 +1,8 @@
 // Helpers that fling the scarecrow for other tests.
+import math { tau }
 import ./festival { Festival }
 import ./fling { Fling, Recording, pose_of }
-import ./plane { Point }
+import ./plane { Point, point }
 import ./scarecrow { Scarecrow }
 import ./skeleton { Grip }
 import ./stunt { Stunt }
@@ -39,12 +40,28 @@ pub fn straight_to(end: Point) -> List<Point> {
   List.filled_by(60, tick => end * (F64(tick + 1) / 60.0))
 }
 
+// Half a second for each turn round an oval whose top is home. A negative count goes the other way.
+pub fn round_oval(width: F64, height: F64, counts: [Int]) -> List<Point> {
+  counts.flat_map(count => List.filled_by(60 * count.abs(), tick => {
+    angle = tau * F64(tick + 1) / (if count < 0 { -60.0 } else { 60.0 })
+    point(width * angle.sin(), height * (1.0 - angle.cos())) / 2.0
+  }))
+}
+
+// Half a second for each, 200 wide and 100 tall, and crossing at home.
+pub fn figures_of_eight(count: Int) -> List<Point> {
+  List.filled_by(60 * count, tick => {
+    angle = tau * F64(tick + 1) / 60.0
+    point(100.0 * angle.sin(), 50.0 * (2.0 * angle).sin())
+  })
+}
+
 // Three droops have filled the field and earned their cuttings, and all is quiet again.
 pub fn sold_out_festival() -> Festival {
   var festival = Festival()
   for _ in 0..3 {
     festival.grab(:hat)
-    festival.pull_to(plane.point(0.0, 90.0))
+    festival.pull_to(point(0.0, 90.0))
     for tick in 0..20 * second {
       if tick == second / 2 { festival.let_go() }
       festival.tick()

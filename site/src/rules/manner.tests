@@ -1,4 +1,4 @@
-import ./gestures { fling_along, fling_of, straight_to }
+import ./gestures { figures_of_eight, fling_along, fling_of, round_oval, straight_to }
 import ./plane { heading, point }
 import ./skeleton { Grip }
 import ./stunt { Stunt }
@@ -63,4 +63,23 @@ test "a spin is still a spin after a trembling hand has held him for four second
   spin = List.filled_by(190, tick => Stunt.spin.pull(tick + 1))
   held = List.filled_by(480, tick => spin[189] + point(F64(tick / 24 % 2), 0.0))
   expect manner_of(fling_along(:hat, spin + held)) == :spin
+}
+
+test "a whirl is a spin, even if it goes back the other way" {
+  path = each(
+    round_oval(200.0, 200.0, [2, -2]),
+    round_oval(200.0, 200.0, [3, -3]),
+    round_oval(400.0, 400.0, [2, -2]),
+    round_oval(400.0, 200.0, [4]),
+    figures_of_eight(3),
+  )
+
+  expect manner_of(fling_along(:hat, path)) == :spin
+}
+
+test "a flat loop is a shake, lying, upright or slanted" {
+  (width, height) = each((400.0, 40.0), (400.0, 80.0), (200.0, 20.0))
+  slant = heading(each(0.0, 90.0, 45.0, -30.0).to_radians())
+  path = round_oval(width, height, [4]).map(at => at.rotate(slant))
+  expect manner_of(fling_along(:hat, path)) == :shake
 }
