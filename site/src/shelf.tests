@@ -1,9 +1,10 @@
+import crc { crc32 }
 import test_tabs { css, wait }
-import ./rules/gestures { fling_of }
+import ./rules/gestures { fling_of, shake_saved_as_oil, whirl_saved_as_soup }
 import ./rules/verdicts { tales_of }
 import ./visitor {
   ask_for_encore, count_of, finish, fling, open_book, open_field, open_field_with, punch_line,
-  reload, reviews_in_book,
+  reload, reviews_in_book, sketches,
 }
 
 with test_tabs
@@ -31,6 +32,29 @@ test "the book survives a reload, and the droops go on from where they were" {
   wait(12s)
   expect punch_line(tab) == "HE IS SOUP NOW!" and count_of(tab) == "3 of 17"
   expect tales_of(:droop).map(tale => tab.stored(:local, key_of(tale))) == kept
+}
+
+// The checksums are of the six sketches that each had when it was earned.
+test "cuttings whose flings would now be other kinds keep their places, words and sketches" {
+  set_time_limit(3m)
+  tab = open_field()
+  tab.store(:local, "scrapbook/soup", whirl_saved_as_soup)
+  tab.store(:local, "scrapbook/oil", shake_saved_as_oil)
+  reload(tab)
+  expect count_of(tab) == "2 of 17"
+  for (tale, checksum) in [(Tale.soup, 2416363848), (:oil, 715961950)] {
+    open_book(tab)
+    place = ".{tale.manner.name} .cutting:first-child"
+    expect tab.texts(css("{place} li")) == tale.script().lines
+    drawn = List.filled_by(
+      6,
+      rank => tab.attribute(css("{place} li:nth-child({rank + 1}) polyline"), "points"),
+    )
+    expect crc32(0, drawn.map(points => points else "").join(" ")) == checksum
+    tab.click("Encore: {tale.script().review}")
+    wait(10s)
+    expect tab.texts(css(".gossip li")) == tale.script().lines and sketches(tab) == drawn
+  }
 }
 
 test "a rumor that a reload cuts short is told again, and one that's on its way isn't" {

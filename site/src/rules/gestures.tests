@@ -8,6 +8,10 @@ import ./skeleton { Grip }
 import ./stunt { Stunt }
 import ./ticks { second }
 
+// A browser saved these when a whirl there and back was a droop, and a flat loop was a spin.
+pub const whirl_saved_as_soup: Str = embed "golden/soup.json"
+pub const shake_saved_as_oil: Str = embed "golden/oil.json"
+
 // The path has a point for each tick.
 pub fn record(grip: Grip, path: [Point]) -> Fling? {
   var scarecrow = Scarecrow(), recording = Recording(grip)

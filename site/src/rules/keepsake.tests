@@ -1,7 +1,9 @@
-import ./gestures { fling_of, record }
+import ./festival { Festival }
+import ./gestures { fling_of, record, whirl_saved_as_soup, shake_saved_as_oil }
 import ./plane { point }
 import ./pose { Offset, Pose }
 import ./rumor { Rumor }
+import ./scrapbook { Scrapbook }
 import ./skeleton { Grip }
 import ./stage { Stage }
 import ./staging { Staging }
@@ -75,4 +77,18 @@ test "a forged fling that's let in can still be copied and fitted to a phone" (
   for cutting in Tale.all.filter_map(tale => cutting_from(tale, text)) {
     expect Staging.fitting(Rumor(cutting.fling), Stage.fitting(390.0, 694.0)).scale > 0.0
   }
+}
+
+// The checksums are of what the crows performed when these were earned.
+test "a cutting whose fling would now be another kind has the encore that it always had" {
+  (tale, text, checksum) =
+    each((Tale.soup, whirl_saved_as_soup, 650350228), (Tale.oil, shake_saved_as_oil, 345203543))
+  var book = Scrapbook(), festival = Festival()
+  _ = book.paste(cutting_from(tale, text) else panic("it was left out"))
+  festival.restock(book)
+  festival.ask_for_encore(tale)
+  festival.tick()
+  expect festival.shows.map(show => show.tale) == [tale]
+  poses = festival.shows[0].rumor.impressions.flat_map(impression => impression)
+  expect checksum_of(Fling { grip: :hat, poses }) == checksum
 }
