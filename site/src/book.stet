@@ -65,7 +65,7 @@ view Chapter(manner: Manner) {
 
 view Clipping(tale: Tale, fling: Fling) {
   live script = tale.script()
-  live rumor = Rumor(fling)
+  live rumor = Rumor(fling, tale.manner)
 
   <li class="cutting">
     <span class="stars" role="img" aria-label="One star out of five">"★☆☆☆☆"</span>

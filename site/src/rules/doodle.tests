@@ -1,10 +1,10 @@
-import ./gestures { fling_of }
+import ./gestures { rumor_of }
 import ./stunt { Stunt }
 
 test "each sketch is that crow's own version of the grabbed part's path, and fits its box" (
   stunt: Stunt,
 ) {
-  rumor = Rumor(fling_of(stunt))
+  rumor = rumor_of(stunt)
   for rank, size in [55.0, 64.0, 73.0, 82.0, 91.0, 100.0] {
     path = rumor.impressions[rank].map(pose => pose.at(stunt.grip))
     (xs, ys) = (path.map(at => at.x) + [0], path.map(at => at.y) + [0])

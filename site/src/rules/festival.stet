@@ -4,7 +4,7 @@ import ./critic { Critic, flight_ticks, prelude_ticks }
 import ./crowd { Crowd, with_guests }
 import ./cue { Cue }
 import ./fling { Fling, Recording, adds_to_lashing, adds_to_pull, pose_of }
-import ./manner { Manner }
+import ./manner { Manner, manner_of }
 import ./mosaic { parted_joints }
 import ./perch { Perch, perch_knots }
 import ./plane { Point }
@@ -78,8 +78,8 @@ pub type Festival {
     @recording is some(recording) and recording.fling.lashing() == 0
   }
   claim if @is_winding_up { @scarecrow.hold is not none }
-  // A show's poses depend on its fling alone, so an encore has just those of its premiere.
-  claim every show in @shows { show.rumor == Rumor(show.rumor.fling) }
+  // A show's poses depend on its fling and tale alone, so an encore has just those of its premiere.
+  claim every show in @shows { show.rumor == Rumor(show.rumor.fling, show.tale.manner) }
   // An encore is for savoring.
   claim every show in @shows { show.billing != :encore or show.is_leisurely() }
   // An encore that's waiting is of a cutting that's in the book.
@@ -252,7 +252,7 @@ fn Festival.review(edit self) {
 
   fling = @unreviewed.take() else return
   @critic = Critic { duty: :judging }
-  rumor = Rumor(fling)
+  rumor = Rumor(fling, manner_of(fling))
   tale = @book.next_tale(rumor.manner, @tales_on_their_way(), @latest_tales.get(rumor.manner))
   @latest_tales[rumor.manner] = tale
   staging = Staging.fitting(rumor, @stage)
@@ -272,7 +272,7 @@ fn Festival.begin_encore(edit self) {
 
   cutting = @encore.take() else return
   @critic = Critic { duty: if @critic.duty == :watching { :flying_up } else { :warming_up } }
-  rumor = Rumor(cutting.fling)
+  rumor = Rumor(cutting.fling, cutting.tale.manner)
   staging = Staging.fitting(rumor, @stage)
   @shows.push(Show {
     billing: :encore,
@@ -568,8 +568,8 @@ spec fn earns(show: Show, tale: Tale, now: Int) -> Bool {
 // on its way, if there is one. An encore doesn't count as on its way.
 spec fn tells_the_first_new_tale(festival: Festival) -> Bool {
   newest = festival.shows.last() else return false
-  newest.tale.manner == newest.rumor.manner and every tale: Tale {
-    if tale.manner == newest.rumor.manner and is_new(tale, festival) {
+  newest.tale.manner == manner_of(newest.rumor.fling) and every tale: Tale {
+    if tale.manner == newest.tale.manner and is_new(tale, festival) {
       is_new(newest.tale, festival) and newest.tale.place <= tale.place
     }
   }

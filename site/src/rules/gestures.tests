@@ -2,7 +2,9 @@
 import math { tau }
 import ./festival { Festival }
 import ./fling { Fling, Recording, pose_of }
+import ./manner { manner_of }
 import ./plane { Point, point }
+import ./rumor { Rumor }
 import ./scarecrow { Scarecrow }
 import ./skeleton { Grip }
 import ./stunt { Stunt }
@@ -37,6 +39,11 @@ pub fn fling_along(grip: Grip, path: [Point]) -> Fling {
 
 pub fn fling_of(stunt: Stunt) -> Fling {
   fling_along(stunt.grip, List.filled_by(stunt.ticks, tick => stunt.pull(tick + 1)))
+}
+
+pub fn rumor_of(stunt: Stunt) -> Rumor {
+  fling = fling_of(stunt)
+  Rumor(fling, manner_of(fling))
 }
 
 // Half a second's pull in a straight line.

@@ -75,7 +75,8 @@ test "a forged fling that's let in can still be copied and fitted to a phone" (
 
   text = text_of(Fling { grip, poses, windup: windup % 4 })
   for cutting in Tale.all.filter_map(tale => cutting_from(tale, text)) {
-    expect Staging.fitting(Rumor(cutting.fling), Stage.fitting(390.0, 694.0)).scale > 0.0
+    rumor = Rumor(cutting.fling, cutting.tale.manner)
+    expect Staging.fitting(rumor, Stage.fitting(390.0, 694.0)).scale > 0.0
   }
 }
 

@@ -1,6 +1,6 @@
 // A rumor is one fling, as each crow along the bunting will perform it.
 import ./fling { Fling }
-import ./manner { Manner, manner_of }
+import ./manner { Manner }
 import ./mimicry { Gusto, comes_from, overdo }
 import ./plane { Point, heading, point }
 import ./pose { Pose }
@@ -20,10 +20,10 @@ pub type Rumor {
   // Each impression recognizably comes from the one before.
   claim every rank in 1..cast_size { comes_from(@impressions[rank - 1], @impressions[rank]) }
 
-pub fn Rumor.new(fling: Fling) -> Rumor {
-  claim result.fling == fling
+// `kind` is what the critic took the fling for, which decides what the crows play up.
+pub fn Rumor.new(fling: Fling, kind: Manner) -> Rumor {
+  claim result.fling == fling and result.manner == kind
 
-  kind = manner_of(fling)
   gusto = gusto_for(fling.reach())
   var impressions: List<List<Pose>> = [fling.poses]
   for rank in 1..cast_size {

@@ -1,4 +1,4 @@
-import ./gestures { fling_of }
+import ./gestures { rumor_of }
 import ./stunt { Stunt }
 
 fn reach_of(path: [Point]) -> F64 { path.map(offset => offset.length()).max() else 0.0 }
@@ -16,7 +16,7 @@ fn likeness(a: [Point], b: [Point]) -> F64 {
 }
 
 test "each crow goes a good deal further than the one before" (stunt: Stunt) {
-  rumor = Rumor(fling_of(stunt))
+  rumor = rumor_of(stunt)
   for rank in 1..cast_size {
     expect reach_of(rumor.path(rank)) > 1.15 * reach_of(rumor.path(rank - 1))
     expect likeness(rumor.path(rank), rumor.path(rank - 1)) > 0.99
@@ -27,17 +27,17 @@ test "even the last impression is like its own fling, and unlike another" (
   own: Stunt,
   other: Stunt,
 ) {
-  last = Rumor(fling_of(own)).path(cast_size - 1)
-  score = likeness(last, Rumor(fling_of(other)).path(0))
+  last = rumor_of(own).path(cast_size - 1)
+  score = likeness(last, rumor_of(other).path(0))
   expect if own == other { score > 0.9 } else { score < 0.5 }
 }
 
 test "a droop hangs more steeply with each telling, and ends up smaller than a spin" {
-  droop = Rumor(fling_of(:droop))
+  droop = rumor_of(:droop)
   lowest = List.filled_by(cast_size, rank => droop.path(rank)[droop.fling.windup - 1])
   for rank in 1..cast_size {
     expect lowest[rank].y / lowest[rank].x > lowest[rank - 1].y / lowest[rank - 1].x
   }
 
-  expect reach_of(droop.path(5)) < reach_of(Rumor(fling_of(:spin)).path(5))
+  expect reach_of(droop.path(5)) < reach_of(rumor_of(:spin).path(5))
 }

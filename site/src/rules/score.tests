@@ -1,10 +1,9 @@
-import ./gestures { fling_of }
+import ./gestures { rumor_of }
 import ./plane { point }
-import ./rumor { Rumor }
 import ./ticks { second }
 
 test "each crow sings higher than the one before" {
-  show = Show { billing: :premiere(0), tale: :county, rumor: Rumor(fling_of(:lash)), start: 0 }
+  show = Show { billing: :premiere(0), tale: :county, rumor: rumor_of(:lash), start: 0 }
   tops = List.filled_by(6, rank => song(show, rank).pitches.max() else 0.0)
   for rank in 1..6 { expect tops[rank] > tops[rank - 1] }
 }

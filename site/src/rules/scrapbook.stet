@@ -3,7 +3,7 @@ import ./fling { Fling }
 import ./manner { Manner }
 import ./verdicts { Tale, tales_of }
 
-// The fling is all that's kept of a rumor, since the same fling always makes the same impressions.
+// This is all that's kept of a rumor, since the same two always make the same impressions.
 pub data Cutting { tale: Tale, fling: Fling }
 
 pub type Scrapbook { flings: Map<Tale, Fling> = Map() }
