@@ -20,6 +20,18 @@ It's written in Stet, whose pages are experimental. It has only been tried in Ch
     stet prove
     stet release        # writes the site to site/dist
 
+## A spin or a shake
+
+- **A hand that doubles back three times or more** makes a spin or a shake, wherever it stops. Coming
+  back by under 40 pixels, in a window of 1280 by 920, is only trembling, and doesn't count.
+- **The line falls at three tenths.** Loops at least that broad for their length are a spin, whichever
+  way each one turns, and flatter ones are a shake, at any slant. So an oval or a figure of eight
+  that's 200 by 100 is a spin, and one that's 400 by 80 is a shake. Each trip there and back is
+  measured by itself, and the longer ones count for more.
+- **A single loop** that comes back to where it began is a spin if it's that broad, and not otherwise.
+  Any other pull is a spin if it curls three quarters of a turn one way, and a shake if it has three
+  sharp corners.
+
 ## Which flings the crows see
 
 Each of these rules can lose some or all of a fling.
@@ -27,7 +39,8 @@ Each of these rules can lose some or all of a fling.
 - **The busy critic reviews only the latest fling** of those that are made meanwhile.
 - **The first finger has him.** While it rests on him, another's drag does nothing.
 - **A click stops his lashing.** The crows copy the pause, and a long press leaves them no lashing.
-- **Three seconds of pull are kept.** The crows leave out the start of a longer one.
+- **Three seconds of pull are kept.** The crows leave out the start of a longer one, and tell its
+  kind from the rest.
 
 ## How fast a rumor travels
 
@@ -48,7 +61,8 @@ Each of these rules can lose some or all of a fling.
   each kind. An empty place gives away no words. Opening it lets go of whatever a pointer holds, and
   time stands still until it's closed.
 - **A cutting** is pasted in when the last crow says its punch line. It has the review, the six
-  remarks and their sketches, and keeps the first fling that earned it.
+  remarks and their sketches, and keeps the first fling that earned it. It keeps its place and its
+  encore even if that fling would now be called another kind.
 - **A new fling** gets the first rumor of its kind that's neither in the book nor on its way. If
   there's none, it gets the one after that kind's latest in this visit, so they take turns. After
   four reviews, the hint suggests a kind with an empty place, while there is one.
@@ -181,7 +195,7 @@ The speech bubbles stay where they are, and their tails follow.
 
 - Proved: asking for one changes nothing but which encore is waiting, and that's always a cutting
   that's in the book. It's performed with that cutting's fling and rumor, and every show's poses
-  depend on its fling alone.
+  depend on its fling and rumor alone.
 - Proved: it begins as soon as the critic is free and no fling is being made or is waiting, and no
   sooner. It adds no review or cutting, and draws nobody to the crowd.
 - Only tested: that the bubbles have the rumor's words, that it ends in a twang, that he stands

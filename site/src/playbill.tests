@@ -1,7 +1,9 @@
 import test_tabs { BrowserTab, css, role, wait }
-import ./rules/verdicts { Tale }
+import ./rules/manner { Manner }
+import ./rules/verdicts { Tale, tales_of }
 import ./visitor {
-  ask_for_encore, drag_to, is_crow, is_painted, open_field, open_field_with, press_at,
+  ask_for_encore, count_of, drag_to, is_crow, is_painted, open_field, open_field_with, press_at,
+  reviews_in_book,
 }
 
 with test_tabs
@@ -99,6 +101,22 @@ test "a keyboard can follow the hint to pull him straight up, or to shake him" {
     wait(8s)
     expect tab.has_text(role(:status), "One star. {review}")
   }
+}
+
+test "the seven buttons earn the first cutting of each kind" {
+  set_time_limit(10m)
+  tab = open_field()
+
+  // This leaves their flings at full size, and is quicker to paint.
+  tab.resize(420, 380)
+  tab.set_frame_rate(4)
+  for button in ["Twitch", "Droop", "Boing", "Lash", "Wave", "Shake", "Spin"] {
+    tab.press_in(button, "enter")
+    wait(20s)
+  }
+
+  expect count_of(tab) == "7 of 17"
+  expect reviews_in_book(tab) == Manner.all.map(manner => tales_of(manner)[0].script().review)
 }
 
 test "the spare buttons are out of a pointer's way until a keyboard is used" {

@@ -1,7 +1,7 @@
 // A cutting as the browser keeps it. What's read back may have been damaged in any way.
 import json { Json }
 import ./fling { Fling }
-import ./manner { manner_of }
+import ./manner { manner_by_turns, manner_of }
 import ./scrapbook { Cutting }
 import ./verdicts { Tale }
 
@@ -21,13 +21,25 @@ pub fn cutting_from(tale: Tale, text: Str) -> Cutting? {
   claim if result is some(cutting) {
     cutting.tale == tale
       and 0 < cutting.fling.windup <= cutting.fling.poses.size
-      and manner_of(cutting.fling) == tale.manner
+      and (manner_of(cutting.fling) == tale.manner or manner_by_turns(cutting.fling) == tale.manner)
   }
 
-  Keepsake { fling, checksum } = try json.try_decode<Keepsake>(text)
-  if not fling.is_plausible() or checksum != checksum_of(fling) { return none }
-  if manner_of(fling) == tale.manner { Cutting { tale, fling } } else { none }
+  // A whole cutting is read, whichever of the two rules sorted its fling when it was saved.
+  claim if json.try_decode<Keepsake>(text) is some(kept) and kept.is_whole() {
+    if manner_of(kept.fling) == tale.manner or manner_by_turns(kept.fling) == tale.manner {
+      result == Cutting { tale, fling: kept.fling }
+    }
+  }
+
+  keepsake = try json.try_decode<Keepsake>(text)
+  if not keepsake.is_whole() { return none }
+
+  fling = keepsake.fling
+  is_in_place = manner_by_turns(fling) == tale.manner or manner_of(fling) == tale.manner
+  if is_in_place { Cutting { tale, fling } } else { none }
 }
+
+fn Keepsake.is_whole(self) -> Bool { @fling.is_plausible() and @checksum == checksum_of(@fling) }
 
 // A fling with a pose missing, or a digit changed, would still look like a fling.
 fn checksum_of(fling: Fling) -> Int {

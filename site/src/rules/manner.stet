@@ -3,6 +3,7 @@ import math { pi }
 import ./fling { Fling }
 import ./plane { Point }
 import ./pose { Offset }
+import ./trips { Shape, shape_of_round_trip, shape_of_trips, turnabouts_along }
 
 pub type Manner = twitch | droop | boing | lash | wave | shake | spin
 
@@ -19,7 +20,26 @@ pub table recipe(manner: Manner) -> Str {
 // A droop is shorter than this, which is about half his height.
 const droop_limit = 220.0
 
+// Loops that are at least this broad, as a share of their length, are a spin.
+const flattest_spin = 0.3
+
 pub fn manner_of(fling: Fling) -> Manner {
+  path = fling.pull().map(offset => offset.to_point())
+  turnabouts = turnabouts_along(path)
+  if turnabouts.size >= 3 {
+    return if is_round(shape_of_trips(path, turnabouts)) { :spin } else { :shake }
+  }
+
+  // The hand did little or nothing over again, but it may have gone round once.
+  by_turns = manner_by_turns(fling)
+  trip = shape_of_round_trip(path, turnabouts) else return by_turns
+  if is_round(trip) { :spin } else if by_turns == :spin { :shake } else { by_turns }
+}
+
+fn is_round(shape: Shape) -> Bool { shape.breadth >= flattest_spin * shape.length }
+
+// Some saved cuttings were sorted by this alone, and they'd be lost if it gave another answer.
+pub fn manner_by_turns(fling: Fling) -> Manner {
   pull = fling.pull()
   turns = turns_along(pull)
   if math.sum(turns.filter(turn => not is_sharp(turn))).abs() > 1.5 * pi { return :spin }

@@ -1,5 +1,5 @@
 import math { tau }
-import ./gestures { figures_of_eight, fling_along, fling_of, round_oval, straight_to }
+import ./gestures { figures_of_eight, fling_along, fling_of, record, round_oval, straight_to }
 import ./plane { heading, point }
 import ./skeleton { Grip }
 import ./stunt { Stunt }
@@ -58,6 +58,25 @@ test "to and fro is a shake" {
 test "a trembling hand doesn't turn a lash into a shake or a spin" {
   path = List.filled_by(300, tick => point(F64(tick) * 2.0, 0.0) + heading(F64(tick)) * 6.0)
   expect manner_of(fling_along(:hat, path)) == :lash
+}
+
+type Tremble = Int where 0 <= it <= 19
+
+test "a straight pull, or none, is sorted by its turns alone, even if the hand trembles" (
+  grip: Grip,
+  end: (i8, i8),
+  tremble: (Tremble, Tremble),
+  pace: u8,
+) {
+  far = point(F64(end.0), F64(end.1)) * each(0.0, 1.0, 6.0)
+  steady = straight_to(far) + List.filled(240, far)
+  path = List.filled_by(steady.size, tick => {
+    way = heading(F64(tick * pace) / 255.0)
+    steady[tick] + point(way.x * F64(tremble.0), way.y * F64(tremble.1))
+  })
+
+  fling = record(grip, path) else return
+  expect manner_of(fling) == manner_by_turns(fling)
 }
 
 test "a spin is still a spin after a trembling hand has held him for four seconds" {
@@ -189,6 +208,13 @@ test "the way to the loops and away from them doesn't turn a spin into a shake, 
   (breadth, expected) = each((0.8, Manner.spin), (0.1, Manner.shake))
   loops = Habit { ..habit, lap_ticks: 60 }.path(:oval, breadth, laps)
   expect manner_of(fling_along(:hat, detour.around(loops))) == expected
+}
+
+test "a haul is still a lash after a backswing or a small flourish" {
+  before = each(straight_to(point(-200.0, 60.0)), round_oval(60.0, 30.0, [1]))
+  last = before[before.size - 1]
+  haul = straight_to(point(560.0, 0.0) - last).map(at => last + at)
+  expect manner_of(fling_along(:hat, before + haul)) == :lash
 }
 
 test "a hand that drifts along is judged by each of its loops, and not by all that it covers" {
