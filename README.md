@@ -16,7 +16,7 @@ travels faster.
 It's written in Stet, whose pages are experimental. It has only been tried in Chromium.
 
     stet run --watch    # serves it at http://127.0.0.1:8080, and needs Node 22.15 or later
-    stet test           # the page's tests need Chromium
+    stet test           # the page's tests need Chromium, and --scripts needs Python 3 too
     stet prove
     stet release        # writes the site to site/dist
 
@@ -223,6 +223,8 @@ news is tested, but their gray has only been checked in pictures.
   air already, from a pluck or from the twang before, is sent back up as high.
 - One pointer can hold the scarecrow while another holds the bunting. An interrupted touch, a right
   click, or switching to another window, lets go.
+- The book and the bar can be zoomed in on. While the page is zoomed in, two fingers on the field pan
+  it or pinch it out again, and one finger still plays. Once it's zoomed out, both fingers play.
 - If the device asks for less motion, the glitter and the scenery keep still, and there are no sparks
   or fireworks. The ceremony has no confetti or flying, and the Scrapbook button lights up without
   hopping. The scarecrow and the crows still move.

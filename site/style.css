@@ -34,3 +34,6 @@ canvas {
   height: 100%;
   touch-action: none;
 }
+
+/* The field may be all that's in view, so it has to let a pinch zoom out again. */
+canvas.zoomed-in { touch-action: pinch-zoom }

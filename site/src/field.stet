@@ -14,6 +14,17 @@ const resize_pause_ms = 120.0
 // A canvas's size on the page, and how many of the screen's pixels it has to each of the page's.
 data CanvasSize { width: F64, height: F64, sharpness: F64 }
 
+var is_zoomed_in = false
+
+task follow_zoom {
+  viewport = window.visual_viewport else return
+  loop {
+    // The scale may not come back to exactly 1.
+    @is_zoomed_in = viewport.scale > 1.01
+    _ = await viewport.next_resize()
+  }
+}
+
 // The speech bubbles go between the canvases, so that they never hide a performer.
 pub view Field() {
   live is_judging = (play.game.festival.critic.duty is :judging | :flying_up)
@@ -28,6 +39,7 @@ pub view Field() {
     id="cast"
     role="img"
     aria-label="A rubbery scarecrow in a mosaic field, below a line of bunting with crows on it"
+    class.zoomed-in={@is_zoomed_in}
     style.cursor={play.cursor}
     on.pointerdown={play.press(event)}
     on.pointermove={play.move(event)}
