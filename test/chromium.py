@@ -1,5 +1,4 @@
 """Drives the built site in Chromium, for what a page test can't do: a lasting zoom, a GPU's crash."""
-import base64
 import contextlib
 import functools
 import http.server
@@ -62,8 +61,10 @@ class Tab:
         self.ask("[...document.querySelectorAll('button')].find(button =>"
                  f" (button.ariaLabel ?? button.textContent).startsWith({json.dumps(label)})).click()")
 
-    def screenshot(self):
-        return base64.b64decode(self.call("Page.captureScreenshot")["data"])
+    def settle(self):
+        """Lets the page draw a few frames."""
+        for _ in range(4):
+            self.ask("new Promise(requestAnimationFrame)")
 
 
 def expect(what, condition):

@@ -17,8 +17,8 @@ def reset_graphics(tab):
         "[...document.querySelectorAll('canvas')].every(canvas => restored.has(canvas))"))
 
 
-def picture_of(tab, selector):
-    return tab.ask(f"document.querySelector('{selector}').toDataURL()")
+def pictures_of(tab):
+    return tab.ask("[...document.querySelectorAll('canvas')].map(canvas => canvas.toDataURL())")
 
 
 def drag(tab, start, end):
@@ -27,8 +27,22 @@ def drag(tab, start, end):
 
 
 with open_field(1000, 600, flags=GPU) as tab:
-    mosaic = picture_of(tab, "#backdrop")
+    mosaic = pictures_of(tab)[0]
     reset_graphics(tab)
-    expect("the mosaic is back", lambda: picture_of(tab, "#backdrop") == mosaic)
+    expect("the mosaic is back", lambda: pictures_of(tab)[0] == mosaic)
     drag(tab, HAT, (900, HAT[1]))
     tab.expect_text(".review", "Frankly, a stretch.")
+
+    # Time stands still while the book is open, so every canvas has to come back just as it was. By
+    # now they show a rumor, a crowd and the book's frieze.
+    tab.expect_text(".rank-3 span", "Slapped his own face!")
+    tab.press("Scrapbook")
+    tab.expect_text(".book h2", "His Scrapbook")
+    tab.settle()
+    pictures = pictures_of(tab)
+    reset_graphics(tab)
+    expect("every canvas is as it was", lambda: pictures_of(tab) == pictures)
+
+    tab.press("Close")
+    tab.expect_text(".rank-5 span", "INTO THE NEXT COUNTY!")
+    tab.expect_text(".scrapbook small", "1 of 17")

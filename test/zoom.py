@@ -35,12 +35,6 @@ def is_whole(tab):
     return tab.ask("[visualViewport.scale, visualViewport.pageLeft, visualViewport.pageTop]") == [1, 0, 0]
 
 
-def settle(tab):
-    """Lets the page draw a few frames, which is quicker than any hand."""
-    for _ in range(4):
-        tab.ask("new Promise(requestAnimationFrame)")
-
-
 def zoom_in_on_book(tab, way_out):
     tab.press("Scrapbook")
     tab.expect_text(".book h2", "His Scrapbook")
@@ -88,7 +82,7 @@ with open_field(390, 800, is_phone=True) as tab:
         for y in heights:
             zoom_in(tab)
             expect(f"it's zoomed in after {name}", lambda: not is_whole(tab))
-            settle(tab)
+            tab.settle()
             assert is_left_to_the_game(tab, ((10, 60), (200, 90))), f"one finger scrolled, after {name}"
             pinch(tab, y)
             expect(f"after {name}, a pinch at {y} shows the whole field", lambda: is_whole(tab))
@@ -96,10 +90,10 @@ with open_field(390, 800, is_phone=True) as tab:
     # A pinch may have jogged him, so this begins with a fresh field.
     reload(tab)
     zoom_in_on_book(tab, "Close")
-    settle(tab)
+    tab.settle()
     pinch(tab, 40)
     expect("the whole field is in view", lambda: is_whole(tab))
-    settle(tab)
+    tab.settle()
     assert is_left_to_the_game(tab, (HAT, (385, HAT[1]))), "dragging his hat scrolled the page"
     tab.expect_text(".review", "Frankly, a stretch.")
     assert is_left_to_the_game(tab, (HAT, (195, 560)), (BUNTING, (20, 120))), "two hands zoomed the page"
