@@ -228,7 +228,8 @@ news is tested, but their gray has only been checked in pictures.
 - If the device asks for less motion, the glitter and the scenery keep still, and there are no sparks
   or fireworks. The ceremony has no confetti or flying, and the Scrapbook button lights up without
   hopping. The scarecrow and the crows still move.
-- Time stands still while the tab is hidden.
+- Time stands still while the tab is hidden. If the browser resets its graphics, everything is painted
+  again, and play goes on.
 - An encore has no scorecard or review bubble. It has begun once the critic sets off or warms up,
   which is 0.7 seconds before the first pose. A crowd that's there already joins in, as usual.
 - He wears the star from the seventeenth punch line on, and it swells for the ceremony. That lasts

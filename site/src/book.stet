@@ -18,10 +18,7 @@ pub view Book() {
       <p>{play.tally}</p>
       <button aria-label="Close" on.click={play.close_book()}><Icon name={icons.x}/></button>
     </header>
-    <canvas
-      aria-hidden="true"
-      on.mount={if element.get_context("2d") is some(pen) { frieze.paint(pen) }}
-    ></canvas>
+    <canvas aria-hidden="true" on.mount={keep_frieze_painted(element)}></canvas>
     if shelf.has_failed {
       <p class="unsaved">
         "The scrapbook can't be saved in this browser, so new cuttings last only for this visit."
@@ -32,6 +29,13 @@ pub view Book() {
     }
     <footer><button on.click={ask_to_start_afresh()}>"Start afresh"</button></footer>
   </dialog.Dialog>
+}
+
+// A graphics reset wipes it.
+fn keep_frieze_painted(canvas: HTMLCanvasElement) {
+  pen = canvas.get_context("2d") else return
+  frieze.paint(pen)
+  canvas.on_contextrestored(_ => frieze.paint(pen))
 }
 
 action ask_to_start_afresh() {

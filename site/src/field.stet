@@ -14,6 +14,9 @@ const resize_pause_ms = 120.0
 // A canvas's size on the page, and how many of the screen's pixels it has to each of the page's.
 data CanvasSize { width: F64, height: F64, sharpness: F64 }
 
+// A graphics reset leaves the canvases blank, with new pens, and takes the scene's sprites too.
+var is_wiped = false
+
 var is_zoomed_in = false
 
 task follow_zoom {
@@ -53,8 +56,11 @@ pub view Field() {
 fn animate(canvas: HTMLCanvasElement) {
   pen = canvas.get_context("2d") else return
   backdrop_pen = document.element("canvas#backdrop").get_context("2d") else return
+  for surface in [canvas, backdrop_pen.canvas] { surface.on_contextrestored(_ => @is_wiped = true) }
+
   var last_frame = await Window.next_frame()
   loop {
+    @is_wiped = false
     size = measure(canvas)
     play.resize(size.width, size.height)
     fit(pen, size)
@@ -64,7 +70,7 @@ fn animate(canvas: HTMLCanvasElement) {
 
     // Laying the mosaic is slow, so it waits until the window has stopped changing size.
     var latest = size, resized_at = last_frame
-    while latest == size or last_frame - resized_at < resize_pause_ms {
+    while not @is_wiped and (latest == size or last_frame - resized_at < resize_pause_ms) {
       paint(pen, scene)
       now = await Window.next_frame()
       play.advance((now - last_frame) / 1000.0)

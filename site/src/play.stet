@@ -46,7 +46,10 @@ fn save(tale: Tale) {
   if not shelf.keep(Cutting { tale, fling }) { restock() }
 }
 
-pub fn resize(width: F64, height: F64) { @game.move_to(Stage.fitting(width, height)) }
+pub fn resize(width: F64, height: F64) {
+  fitted = Stage.fitting(width, height)
+  if fitted != @stage { @game.move_to(fitted) }
+}
 
 pub fn advance(seconds: F64) {
   if @is_book_open { return }
