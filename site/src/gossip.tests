@@ -1,10 +1,11 @@
-import test_tabs { BrowserTab, TestColor, css, wait }
-import ./rules/gestures { figures_of_eight, round_oval }
+import test_tabs { BoundingBox, BrowserTab, TestColor, css, wait }
+import ./rules/gestures { figures_of_eight, round_oval, straight_to }
 import ./rules/manner { Manner }
+import ./rules/plane { point }
 import ./rules/stunt { Stunt }
 import ./rules/verdicts { tales_of }
 import ./visitor {
-  color_at, drag_to, fling, fling_along, is_painted, open_field, press_at, punch_line,
+  color_at, drag_to, fling, fling_along, is_crow, is_painted, open_field, press_at, punch_line,
 }
 
 with test_tabs
@@ -25,6 +26,31 @@ test "the critic awards one star out of five, and says why" {
   stars = [301.0, 336.0, 363.0, 390.0, 417.0].map(x => color_at(tab, x, 579.0))
   expect stars[0] == TestColor { r: 255, g: 198, b: 41, a: 255 }
   expect stars[1..].all(star => star == TestColor { r: 255, g: 246, b: 223, a: 255 })
+}
+
+test "the review is clear of a crow that stoops to the scorecard, and stays for 2.3 seconds" {
+  set_time_limit(3m)
+  tab = open_field()
+  corner = point(-600.0, 490.0)
+  fling_along(tab, straight_to(corner) + List.filled(24, corner))
+  wait(3s)
+  tab.click("Droop")
+  wait(3400ms)
+  var frames_shown = 0
+  for frame in 0..16 {
+    wait(200ms)
+    if tab.count(css(".review")) == 0 { continue }
+    frames_shown += 1
+    expect tab.texts(css(".review")) == ["I have been menaced more by lettuce."]
+    if frame != 7 { continue }
+
+    // This is five seconds after the press, and the third crow's head is about here.
+    head = BoundingBox { x: 340.0, y: 460.0, width: 70.0, height: 70.0 }
+    expect [15.0, 25.0, 35.0, 45.0, 55.0].any(step => is_crow(tab, head.x + step, head.y + step))
+    expect not tab.bounding_box(css(".review")).overlaps(head)
+  }
+
+  expect frames_shown is 11 | 12
 }
 
 test "a droop spreads one rumor, and a lash then spreads another over it" {
