@@ -219,6 +219,8 @@ news is tested, but their gray has only been checked in pictures.
   bring the critic down.
 - Several rumors can be on the bunting at once. Once one is over and a newer one has begun, its
   bubbles turn gray as old news, but stay solid and easy to read.
+- The critic's review goes above its scorecard, or below its pumpkin if an earlier rumor is still on
+  the bunting. It's in front of the crowd and the scarecrow, but every bubble is behind the performers.
 - The twang throws the last crow's two neighbors even while you hold the bunting. One that's in the
   air already, from a pluck or from the twang before, is sent back up as high.
 - One pointer can hold the scarecrow while another holds the bunting. An interrupted touch, a right

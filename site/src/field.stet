@@ -2,9 +2,11 @@
 // them.
 import browser
 import ./gossip
+import ./paint/opening { Opening }
 import ./paint/pen { Pen }
 import ./paint/scene { Scene }
 import ./play
+import ./rules/plane { Point, point }
 
 // A large, dense screen gives up some sharpness to keep its frame rate.
 const most_pixels = 4_500_000.0
@@ -19,6 +21,9 @@ var is_wiped = false
 
 var is_zoomed_in = false
 
+live is_judging = (play.game.festival.critic.duty is :judging | :flying_up)
+  and play.game.festival.shows.last()?.billing != :encore
+
 task follow_zoom {
   viewport = window.visual_viewport else return
   loop {
@@ -30,8 +35,6 @@ task follow_zoom {
 
 // The speech bubbles go between the canvases, so that they never hide a performer.
 pub view Field() {
-  live is_judging = (play.game.festival.critic.duty is :judging | :flying_up)
-    and play.game.festival.shows.last()?.billing != :encore
   live room = play.game.festival.room
   live running = play.game.festival.shows.map(show => show.start)
 
@@ -82,7 +85,21 @@ fn animate(canvas: HTMLCanvasElement) {
 
 fn paint(pen: Pen, scene: Scene) {
   is_calm = Window.matches_media("(prefers-reduced-motion: reduce)")
-  scene.paint(pen, play.game.festival, if is_calm { [] } else { play.recent[..] }, is_calm)
+  recent = if is_calm { [] } else { play.recent[..] }
+  scene.paint(pen, play.game.festival, recent, measure_review(pen.canvas), is_calm)
+}
+
+// The page is a frame behind the game, so it may still have a review that's about to go.
+fn measure_review(canvas: HTMLCanvasElement) -> Opening? {
+  if not @is_judging { return none }
+  bubble = (try document.query_selector(".review")).get_bounding_client_rect()
+  tail = (try document.query_selector(".review .tail")).get_bounding_client_rect()
+  field = canvas.get_bounding_client_rect()
+  Opening {
+    corner: point(bubble.x - field.x, bubble.y - field.y),
+    size: point(bubble.width, bubble.height),
+    tail: point(tail.x - field.x, tail.y - field.y),
+  }
 }
 
 fn measure(canvas: HTMLCanvasElement) -> CanvasSize {

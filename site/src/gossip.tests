@@ -5,7 +5,8 @@ import ./rules/plane { point }
 import ./rules/stunt { Stunt }
 import ./rules/verdicts { tales_of }
 import ./visitor {
-  color_at, drag_to, fling, fling_along, is_crow, is_painted, open_field, press_at, punch_line,
+  color_at, drag_to, fling, fling_along, is_crow, is_painted, open_book, open_field,
+  open_field_with, press_at, punch_line,
 }
 
 with test_tabs
@@ -51,6 +52,39 @@ test "the review is clear of a crow that stoops to the scorecard, and stays for 
   }
 
   expect frames_shown is 11 | 12
+}
+
+test "the longest review is whole, with no crowd or scenery over it, in either of its places" {
+  set_time_limit(5m)
+  is_low = each(false, true)
+  tab = open_field_with([:county, :sparrow])
+
+  // A small window is quicker to paint, while three droops fill the field.
+  tab.resize(320, 320)
+  for _ in 0..3 {
+    tab.click("Droop")
+    wait(6s)
+  }
+
+  if not is_low { wait(12s) }
+  tab.press_in("Lash", "enter")
+  wait(3200ms)
+  expect tab.texts(css(".review")) == ["The pole gave the stronger performance."]
+  expect tab.count(css(".review.low")) == if is_low { 1 } else { 0 }
+  expect not tab.bounding_box(css(".review")).overlaps(tab.bounding_box("Twitch"))
+
+  // The open book stops the clock, but not the painting.
+  open_book(tab)
+  for (width, height) in [(1280, 920), (320, 568), (390, 800), (844, 390), (768, 1024)] {
+    tab.resize(width, height)
+    wait(600ms)
+    (box, field) = (tab.bounding_box(css(".review")), tab.bounding_box(css("#cast")))
+    expect box.x >= 0.0 and box.x + box.width <= field.width and box.y + box.height <= field.height
+    for step in 1..20 {
+      (across, down) = (F64(step) / 20.0, F64(1 + step % 3) / 4.0)
+      expect color_at(tab, box.x + box.width * across, box.y + box.height * down).a == 0
+    }
+  }
 }
 
 test "a droop spreads one rumor, and a lash then spreads another over it" {

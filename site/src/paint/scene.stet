@@ -13,6 +13,7 @@ import ./fairground { Fairground }
 import ./figure
 import ./flags
 import ./landscape { Landscape }
+import ./opening { Opening }
 import ./pen { Pen, placed }
 import ./props
 import ./sprite { Sprite }
@@ -42,8 +43,15 @@ pub fn Scene.new(stage: Stage, density: F64) -> Scene {
 pub fn Scene.paint_backdrop(self, pen: Pen) { backdrop.paint(pen, @landscape) }
 
 // Paints everything that moves, from back to front. If it's calm, the glitter and the scenery keep
-// still.
-pub fn Scene.paint(self, pen: Pen, festival: Festival, recent: [Happening], is_calm: Bool) {
+// still. `review` is where the critic's bubble is, if it's up.
+pub fn Scene.paint(
+  self,
+  pen: Pen,
+  festival: Festival,
+  recent: [Happening],
+  review: Opening?,
+  is_calm: Bool,
+) {
   time = if is_calm { 0.0 } else { in_seconds(festival.now) }
   pen.clear_rect(0, 0, @stage.width, @stage.height)
   backdrop.paint_glitter(pen, @stage, @landscape, time)
@@ -61,6 +69,7 @@ pub fn Scene.paint(self, pen: Pen, festival: Festival, recent: [Happening], is_c
   placed(pen, @stage.foot(), 0.0, 1.0, () => figure.paint(pen, festival.scarecrow, time))
   award.paint_medal(pen, @stage, festival, is_calm)
   award.paint_citation(pen, @stage, festival, time, is_calm)
+  if review is some(opening) { opening.cut(pen, @stage.zoom) }
   troupe.paint_performers(pen, @stage, festival)
   welcome.paint_handles(pen, @stage, festival, time)
   for happening in recent { effects.paint_in_front(pen, @stage, festival, happening) }
