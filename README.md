@@ -74,6 +74,9 @@ Each of these rules can lose some or all of a fling.
   damaged cutting is left out, and can be earned again. If the browser won't save, the book works
   for this visit and says so.
 - **Start afresh** asks first, and then empties the book and drops a waiting encore.
+- **Full storage has three limits.** An unsaved cutting outlives another tab's Start afresh. The
+  warning can linger after another tab has saved that cutting. And a refused seventeenth cutting isn't
+  offered to the browser again.
 - **His Lifetime Achievement Award** is one star, which he wears whenever the book is full. The crows
   hold a ceremony after the finale of the rumor that filled it.
 
@@ -127,7 +130,15 @@ Below, a tick is a 120th of a second, and a unit is a ninth of a tile, or one pi
   overlap.
 - Only tested: for the seven ready-made flings, the last impression is still like its own fling and
   unlike the other six, and each bubble's sketch is its own crow's version. Each face is ruder than
-  the last. Flings are sorted into the right kinds, and no two rumors share a remark.
+  the last, and no two rumors share a remark.
+
+**Whirling or shaking him again and again is a spin or a shake.**
+
+- Only tested: that and all the rest of how flings are sorted. The tests draw ovals, boxes, diamonds,
+  arches and figures of eight from 120 to 1200 units long, at one to four laps a second, at any slant
+  and either way round, with the hand stopping anywhere. They draw smaller ovals too, down to 55.
+- Only the last three seconds count. So very slow trips, or loops that are followed by a long, slow
+  haul, can be taken for a plain pull.
 
 **Hot gossip is the same rumor, only sooner.**
 
@@ -151,7 +162,8 @@ The speech bubbles stay where they are, and their tails follow.
 - Only tested: for a straight pull that ends anywhere in a window of 260 to 2600 pixels each way,
   each crow reaches at least 15% further that way from its own feet than the one before. Every
   performer's face stays inside the window, in spins, encores and overlapping shows too. Both are
-  tested at both paces.
+  tested at both paces. It's also only tested that every bubble is behind the performers, and that
+  the review is whole and clear of the crowd in both of its places.
 - These limits remain:
   - If the last crow still wouldn't fit, all six are scaled down together. In a window of 1280 by
     920, a haul to a corner is drawn at about an eighth. A huge spin, or a pull that goes on beyond
@@ -184,6 +196,9 @@ The speech bubbles stay where they are, and their tails follow.
   There's a ceremony only while it's full.
 - Proved: only Start afresh and saving a cutting write to the browser's storage, and Start afresh
   does so only after a yes.
+- Proved: a saved cutting that passes the checks for damage is read back into its own place, whether
+  its fling is of that kind by today's rule or by its turns alone, as older cuttings were sorted.
+- Only tested: that two such older cuttings keep their very sketches and poses.
 - Only tested: that saving a cutting never erases or replaces one that's saved already. So is the
   rest of saving: reloads, two tabs, full storage, and that a fling reads back exactly, or is left
   out if it's damaged.
@@ -200,6 +215,12 @@ The speech bubbles stay where they are, and their tails follow.
   sooner. It adds no review or cutting, and draws nobody to the crowd.
 - Only tested: that the bubbles have the rumor's words, that it ends in a twang, that he stands
   still, and that it doesn't change whose turn it is among rumors that are all in the book.
+
+**He can be grabbed where he's drawn, and the bar can always be reached.**
+
+- Only tested: that one pinch undoes any zoom, and that every canvas comes back from a graphics reset
+  just as it was. The scripts in test/ try those in Chromium, with an emulated phone and a GPU in
+  software. Neither has been tried on a real phone or GPU.
 
 **The crowd** is proved never to outgrow the field's 100 seats. That it fills them is only tested, and
 so are the single star, the last crow's twang, the plucking, the pointers and buttons, and that
@@ -236,8 +257,8 @@ news is tested, but their gray has only been checked in pictures.
   which is 0.7 seconds before the first pose. A crowd that's there already joins in, as usual.
 - He wears the star from the seventeenth punch line on, and it swells for the ceremony. That lasts
   nine seconds, stops no play, and is held only in the tab that earned it.
-- Start afresh empties the book in every tab, but stops no show. A fling's rumor that's still on its
-  way is pasted into the empty book.
+- Start afresh empties the book in every tab, apart from another tab's unsaved cuttings, but stops no
+  show. A fling's rumor that's still on its way is pasted into the empty book.
 - A cutting that the browser refused is offered to it again with each new one.
 - A guest whose placard would be hidden has none, and its sign goes to a later guest.
 
@@ -246,7 +267,8 @@ news is tested, but their gray has only been checked in pictures.
 In site/src, rules/ has the simulation, with no vars or views. Start at game.stet, which knows
 which pointer has what, and festival.stet. Those two have most of the claims. There too,
 puppeteer.stet turns presses and buttons into pulls, show.stet has the two paces, and staging.stet
-fits a show into the window. scrapbook.stet is the book, and keepsake.stet is how a cutting is saved.
+fits a show into the window. manner.stet and trips.stet tell the kinds of fling apart. scrapbook.stet
+is the book, and keepsake.stet is how a cutting is saved.
 paint/ draws it all, starting at scene.stet. play.stet holds the game and passes it the browser's
 events, shelf.stet keeps the book in the browser, and field.stet, gossip.stet, playbill.stet and
 book.stet are the views.
