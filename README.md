@@ -218,9 +218,9 @@ The speech bubbles stay where they are, and their tails follow.
 
 **He can be grabbed where he's drawn, and the bar can always be reached.**
 
-- Only tested: that one pinch undoes any zoom, and that every canvas comes back from a graphics reset
-  just as it was. The scripts in test/ try those in Chromium, with an emulated phone and a GPU in
-  software. Neither has been tried on a real phone or GPU.
+- Only tested: that a pinch undoes a zoom, however that came about, and that every canvas comes back
+  from a graphics reset just as it was. The scripts in test/ try those in Chromium, with an emulated
+  phone and a GPU in software. Neither has been tried on a real phone or GPU.
 
 **The crowd** is proved never to outgrow the field's 100 seats. That it fills them is only tested, and
 so are the single star, the last crow's twang, the plucking, the pointers and buttons, and that
