@@ -209,7 +209,10 @@ pub fn Festival.tick(edit self) {
   @now += 1
   prove is_between_turns(@shows, @now) == is_between_turns(old @shows, @now)
   @review()
+  spec reviewed = self
   @begin_encore()
+  prove @reviews == old @reviews or identical(self, reviewed)
+  prove keeps_the_shows(old self, self)
   if @opened_at is none and not @shows.is_empty() { @opened_at = @now }
   @make_room()
   prove records_his_pose(old self, self)
