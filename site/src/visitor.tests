@@ -59,7 +59,7 @@ pub fn fling(tab: BrowserTab, x: F64, y: F64) {
 }
 
 // Takes the tip of his hat along a path that has a point for each tick, and lets go.
-pub fn fling_along(tab: BrowserTab, path: [Point]) {
+pub fn drag_along(tab: BrowserTab, path: [Point]) {
   tab.set_frame_rate(20)
   press_at(tab, 640.0, 356.0)
   for tick in 5..path.size by 6 {

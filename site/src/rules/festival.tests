@@ -152,10 +152,11 @@ test "a pluck bounces a crow in the middle of its performance, and it carries on
   expect festival.perches[rank].toss is not none and festival.performance(rank) is not none
 }
 
-test "a click between a fling and its review doesn't lose the fling" {
+test "neither a click nor a pull that goes nowhere loses a fling before its review" {
+  is_click = each(true, false)
   var festival = Festival()
   festival.fling(:hat, 500.0, 0.0)
-  festival.grab(:hat)
+  if is_click { festival.hold_still(:hat) } else { festival.grab(:hat) }
   festival.let_go()
   festival.run(10 * second)
   expect festival.reviews == 1
