@@ -1,4 +1,4 @@
-import test_tabs { TestColor, css, wait }
+import test_tabs { BrowserTab, TestColor, css, wait }
 import ./visitor { color_at, drag_to, fling, is_crow, is_painted, open_field, press_at }
 
 with test_tabs
@@ -10,6 +10,27 @@ test "the title stands in the sky until the first review" {
   expect is_painted(tab, 360.0, 80.0)
   wait(4s)
   expect not is_painted(tab, 360.0, 80.0)
+}
+
+// Inside each ring is a faint wash, which these places show since he doesn't cover them.
+fn count_rings(tab: BrowserTab) -> Int {
+  [(608.0, 372.0), (448.0, 580.0), (832.0, 560.0)].count(((x, y)) => color_at(tab, x, y).a == 0x28)
+}
+
+test "there are rings round his hat and hands while he's at rest, until the first review" {
+  set_time_limit(3m)
+  tab = open_field()
+  expect count_rings(tab) == 3
+  press_at(tab, 640.0, 380.0)
+  wait(200ms)
+  tab.pointer_up()
+  wait(4s)
+  expect count_rings(tab) == 0
+  wait(2s)
+  expect count_rings(tab) == 3
+  tab.click("Droop")
+  wait(20s)
+  expect is_painted(tab, 645.0, 390.0) and count_rings(tab) == 0
 }
 
 test "the critic flies from its pumpkin to the bunting, and comes down for the next fling" {

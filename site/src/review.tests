@@ -17,6 +17,24 @@ test "the critic awards one star out of five, and says why" {
   expect stars[1..].all(star => star == TestColor { r: 255, g: 246, b: 223, a: 255 })
 }
 
+test "the review goes below the pumpkin only while an earlier rumor is on the bunting" {
+  set_time_limit(3m)
+  (scorecard_top, pumpkin_bottom) = (553.0, 796.0)
+  tab = open_field()
+  for (stunt, review, is_low, pause) in [
+    ("Lash", "Frankly, a stretch.", false, 2600ms),
+    ("Droop", "I have been menaced more by lettuce.", true, 16600ms),
+    ("Wave", "I felt warmly welcomed.", false, 0s),
+  ] {
+    tab.click(stunt)
+    wait(3400ms)
+    expect tab.texts(css(".review")) == ["{review}"]
+    box = tab.bounding_box(css(".review"))
+    expect if is_low { box.y > pumpkin_bottom } else { box.y + box.height < scorecard_top }
+    wait(pause)
+  }
+}
+
 test "the review is clear of a crow that stoops to the scorecard, and stays for 2.3 seconds" {
   set_time_limit(3m)
   tab = open_field()

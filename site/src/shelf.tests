@@ -198,3 +198,15 @@ test "starting afresh drops a waiting encore and an unsaved cutting, but not a f
   expect tab.texts(css(".rank-0")) == ["He went like this."]
   expect reviews_in_book(tab) == ["Frankly, a stretch."]
 }
+
+test "a rumor that's on its way when the book is emptied is pasted into the empty book" {
+  set_time_limit(3m)
+  tab = open_field_with([:soup])
+  tab.click("Lash")
+  wait(6s)
+  open_book(tab)
+  for button in ["Start afresh", "Empty it", "Close"] { tab.click(button) }
+  expect count_of(tab) == "0 of 17"
+  wait(9s)
+  expect count_of(tab) == "1 of 17" and reviews_in_book(tab) == ["Frankly, a stretch."]
+}
