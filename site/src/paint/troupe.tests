@@ -1,11 +1,12 @@
 import ../rules/fling { pose_of }
 import ../rules/pose { Pose }
-import ../rules/gestures { either_field, fling_along, record, sold_out_festival, straight_to }
+import ../rules/gestures {
+  either_field, fling_along, fling_him, path_of, record, sold_out_festival, straight_to,
+}
 import ../rules/plane { heading }
 import ../rules/scarecrow
 import ../rules/scrapbook { Cutting, Scrapbook }
 import ../rules/skeleton { Grip, homes }
-import ../rules/stunt { Stunt }
 
 // What's left of windows of 1280 by 920 and 390 by 800, above the bar.
 const desktop = Stage.fitting(1280.0, 860.0)
@@ -42,22 +43,12 @@ fn clearance_of(stage: Stage, festival: Festival, rank: Int) -> F64 {
     - radius_of(puppet.face)
 }
 
-fn fling(edit festival: Festival, grip: Grip, path: [Point]) {
-  festival.grab(grip)
-  for pull in path {
-    festival.pull_to(pull)
-    festival.tick()
-  }
-
-  festival.let_go()
-}
-
 // Pulls him, holds him a moment, lets go, and watches the whole show, at each pace.
 fn watch(stage: Stage, grip: Grip, pull: Point) -> List<Sighting> {
   var festival = either_field(), sightings = List.filled(cast_size, Sighting {})
   reviews = copy festival.reviews
   festival.move_to(stage)
-  fling(edit festival, grip, straight_to(pull) + List.filled(60, pull))
+  fling_him(edit festival, grip, straight_to(pull) + List.filled(60, pull))
   while festival.reviews == reviews or not festival.shows.is_empty() {
     festival.tick()
     for rank, perch in festival.perches {
@@ -121,7 +112,7 @@ test "a huge haul across a very wide window still twangs the fifth crow into the
 test "a show that has begun is fitted again if the window changes" {
   var festival = Festival()
   festival.move_to(desktop)
-  fling(edit festival, :hat, straight_to(point(600.0, 0.0)))
+  fling_him(edit festival, :hat, straight_to(point(600.0, 0.0)))
   while festival.show_of(5) is none { festival.tick() }
   festival.move_to(phone)
   while festival.show_of(5) is not none {
@@ -201,7 +192,7 @@ test "every face stays in view, however wild the flings and however their shows 
   for index, sweep in sweeps {
     pull = pull_to_spot(stage, sweep.grip, sweep.spot)
     circle = List.filled_by(sweep.ticks, tick => pull.rotate(heading(F64(tick) * 0.05)))
-    fling(edit festival, sweep.grip, straight_to(pull) + circle)
+    fling_him(edit festival, sweep.grip, straight_to(pull) + circle)
     for _ in 0..(if index == 2 { 3000 } else { 4 * Int(sweep.pause) }) {
       festival.tick()
       for rank, perch in festival.perches {
@@ -252,7 +243,7 @@ test "every face stays in view while hot gossip catches up with an encore" (
   festival.move_to(stage)
   festival.ask_for_encore(:oil)
   festival.tick()
-  fling(edit festival, sweeps[1].grip, paths[1])
+  fling_him(edit festival, sweeps[1].grip, paths[1])
   for _ in 0..3000 {
     festival.tick()
     for rank, perch in festival.perches {
@@ -267,11 +258,7 @@ test "on a phone, a hot spin keeps every face in view, and twangs both neighbors
   festival.move_to(phone)
 
   // A button's fling is smaller in a narrow window.
-  fling(
-    edit festival,
-    :hat,
-    List.filled_by(Stunt.spin.ticks, tick => Stunt.spin.pull(tick + 1) * 0.6),
-  )
+  fling_him(edit festival, :hat, path_of(:spin).map(pull => pull * 0.6))
   for _ in 0..2000 {
     festival.tick()
     for rank, perch in festival.perches {

@@ -1,19 +1,9 @@
-import ./gestures { either_field, fling_along, sold_out_festival, straight_to }
+import ./gestures { either_field, fling_along, fling_him, sold_out_festival, straight_to }
 import ./plane { point }
 import ./pose { Pose }
 
 fn Festival.run(edit self, ticks: Int) {
   for _ in 0..ticks { @tick() }
-}
-
-fn Festival.fling(edit self, grip: Grip, x: F64, y: F64) {
-  @grab(grip)
-  for pull in straight_to(point(x, y)) {
-    @pull_to(pull)
-    @tick()
-  }
-
-  @let_go()
 }
 
 test "the critic performs just what the scarecrow did, tick for tick, from the bunting" (
@@ -37,7 +27,7 @@ test "the critic performs just what the scarecrow did, tick for tick, from the b
 
 test "each crow performs its whole impression, behind the crow that it's copying" {
   var festival = Festival(), performed = List.filled(cast_size, List<Pose>())
-  festival.fling(:hat, 500.0, 0.0)
+  fling_him(edit festival, :hat, straight_to(point(500.0, 0.0)))
   festival.run(2 * second)
   impressions = copy festival.shows[0].rumor.impressions
   while not festival.shows.is_empty() {
@@ -56,7 +46,7 @@ test "each crow performs its whole impression, behind the crow that it's copying
 test "only the last crow twangs its neighbors into the sky, and it always does" (grip: Grip) {
   (x, y) = each((15.0, 0.0), (20.0, 90.0), (0.0, -300.0), (-700.0, 100.0), (2500.0, 0.0))
   var festival = either_field(), highest = [0.0; cast_size]
-  festival.fling(grip, x, y)
+  fling_him(edit festival, grip, straight_to(point(x, y)))
   while festival.performance(5) is none {
     festival.tick()
     expect festival.perches.all(perch => perch.toss is none)
@@ -81,10 +71,7 @@ test "however suddenly he's yanked, every crow is still on the string when it tw
 ) {
   if x == 0 and y == 0 { return }
   var festival = either_field()
-  festival.grab(grip)
-  festival.pull_to(point(F64(x), F64(y)) * 15.0)
-  festival.run(10 + Int(held))
-  festival.let_go()
+  fling_him(edit festival, grip, List.filled(10 + Int(held), point(F64(x), F64(y)) * 15.0))
   while not festival.take_cues().has(:twanged) {
     expect festival.perches.all(perch => perch.toss is none)
     festival.tick()
@@ -108,13 +95,7 @@ fn Festival.height_of_twang(edit self) -> F64 {
 
 test "a quick flick ends with the neighbors in the sky too" {
   var festival = Festival()
-  festival.grab(:hat)
-  for tick in 1..=17 {
-    festival.pull_to(point(-11.0, 12.0) * F64(tick))
-    festival.tick()
-  }
-
-  festival.let_go()
+  fling_him(edit festival, :hat, List.filled_by(17, tick => point(-11.0, 12.0) * F64(tick + 1)))
   height = festival.height_of_twang()
   expect height > 150.0
 }
@@ -127,14 +108,12 @@ test "however he's flung, each twang throws both neighbors well over their own h
 ) {
   var festival = either_field()
   for scribble in scribbles {
-    festival.grab(scribble.grip)
-    for tick in 0..=Int(scribble.ticks).pow(2) / 150 {
+    path = List.filled_by(1 + Int(scribble.ticks).pow(2) / 150, tick => {
       swung = point(F64(scribble.across), F64(scribble.down)) * (F64(tick) / 500.0)
-      festival.pull_to(point(swung.x.cos(), swung.y.sin()) * (50.0 + 5.0 * F64(scribble.size)))
-      festival.tick()
-    }
+      point(swung.x.cos(), swung.y.sin()) * (50.0 + 5.0 * F64(scribble.size))
+    })
 
-    festival.let_go()
+    fling_him(edit festival, scribble.grip, path)
     height = festival.height_of_twang()
     expect height > 150.0
   }
@@ -143,7 +122,7 @@ test "however he's flung, each twang throws both neighbors well over their own h
 test "a pluck bounces a crow in the middle of its performance, and it carries on" {
   rank = each(0..cast_size)
   var festival = Festival()
-  festival.fling(:hat, 500.0, 0.0)
+  fling_him(edit festival, :hat, straight_to(point(500.0, 0.0)))
   while festival.performance(rank) is none { festival.tick() }
   festival.hold_bunting(Pluck { knot: perch_knots[rank], dip: 150.0 })
   festival.run(second / 4)
@@ -155,7 +134,7 @@ test "a pluck bounces a crow in the middle of its performance, and it carries on
 test "neither a click nor a pull that goes nowhere loses a fling before its review" {
   is_click = each(true, false)
   var festival = Festival()
-  festival.fling(:hat, 500.0, 0.0)
+  fling_him(edit festival, :hat, straight_to(point(500.0, 0.0)))
   if is_click { festival.hold_still(:hat) } else { festival.grab(:hat) }
   festival.let_go()
   festival.run(10 * second)
@@ -167,7 +146,7 @@ test "flings at any pace never give a crow two turns at once, and the last is re
 ) {
   var festival = either_field()
   for gap in gaps {
-    festival.fling(:hat, 300.0, 0.0)
+    fling_him(edit festival, :hat, straight_to(point(300.0, 0.0)))
     for _ in 0..Int(gap) * 2 {
       festival.tick()
       for rank in 0..cast_size {
@@ -176,7 +155,7 @@ test "flings at any pace never give a crow two turns at once, and the last is re
     }
   }
 
-  festival.fling(:left_sleeve, -300.0, 0.0)
+  fling_him(edit festival, :left_sleeve, straight_to(point(-300.0, 0.0)))
   festival.run(7 * second)
   expect festival.shows.last()?.rumor.fling.grip == :left_sleeve
 }
@@ -186,7 +165,7 @@ test "nobody comes until there's news, and three flings pack the field" {
   festival.run(20 * second)
   expect festival.crowd.seated(festival.now) == 0
   for expected in [21, 60, 100, 100] {
-    festival.fling(:hat, 300.0, 0.0)
+    fling_him(edit festival, :hat, straight_to(point(300.0, 0.0)))
     festival.run(18 * second)
     expect festival.crowd.seated(festival.now) == expected
   }
@@ -196,7 +175,7 @@ test "his tiles clack as he lashes, and not while he's still" {
   var festival = Festival()
   festival.run(second)
   expect festival.take_cues() == []
-  festival.fling(:hat, 600.0, 0.0)
+  fling_him(edit festival, :hat, straight_to(point(600.0, 0.0)))
   expect festival.take_cues().last() == :flung(1.0)
   festival.run(5 * second)
   expect festival.take_cues().count(cue => cue is :clacked(_)) > 30
@@ -230,10 +209,7 @@ fn twangs_close_together(haul: Point, lashing: Int, yank: Point, held: Int) -> L
   festival.restock(book)
   festival.ask_for_encore(:county)
   festival.tick()
-  festival.grab(:hat)
-  festival.pull_to(yank)
-  festival.run(held)
-  festival.let_go()
+  fling_him(edit festival, :hat, List.filled(held, yank))
   festival.heights_of_twangs()
 }
 
@@ -258,7 +234,7 @@ fn pull_from(size: (u8, i8)) -> Point { point(100.0 + 8.0 * F64(size.0), 4.0 * F
 
 test "a neighbor that's twanged while it's still performing hot gossip carries on in the air" {
   var festival = sold_out_festival(), struck = List<Pose>(), aloft = 0
-  festival.fling(:hat, 500.0, 0.0)
+  fling_him(edit festival, :hat, straight_to(point(500.0, 0.0)))
   festival.run(2 * second)
   impression = copy festival.shows[0].rumor.impressions[4]
   while not festival.shows.is_empty() {

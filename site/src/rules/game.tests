@@ -18,8 +18,8 @@ type Step =
   | blur
   | resize(across: u8, down: u8)
 
-fn Game.run(edit self, ticks: Int) {
-  for _ in 0..ticks { @tick() }
+pub fn run(edit game: Game, ticks: Int) {
+  for _ in 0..ticks { game.tick() }
 }
 
 fn Game.place_of(self, grip: Grip) -> Point {
@@ -46,7 +46,7 @@ test "whatever three fingers and the buttons do at once, he springs home when th
   var game = Game()
   for (step, pause) in steps {
     game.follow(step)
-    game.run(pause / 2)
+    run(edit game, pause / 2)
 
     // The page waits for this before it lets him go.
     expect pause / 2 < 20 or not game.is_behind_the_hand()
@@ -67,7 +67,7 @@ test "whatever three fingers and the buttons do at once, he springs home when th
 
   // By the last tick of his wobble, the springs have left it next to nothing to put right.
   expect game.festival.scarecrow.hold is none
-  game.run(game.festival.scarecrow.wobble_left - 1)
+  run(edit game, game.festival.scarecrow.wobble_left - 1)
   for joint in 0..skeleton.homes.size {
     expect game.festival.scarecrow.offset(joint).length() < 0.1
   }
@@ -96,9 +96,9 @@ test "a click is still a click after the window has changed under it" {
   game.press(1, start)
   game.move_to(Stage.fitting(1000.0, 860.0))
   game.move(1, start + point(1.0, 0.0))
-  game.run(20)
+  run(edit game, 20)
   game.lift(1)
-  game.run(5 * second)
+  run(edit game, 5 * second)
   expect game.festival.reviews == 0
 }
 
@@ -130,9 +130,9 @@ test "each button's fling is of its own kind, even if he's still lashing from an
   var game = Game()
   game.follow(:resize(size.0, size.1))
   game.start_stunt(first)
-  game.run(first.ticks + 1 + Int(pause))
+  run(edit game, first.ticks + 1 + Int(pause))
   game.start_stunt(next)
-  game.run(10 * second)
+  run(edit game, 10 * second)
   expect game.festival.shows.last()?.rumor.manner.name == next.name
 }
 
@@ -140,9 +140,9 @@ test "a button flings him even while a click is holding him" (stunt: Stunt) {
   var game = Game()
   game.follow(:press_him(1, :hat))
   game.start_stunt(stunt)
-  game.run(each(10, 3 * second))
+  run(edit game, each(10, 3 * second))
   game.lift(1)
-  game.run(7 * second)
+  run(edit game, 7 * second)
   expect game.festival.shows.map(show => show.rumor.manner.name) == [stunt.name]
   expect game.festival.scarecrow == Scarecrow()
 }

@@ -6,13 +6,24 @@ import ./manner { manner_of }
 import ./plane { Point, point }
 import ./rumor { Rumor }
 import ./scarecrow { Scarecrow }
+import ./scrapbook { Cutting, Scrapbook }
 import ./skeleton { Grip }
 import ./stunt { Stunt }
 import ./ticks { second }
+import ./verdicts { Tale }
 
 // A browser saved these when a whirl there and back was a droop, and a flat loop was a spin.
 pub const whirl_saved_as_soup: Str = embed "golden/soup.json"
 pub const shake_saved_as_oil: Str = embed "golden/oil.json"
+
+// He's been held at this pull for a second.
+pub fn stretched(grip: Grip, pull: Point) -> Scarecrow {
+  var scarecrow = Scarecrow()
+  scarecrow.grab(grip)
+  scarecrow.pull_to(pull)
+  for _ in 0..second { scarecrow.tick() }
+  scarecrow
+}
 
 // The path has a point for each tick.
 pub fn record(grip: Grip, path: [Point]) -> Fling? {
@@ -37,9 +48,11 @@ pub fn fling_along(grip: Grip, path: [Point]) -> Fling {
   record(grip, path) else panic("the pull was too short")
 }
 
-pub fn fling_of(stunt: Stunt) -> Fling {
-  fling_along(stunt.grip, List.filled_by(stunt.ticks, tick => stunt.pull(tick + 1)))
+pub fn path_of(stunt: Stunt) -> List<Point> {
+  List.filled_by(stunt.ticks, tick => stunt.pull(tick + 1))
 }
+
+pub fn fling_of(stunt: Stunt) -> Fling { fling_along(stunt.grip, path_of(stunt)) }
 
 pub fn rumor_of(stunt: Stunt) -> Rumor {
   fling = fling_of(stunt)
@@ -67,6 +80,25 @@ pub fn figures_of_eight(count: Int) -> List<Point> {
   })
 }
 
+// Takes a tick for each point of the path, and then lets go.
+pub fn fling_him(
+  edit festival: Festival,
+  grip: Grip,
+  path: [Point],
+  after_tick: fn(edit Festival) = do_nothing,
+) {
+  festival.grab(grip)
+  for pull in path {
+    festival.pull_to(pull)
+    festival.tick()
+    after_tick(edit festival)
+  }
+
+  festival.let_go()
+}
+
+pub fn do_nothing(edit _festival: Festival) {}
+
 // Three droops have filled the field and earned their cuttings, and all is quiet again.
 pub fn sold_out_festival() -> Festival {
   var festival = Festival()
@@ -86,4 +118,13 @@ pub fn sold_out_festival() -> Festival {
 // A test that calls this is run at both paces.
 pub fn either_field() -> Festival {
   if each(false, true) { sold_out_festival() } else { Festival() }
+}
+
+pub fn book_without(missing: Tale) -> Scrapbook {
+  var book = Scrapbook()
+  for tale in Tale.all.filter(tale => tale != missing) {
+    _ = book.paste(Cutting { tale, fling: fling_of(:droop) })
+  }
+
+  book
 }

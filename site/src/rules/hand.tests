@@ -1,6 +1,6 @@
+import ./gestures { stretched }
 import ./mosaic { rows, section_at }
 import ./plane { point }
-import ./ticks { second }
 
 fn grip_at(x: F64, y: F64) -> Grip? { Hand.grasping(Scarecrow(), point(x, y))?.grip }
 
@@ -14,14 +14,6 @@ test "a pull starts from nothing, and ends with the tip in the hand" {
   hand = Hand.grasping(Scarecrow(), point(20.0, -380.0)) else panic("it missed his hat")
   expect hand.pull(point(20.0, -380.0)).length() < 1e-9
   expect (hand.pull(point(600.0, -432.0)) - point(600.0, 0.0)).length() < 1e-9
-}
-
-fn stretched(grip: Grip, pull: Point) -> Scarecrow {
-  var scarecrow = Scarecrow()
-  scarecrow.grab(grip)
-  scarecrow.pull_to(pull)
-  for _ in 0..second { scarecrow.tick() }
-  scarecrow
 }
 
 test "a stretched sleeve can be caught by its very end" {

@@ -1,17 +1,10 @@
+import ./gestures { stretched }
 import ./plane { point }
 import ./skeleton { Grip, homes }
 import ./ticks { second }
 
 fn placements(scarecrow: Scarecrow) -> List<Placement> {
   rows.flat_map(row => row.tiles.map(tile => section_at(scarecrow, row.limb, row.down).place(tile)))
-}
-
-fn stretched(grip: Grip, pull: Point) -> Scarecrow {
-  var scarecrow = Scarecrow()
-  scarecrow.grab(grip)
-  scarecrow.pull_to(pull)
-  for _ in 0..second { scarecrow.tick() }
-  scarecrow
 }
 
 test "at rest, each tile lies where the pattern has it" {

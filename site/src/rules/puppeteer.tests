@@ -11,26 +11,33 @@ type Slip = Int where -11 <= it <= 11
 // A stunt, a pause, and a click that begins and ends anywhere in the two.
 data Round { stunt: Stunt, pause: u8, grip: Grip, from: Percent, to: Percent, slip: (Slip, Slip) }
 
-data Award { at: Int, grip: Grip, windup: Int, length: Int }
+data Review { at: Int, manner: Manner, grip: Grip, windup: Int, length: Int }
 
 data Session {
   puppeteer: Puppeteer = Puppeteer(),
   festival: Festival = Festival(),
-  reviewed: List<(Manner, Int)> = [],
-  awards: List<Award> = [],
+  reviews: List<Review> = [],
 }
 
-// Notes the kind and the length of each fling that's reviewed.
 fn Session.run(edit self, ticks: Int) {
   for _ in 0..ticks {
     @puppeteer.advance_stunt(edit @festival)
     @festival.tick()
     if @festival.take_cues().has(:star_awarded) and @festival.shows.last() is some(show) {
       Fling { grip, poses, windup } = show.rumor.fling
-      @reviewed.push((show.rumor.manner, poses.size))
-      @awards.push(Award { at: @festival.now, grip, windup, length: poses.size })
+      (at, manner) = (@festival.now, show.rumor.manner)
+      @reviews.push(Review { at, manner, grip, windup, length: poses.size })
     }
   }
+}
+
+fn Session.manners_and_lengths(self) -> List<(Manner, Int)> {
+  @reviews.map(review => (review.manner, review.length))
+}
+
+// This leaves out the manner, which can depend on where a click left him.
+fn Session.timings(self) -> List<(Int, Grip, Int, Int)> {
+  @reviews.map(review => (review.at, review.grip, review.windup, review.length))
 }
 
 // Presses this grip wherever it is, moves the pointer, and lifts it after a while.
@@ -66,8 +73,8 @@ test "clicks make no difference to what's reviewed, whenever they come" (
 
   quiet.run(8 * second)
   clicked.run(8 * second)
-  expect not quiet.reviewed.is_empty()
-  expect clicked.reviewed == quiet.reviewed
+  expect not quiet.reviews.is_empty()
+  expect clicked.manners_and_lengths() == quiet.manners_and_lengths()
   expect clicked.festival.scarecrow.is_home()
 }
 
@@ -77,7 +84,7 @@ test "a real pull is a new fling, whenever he's caught" (stunt: Stunt, delay: u8
   session.run(3 * Int(delay))
   session.drag(:hat, point(0.0, -1200.0), second / 2)
   session.run(8 * second)
-  expect session.reviewed.last()?.0 == :boing
+  expect session.reviews.last()?.manner == :boing
 }
 
 test "a click doesn't cancel a stunt that has just begun" {
@@ -85,7 +92,7 @@ test "a click doesn't cancel a stunt that has just begun" {
   session.puppeteer.start_stunt(edit session.festival, :droop)
   session.drag(:hat, point(0.0, 0.0), 0)
   session.run(8 * second)
-  expect session.reviewed == [(:droop, 310)]
+  expect session.manners_and_lengths() == [(:droop, 310)]
 }
 
 test "a click doesn't change which of three quick flings the critic catches" {
@@ -99,7 +106,7 @@ test "a click doesn't change which of three quick flings the critic catches" {
   }
 
   session.run(10 * second)
-  expect session.reviewed.map(review => review.0) == [:spin, :boing, :lash]
+  expect session.reviews.map(review => review.manner) == [:spin, :boing, :lash]
 }
 
 // A pause with a click somewhere in it, and then a curved pull by hand. Lengths of time are
@@ -145,8 +152,8 @@ test "with clicks or without, the same flings by hand are reviewed, whole and at
 
   quiet.run(12 * second)
   clicked.run(12 * second)
-  expect quiet.awards.last() is some(last) and last.length == last.windup + 180
-  expect quiet.awards.last()?.grip == hauls[3].grip
-  expect clicked.awards == quiet.awards
+  expect quiet.reviews.last() is some(last) and last.length == last.windup + 180
+  expect quiet.reviews.last()?.grip == hauls[3].grip
+  expect clicked.timings() == quiet.timings()
   expect clicked.festival.scarecrow.is_home()
 }

@@ -1,17 +1,10 @@
+import ./gestures { stretched }
 import ./plane { point }
 
 fn farthest_joint(scarecrow: Scarecrow) -> F64 {
   var farthest = 0.0
   for joint in scarecrow.joints { farthest = max(farthest, joint.offset.length()) }
   farthest
-}
-
-fn stretched(grip: Grip, pull: Point) -> Scarecrow {
-  var scarecrow = Scarecrow()
-  scarecrow.grab(grip)
-  scarecrow.pull_to(pull)
-  for _ in 0..second { scarecrow.tick() }
-  scarecrow
 }
 
 test "the grip follows the hand, and the post stays planted" (grip: Grip) {

@@ -1,5 +1,5 @@
-import ./game { Game }
-import ./gestures
+import ./game { Game, run }
+import ./gestures { book_without }
 import ./keepsake
 import ./pose { Pose }
 import ./rumor { cast_size }
@@ -7,17 +7,13 @@ import ./stage { Stage }
 import ./stunt { Stunt }
 import ./ticks { second }
 
-fn Game.run(edit self, ticks: Int) {
-  for _ in 0..ticks { @tick() }
-}
-
 // Presses a button, waits this long after its review, and returns the tale that it got.
 fn Game.tell(edit self, stunt: Stunt, seconds: Int) -> Tale {
   reviews = copy @festival.reviews
   @start_stunt(stunt)
   while @festival.reviews == reviews { @tick() }
   tale = copy @festival.shows[@festival.shows.size - 1].tale
-  @run(seconds * second)
+  run(edit self, seconds * second)
   tale
 }
 
@@ -55,7 +51,7 @@ test "a rumor that comes round again changes no cutting, even if the first was s
     first.push(game.festival.shows[game.festival.shows.size - 1].rumor.fling)
   }
 
-  game.run(20 * second)
+  run(edit game, 20 * second)
   expect first[0] != first[2]
   expect game.festival.book.fling_of(:moth) == first[0]
   expect game.festival.book.fling_of(:mice) == first[1]
@@ -123,7 +119,7 @@ test "an encore doesn't change which rumor comes next, even while it's on its wa
   var game = Game()
   for _ in 0..3 { _ = game.tell(:droop, 12) }
   game.ask_for_encore(each(Tale.soup, :compost))
-  game.run(second)
+  run(edit game, second)
   expect game.festival.shows.last()?.billing == :encore
   next = game.tell(:droop, 0)
   expect next == :soup
@@ -166,7 +162,7 @@ test "among encores at any pace, each fling is reviewed first, and no crow has t
     }
   }
 
-  game.run(8 * second)
+  run(edit game, 8 * second)
   expect game.festival.reviews == 4 and game.festival.encore is none
 }
 
@@ -176,15 +172,6 @@ test "the suggestion moves on to another kind once this one's places are spoken 
     expect game.festival.suggestion() == suggested
     _ = game.tell(:twitch, 0)
   }
-}
-
-fn book_without(missing: Tale) -> Scrapbook {
-  var book = Scrapbook()
-  for tale in Tale.all.filter(tale => tale != missing) {
-    _ = book.paste(Cutting { tale, fling: gestures.fling_of(:droop) })
-  }
-
-  book
 }
 
 test "there's one ceremony, as the seventeenth cutting's finale ends, and none for a repeat" {

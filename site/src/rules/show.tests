@@ -1,39 +1,40 @@
 import ./cue { Cue, Happening }
 import ./festival { Festival }
-import ./gestures { fling_of, sold_out_festival }
-import ./scrapbook { Cutting, Scrapbook }
+import ./gestures { book_without, fling_him, fling_of, path_of, sold_out_festival }
+import ./scrapbook { Scrapbook }
 import ./stunt { Stunt }
 
-// A festival, with all that has been heard in it, and each pose that each crow has struck.
-data Visit {
-  festival: Festival,
-  heard: List<Happening> = [],
-  struck: List<List<Pose>> = List.filled(cast_size, List<Pose>()),
+// All that has been heard in a festival, and each pose that each crow has struck.
+data Notes { heard: List<Happening> = [], struck: List<List<Pose>> = List.filled(cast_size, []) }
+
+fn Notes.add(edit self, edit festival: Festival) {
+  for cue in festival.take_cues() { @heard.push(Happening { cue, at: festival.now }) }
+  for rank in 0..cast_size {
+    performance = festival.performance(rank) else continue
+    if performance.strength == 1.0 { @struck[rank].push(performance.pose) }
+  }
 }
+
+data Visit { festival: Festival, notes: Notes = Notes {} }
 
 fn Visit.run(edit self, ticks: Int) {
   for _ in 0..ticks {
     @festival.tick()
-    for cue in @festival.take_cues() { @heard.push(Happening { cue, at: @festival.now }) }
-    for rank in 0..cast_size {
-      performance = @festival.performance(rank) else continue
-      if performance.strength == 1.0 { @struck[rank].push(performance.pose) }
-    }
+    @notes.add(edit @festival)
   }
 }
 
 fn Visit.fling(edit self, stunt: Stunt) {
-  @festival.grab(stunt.grip)
-  for tick in 1..=stunt.ticks {
-    @festival.pull_to(stunt.pull(tick))
-    @run(1)
-  }
-
-  @festival.let_go()
+  fling_him(
+    edit @festival,
+    stunt.grip,
+    path_of(stunt),
+    after_tick: (edit festival) => @notes.add(edit festival),
+  )
 }
 
 fn Visit.times_of(self, cue: Cue) -> List<Int> {
-  @heard.filter(happening => happening.cue == cue).map(happening => happening.at)
+  @notes.heard.filter(happening => happening.cue == cue).map(happening => happening.at)
 }
 
 // How long after the one before each crow began, in the show that has this place in the visit.
@@ -56,7 +57,7 @@ test "hot gossip is the same rumor and cutting as in an empty field, with the cr
   empty.run(20 * second)
   full.run(20 * second)
   expect empty.handovers(0) == leisurely and full.handovers(0) == hot
-  expect full.struck == empty.struck and full.struck[0] == fling_of(stunt).poses
+  expect full.notes.struck == empty.notes.struck and full.notes.struck[0] == fling_of(stunt).poses
   expect full.festival.book == empty.festival.book and full.festival.book.count() == 1
 
   tale = Tale.all.first_where(tale => full.festival.book.has(tale)) else panic("none was pasted")
@@ -104,7 +105,7 @@ test "an encore of hot gossip is leisurely, and has the same poses" (stunt: Stun
   encore.festival.ask_for_encore(tale)
   encore.run(20 * second)
   expect premiere.handovers(0) == hot and encore.handovers(0) == leisurely
-  expect encore.struck == premiere.struck
+  expect encore.notes.struck == premiere.notes.struck
 }
 
 test "hot gossip that catches up with an encore waits for the last crow, and no longer" {
@@ -117,7 +118,7 @@ test "hot gossip that catches up with an encore waits for the last crow, and no 
   expect visit.handovers(0) == leisurely and visit.handovers(1) == [120, 120, 120, 120, 209]
   starts = visit.times_of(:turn_began(last_rank))
   expect starts[1] - starts[0] == encored.size + 2 * second / 5
-  expect visit.struck[last_rank].size == encored.size + fling_of(:lash).poses.size
+  expect visit.notes.struck[last_rank].size == encored.size + fling_of(:lash).poses.size
 }
 
 // A fling, or an encore if there's none, and then a pause.
@@ -165,15 +166,10 @@ test "as the field sells out, each crow begins when its pace says, or as soon as
 }
 
 test "the ceremony follows hot gossip's finale, and so comes sooner" {
-  var book = Scrapbook()
-  for tale in Tale.all.filter(tale => tale != :peas) {
-    _ = book.paste(Cutting { tale, fling: fling_of(:droop) })
-  }
-
   var visit = Visit { festival: sold_out_festival() }
-  visit.festival.restock(book)
+  visit.festival.restock(book_without(:peas))
   visit.fling(:shake)
   visit.run(20 * second)
-  finale_ends = visit.times_of(:turn_began(0))[0] + 5 * second + visit.struck[0].size + 48
+  finale_ends = visit.times_of(:turn_began(0))[0] + 5 * second + visit.notes.struck[0].size + 48
   expect visit.times_of(:ceremony_began) == [finale_ends]
 }
