@@ -43,6 +43,14 @@ fn clearance_of(stage: Stage, festival: Festival, rank: Int) -> F64 {
     - radius_of(puppet.face)
 }
 
+// A crow that's been thrown may leave the window.
+fn expect_faces_in_view(stage: Stage, festival: Festival) {
+  for rank, perch in festival.perches {
+    if festival.show_of(rank) is none or perch.toss is not none { continue }
+    expect clearance_of(stage, festival, rank) >= 0.0
+  }
+}
+
 // Pulls him, holds him a moment, lets go, and watches the whole show, at each pace.
 fn watch(stage: Stage, grip: Grip, pull: Point) -> List<Sighting> {
   var festival = either_field(), sightings = List.filled(cast_size, Sighting {})
@@ -182,6 +190,11 @@ test "a pull to anywhere in any window builds up along the line, in view and at 
 // A pull to a spot, which then sweeps round him for up to two turns.
 data Sweep { grip: Grip, spot: Spot, ticks: u8, pause: u8 }
 
+fn Sweep.path(self, stage: Stage) -> List<Point> {
+  pull = pull_to_spot(stage, @grip, @spot)
+  straight_to(pull) + List.filled_by(@ticks, tick => pull.rotate(heading(F64(tick) * 0.05)))
+}
+
 test "every face stays in view, however wild the flings and however their shows overlap" (
   size: (Pixels, Pixels),
   sweeps: [Sweep; 3],
@@ -190,15 +203,10 @@ test "every face stays in view, however wild the flings and however their shows 
   var festival = either_field()
   festival.move_to(stage)
   for index, sweep in sweeps {
-    pull = pull_to_spot(stage, sweep.grip, sweep.spot)
-    circle = List.filled_by(sweep.ticks, tick => pull.rotate(heading(F64(tick) * 0.05)))
-    fling_him(edit festival, sweep.grip, straight_to(pull) + circle)
+    fling_him(edit festival, sweep.grip, sweep.path(stage))
     for _ in 0..(if index == 2 { 3000 } else { 4 * Int(sweep.pause) }) {
       festival.tick()
-      for rank, perch in festival.perches {
-        if festival.show_of(rank) is none or perch.toss is not none { continue }
-        expect clearance_of(stage, festival, rank) >= 0.0
-      }
+      expect_faces_in_view(stage, festival)
     }
   }
 }
@@ -208,11 +216,9 @@ test "an encore is fitted to the present window, with every face in view" (
   sweep: Sweep,
 ) {
   stage = each(phone, Stage.fitting(F64(size.0), F64(size.1)))
-  pull = pull_to_spot(desktop, sweep.grip, sweep.spot)
-  if pull.length() < 20.0 { return }
-  circle = List.filled_by(sweep.ticks, tick => pull.rotate(heading(F64(tick) * 0.05)))
+  if pull_to_spot(desktop, sweep.grip, sweep.spot).length() < 20.0 { return }
   var book = Scrapbook(), festival = Festival()
-  _ = book.paste(Cutting { tale: :oil, fling: fling_along(sweep.grip, straight_to(pull) + circle) })
+  _ = book.paste(Cutting { tale: :oil, fling: fling_along(sweep.grip, sweep.path(desktop)) })
   festival.restock(book)
   festival.move_to(stage)
 
@@ -220,10 +226,7 @@ test "an encore is fitted to the present window, with every face in view" (
   for tick in 0..3000 {
     if tick == 0 or tick == 1 + 4 * Int(sweep.pause) { festival.ask_for_encore(:oil) }
     festival.tick()
-    for rank, perch in festival.perches {
-      if festival.show_of(rank) is none or perch.toss is not none { continue }
-      expect clearance_of(stage, festival, rank) >= 0.0
-    }
+    expect_faces_in_view(stage, festival)
   }
 }
 
@@ -232,11 +235,7 @@ test "every face stays in view while hot gossip catches up with an encore" (
   sweeps: [Sweep; 2],
 ) {
   stage = each(phone, Stage.fitting(F64(size.0), F64(size.1)))
-  paths = sweeps.map(sweep => {
-    pull = pull_to_spot(stage, sweep.grip, sweep.spot)
-    straight_to(pull) + List.filled_by(sweep.ticks, tick => pull.rotate(heading(F64(tick) * 0.05)))
-  })
-
+  paths = sweeps.map(sweep => sweep.path(stage))
   var book = Scrapbook(), festival = sold_out_festival()
   _ = book.paste(Cutting { tale: :oil, fling: record(sweeps[0].grip, paths[0]) else return })
   festival.restock(book)
@@ -246,10 +245,7 @@ test "every face stays in view while hot gossip catches up with an encore" (
   fling_him(edit festival, sweeps[1].grip, paths[1])
   for _ in 0..3000 {
     festival.tick()
-    for rank, perch in festival.perches {
-      if festival.show_of(rank) is none or perch.toss is not none { continue }
-      expect clearance_of(stage, festival, rank) >= 0.0
-    }
+    expect_faces_in_view(stage, festival)
   }
 }
 
@@ -261,11 +257,8 @@ test "on a phone, a hot spin keeps every face in view, and twangs both neighbors
   fling_him(edit festival, :hat, path_of(:spin).map(pull => pull * 0.6))
   for _ in 0..2000 {
     festival.tick()
-    for rank, perch in festival.perches {
-      thrown[rank] = max(thrown[rank], -perch.dip)
-      if festival.show_of(rank) is none or perch.toss is not none { continue }
-      expect clearance_of(phone, festival, rank) >= 0.0
-    }
+    expect_faces_in_view(phone, festival)
+    for rank, perch in festival.perches { thrown[rank] = max(thrown[rank], -perch.dip) }
   }
 
   expect festival.book.has(:oil) and thrown[3] > 150.0 and thrown[4] > 150.0

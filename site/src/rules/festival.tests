@@ -1,4 +1,6 @@
-import ./gestures { either_field, fling_along, fling_him, sold_out_festival, straight_to }
+import ./gestures {
+  Struck, either_field, fling_along, fling_him, pose_struck, sold_out_festival, straight_to,
+}
 import ./plane { point }
 import ./pose { Pose }
 
@@ -9,38 +11,33 @@ fn Festival.run(edit self, ticks: Int) {
 test "the critic performs just what the scarecrow did, tick for tick, from the bunting" (
   grip: Grip,
 ) {
-  var festival = Festival(), seen = List<Pose>(), performed = List<Pose>()
+  var festival = Festival(), seen = List<Pose>(), struck = Struck {}
   festival.grab(grip)
   festival.pull_to(point(400.0, -100.0))
   for tick in 0..8 * second {
     if tick == 20 { festival.let_go() }
     festival.tick()
     seen.push(pose_of(festival.scarecrow))
-    performance = festival.performance(0) else continue
-    expect festival.critic.duty == :on_bunting
-    if performance.strength == 1.0 { performed.push(performance.pose) }
+    struck.note(festival)
+    expect festival.performance(0) is none or festival.critic.duty == :on_bunting
   }
 
-  expect performed == seen[..200]
+  expect struck.by[0] == seen[..200]
   expect festival.reviews == 1
 }
 
 test "each crow performs its whole impression, behind the crow that it's copying" {
-  var festival = Festival(), performed = List.filled(cast_size, List<Pose>())
+  var festival = Festival(), struck = Struck {}
   fling_him(edit festival, :hat, straight_to(point(500.0, 0.0)))
   festival.run(2 * second)
   impressions = copy festival.shows[0].rumor.impressions
   while not festival.shows.is_empty() {
     festival.tick()
-    for rank in 0..cast_size {
-      performance = festival.performance(rank) else continue
-      if performance.strength < 1.0 { continue }
-      expect rank == 0 or performed[rank].size < performed[rank - 1].size
-      performed[rank].push(performance.pose)
-    }
+    struck.note(festival)
+    for rank in 1..cast_size { expect struck.by[rank].size <= struck.by[rank - 1].size }
   }
 
-  expect performed == impressions
+  expect struck.by == impressions
 }
 
 test "only the last crow twangs its neighbors into the sky, and it always does" (grip: Grip) {
@@ -81,9 +78,8 @@ test "however suddenly he's yanked, every crow is still on the string when it tw
   expect festival.perches[3].toss is not none and festival.perches[4].toss is not none
 }
 
-// Waits for the next twang, and returns how high it throws the lower of the last crow's neighbors.
-fn Festival.height_of_twang(edit self) -> F64 {
-  while not @take_cues().has(:twanged) { @tick() }
+// Runs for a second, and returns how high the lower of the last crow's neighbors is thrown.
+fn Festival.height_of_throw(edit self) -> F64 {
   var highest = [0.0; cast_size]
   for _ in 0..second {
     @tick()
@@ -93,10 +89,15 @@ fn Festival.height_of_twang(edit self) -> F64 {
   min(highest[3], highest[4])
 }
 
+fn Festival.height_of_next_twang(edit self) -> F64 {
+  while not @take_cues().has(:twanged) { @tick() }
+  @height_of_throw()
+}
+
 test "a quick flick ends with the neighbors in the sky too" {
   var festival = Festival()
   fling_him(edit festival, :hat, List.filled_by(17, tick => point(-11.0, 12.0) * F64(tick + 1)))
-  height = festival.height_of_twang()
+  height = festival.height_of_next_twang()
   expect height > 150.0
 }
 
@@ -114,7 +115,7 @@ test "however he's flung, each twang throws both neighbors well over their own h
     })
 
     fling_him(edit festival, scribble.grip, path)
-    height = festival.height_of_twang()
+    height = festival.height_of_next_twang()
     expect height > 150.0
   }
 }
@@ -185,21 +186,6 @@ test "his tiles clack as he lashes, and not while he's still" {
   expect later.count(cue => cue == :twanged) == 1 and later.has(:tossed(4))
 }
 
-// How high each twang throws the lower of the last crow's neighbors, until the shows are over.
-fn Festival.heights_of_twangs(edit self) -> List<F64> {
-  var fourths = List<F64>(), fifths = List<F64>(), twangs = List<Int>()
-  for tick in 0..25 * second {
-    @tick()
-    fourths.push(-@perches[3].dip)
-    fifths.push(-@perches[4].dip)
-    if @take_cues().has(:twanged) { twangs.push(tick) }
-  }
-
-  twangs.map(
-    at => min(fourths[at..at + second].max() else 0.0, fifths[at..at + second].max() else 0.0)
-  )
-}
-
 // An encore of a haul whose lashing was cut short, and a quick yank that follows close behind it.
 fn twangs_close_together(haul: Point, lashing: Int, yank: Point, held: Int) -> List<F64> {
   whole = fling_along(:hat, straight_to(haul))
@@ -210,7 +196,17 @@ fn twangs_close_together(haul: Point, lashing: Int, yank: Point, held: Int) -> L
   festival.ask_for_encore(:county)
   festival.tick()
   fling_him(edit festival, :hat, List.filled(held, yank))
-  festival.heights_of_twangs()
+
+  // The second twang may come during the first's throw, so each is followed in a copy.
+  var heights = List<F64>()
+  for _ in 0..25 * second {
+    festival.tick()
+    if not festival.take_cues().has(:twanged) { continue }
+    var later = copy festival
+    heights.push(later.height_of_throw())
+  }
+
+  heights
 }
 
 test "hot gossip twangs neighbors that are still coming down from the twang before" {
@@ -233,18 +229,16 @@ test "however closely hot gossip follows an encore, both twangs throw both neigh
 fn pull_from(size: (u8, i8)) -> Point { point(100.0 + 8.0 * F64(size.0), 4.0 * F64(size.1)) }
 
 test "a neighbor that's twanged while it's still performing hot gossip carries on in the air" {
-  var festival = sold_out_festival(), struck = List<Pose>(), aloft = 0
+  var festival = sold_out_festival(), struck = Struck {}, aloft = 0
   fling_him(edit festival, :hat, straight_to(point(500.0, 0.0)))
   festival.run(2 * second)
   impression = copy festival.shows[0].rumor.impressions[4]
   while not festival.shows.is_empty() {
     festival.tick()
-    performance = festival.performance(4) else continue
-    if performance.strength < 1.0 { continue }
-    struck.push(performance.pose)
-    if festival.perches[4].toss is not none { aloft += 1 }
+    struck.note(festival)
+    if pose_struck(festival, 4) is not none and festival.perches[4].toss is not none { aloft += 1 }
   }
 
   // It began a second before the last crow, and so has half a second of lashing left.
-  expect struck == impression and aloft == second / 2 - 1
+  expect struck.by[4] == impression and aloft == second / 2 - 1
 }

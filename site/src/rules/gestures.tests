@@ -1,10 +1,11 @@
-// Helpers that fling the scarecrow for other tests.
+// Helpers that fling the scarecrow, and watch the crows, for other tests.
 import math { tau }
 import ./festival { Festival }
 import ./fling { Fling, Recording, pose_of }
 import ./manner { manner_of }
 import ./plane { Point, point }
-import ./rumor { Rumor }
+import ./pose { Pose }
+import ./rumor { Rumor, cast_size }
 import ./scarecrow { Scarecrow }
 import ./scrapbook { Cutting, Scrapbook }
 import ./skeleton { Grip }
@@ -98,6 +99,21 @@ pub fn fling_him(
 }
 
 pub fn do_nothing(edit _festival: Festival) {}
+
+// This is none while the crow is only easing in or out.
+pub fn pose_struck(festival: Festival, rank: Int) -> Pose? {
+  performance = try festival.performance(rank)
+  if performance.strength == 1.0 { performance.pose } else { none }
+}
+
+// The poses that each crow has struck.
+pub data Struck { by: List<List<Pose>> = List.filled(cast_size, []) }
+
+pub fn Struck.note(edit self, festival: Festival) {
+  for rank in 0..cast_size {
+    if pose_struck(festival, rank) is some(pose) { @by[rank].push(pose) }
+  }
+}
 
 // Three droops have filled the field and earned their cuttings, and all is quiet again.
 pub fn sold_out_festival() -> Festival {

@@ -1,7 +1,6 @@
 import ./game { Game, run }
-import ./gestures { book_without }
+import ./gestures { Struck, book_without }
 import ./keepsake
-import ./pose { Pose }
 import ./rumor { cast_size }
 import ./stage { Stage }
 import ./stunt { Stunt }
@@ -70,15 +69,12 @@ test "a gap in the book is filled first, and the same rumor never comes twice ru
 }
 
 // What each crow strikes at full strength, until the last show is over.
-fn Game.watch(edit self) -> List<List<Pose>> {
-  var struck = List.filled(cast_size, List<Pose>())
+fn Game.watch(edit self) -> Struck {
+  var struck = Struck {}
   while @festival.shows.is_empty() { @tick() }
   while not @festival.shows.is_empty() {
     @tick()
-    for rank in 0..cast_size {
-      performance = @festival.performance(rank) else continue
-      if performance.strength == 1.0 { struck[rank].push(performance.pose) }
-    }
+    struck.note(@festival)
   }
 
   struck

@@ -1,18 +1,15 @@
 import ./cue { Cue, Happening }
 import ./festival { Festival }
-import ./gestures { book_without, fling_him, fling_of, path_of, sold_out_festival }
+import ./gestures { Struck, book_without, fling_him, fling_of, path_of, sold_out_festival }
 import ./scrapbook { Scrapbook }
 import ./stunt { Stunt }
 
 // All that has been heard in a festival, and each pose that each crow has struck.
-data Notes { heard: List<Happening> = [], struck: List<List<Pose>> = List.filled(cast_size, []) }
+data Notes { heard: List<Happening> = [], struck: Struck = Struck {} }
 
 fn Notes.add(edit self, edit festival: Festival) {
   for cue in festival.take_cues() { @heard.push(Happening { cue, at: festival.now }) }
-  for rank in 0..cast_size {
-    performance = festival.performance(rank) else continue
-    if performance.strength == 1.0 { @struck[rank].push(performance.pose) }
-  }
+  @struck.note(festival)
 }
 
 data Visit { festival: Festival, notes: Notes = Notes {} }
@@ -57,7 +54,8 @@ test "hot gossip is the same rumor and cutting as in an empty field, with the cr
   empty.run(20 * second)
   full.run(20 * second)
   expect empty.handovers(0) == leisurely and full.handovers(0) == hot
-  expect full.notes.struck == empty.notes.struck and full.notes.struck[0] == fling_of(stunt).poses
+  expect full.notes.struck == empty.notes.struck
+    and full.notes.struck.by[0] == fling_of(stunt).poses
   expect full.festival.book == empty.festival.book and full.festival.book.count() == 1
 
   tale = Tale.all.first_where(tale => full.festival.book.has(tale)) else panic("none was pasted")
@@ -118,7 +116,7 @@ test "hot gossip that catches up with an encore waits for the last crow, and no 
   expect visit.handovers(0) == leisurely and visit.handovers(1) == [120, 120, 120, 120, 209]
   starts = visit.times_of(:turn_began(last_rank))
   expect starts[1] - starts[0] == encored.size + 2 * second / 5
-  expect visit.notes.struck[last_rank].size == encored.size + fling_of(:lash).poses.size
+  expect visit.notes.struck.by[last_rank].size == encored.size + fling_of(:lash).poses.size
 }
 
 // A fling, or an encore if there's none, and then a pause.
@@ -170,6 +168,6 @@ test "the ceremony follows hot gossip's finale, and so comes sooner" {
   visit.festival.restock(book_without(:peas))
   visit.fling(:shake)
   visit.run(20 * second)
-  finale_ends = visit.times_of(:turn_began(0))[0] + 5 * second + visit.notes.struck[0].size + 48
+  finale_ends = visit.times_of(:turn_began(0))[0] + 5 * second + visit.notes.struck.by[0].size + 48
   expect visit.times_of(:ceremony_began) == [finale_ends]
 }
