@@ -1,7 +1,8 @@
 // A cutting as the browser keeps it. What's read back may have been damaged in any way.
 import json { Json }
 import ./fling { Fling }
-import ./manner { manner_by_turns, manner_of }
+import ./manner { manner_of }
+import ./old_manner { old_manner_of }
 import ./scrapbook { Cutting }
 import ./verdicts { Tale }
 
@@ -21,12 +22,12 @@ pub fn cutting_from(tale: Tale, text: Str) -> Cutting? {
   claim if result is some(cutting) {
     cutting.tale == tale
       and 0 < cutting.fling.windup <= cutting.fling.poses.size
-      and (manner_of(cutting.fling) == tale.manner or manner_by_turns(cutting.fling) == tale.manner)
+      and (manner_of(cutting.fling) == tale.manner or old_manner_of(cutting.fling) == tale.manner)
   }
 
   // A whole cutting is read, whichever of the two rules sorted its fling when it was saved.
   claim if json.try_decode<Keepsake>(text) is some(kept) and kept.is_whole() {
-    if manner_of(kept.fling) == tale.manner or manner_by_turns(kept.fling) == tale.manner {
+    if manner_of(kept.fling) == tale.manner or old_manner_of(kept.fling) == tale.manner {
       result == Cutting { tale, fling: kept.fling }
     }
   }
@@ -35,7 +36,7 @@ pub fn cutting_from(tale: Tale, text: Str) -> Cutting? {
   if not keepsake.is_whole() { return none }
 
   fling = keepsake.fling
-  is_in_place = manner_by_turns(fling) == tale.manner or manner_of(fling) == tale.manner
+  is_in_place = old_manner_of(fling) == tale.manner or manner_of(fling) == tale.manner
   if is_in_place { Cutting { tale, fling } } else { none }
 }
 

@@ -23,7 +23,7 @@ test "any fling that can be made is read back exactly" (
   })
 
   fling = record(grip, path) else return
-  tale = tales_of(each(manner_of(fling), manner_by_turns(fling)))[0]
+  tale = tales_of(each(manner_of(fling), old_manner_of(fling)))[0]
   expect cutting_from(tale, text_of(fling)) == Cutting { tale, fling }
 }
 

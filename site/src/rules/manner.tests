@@ -62,7 +62,7 @@ test "a trembling hand doesn't turn a lash into a shake or a spin" {
 
 type Tremble = Int where 0 <= it <= 19
 
-test "a straight pull, or none, is sorted by its turns alone, even if the hand trembles" (
+test "a straight pull, or none, is a plain pull, even if the hand trembles" (
   grip: Grip,
   end: (i8, i8),
   tremble: (Tremble, Tremble),
@@ -76,7 +76,7 @@ test "a straight pull, or none, is sorted by its turns alone, even if the hand t
   })
 
   fling = record(grip, path) else return
-  expect manner_of(fling) == manner_by_turns(fling)
+  expect manner_of(fling) == manner_of_plain_pull(fling, fling.pull().map(at => at.to_point()))
 }
 
 test "a spin is still a spin after a trembling hand has held him for four seconds" {

@@ -20,9 +20,9 @@ pub type Rumor {
   // Each impression recognizably comes from the one before.
   claim every rank in 1..cast_size { comes_from(@impressions[rank - 1], @impressions[rank]) }
 
-// `kind` is what the critic took the fling for, which decides what the crows play up.
-pub fn Rumor.new(fling: Fling, kind: Manner) -> Rumor {
-  claim result.fling == fling and result.manner == kind
+// `manner` is what the critic took the fling for, which decides what the crows play up.
+pub fn Rumor.new(fling: Fling, manner: Manner) -> Rumor {
+  claim result.fling == fling and result.manner == manner
 
   gusto = gusto_for(fling.reach())
   var impressions: List<List<Pose>> = [fling.poses]
@@ -30,11 +30,11 @@ pub fn Rumor.new(fling: Fling, kind: Manner) -> Rumor {
     invariant impressions.size == rank and impressions[0] == fling.poses
     invariant every done in 1..rank { comes_from(impressions[done - 1], impressions[done]) }
 
-    copied = overdo(impressions[rank - 1], gusto, (tick, offset) => flourish(kind, tick, offset))
+    copied = overdo(impressions[rank - 1], gusto, (tick, offset) => flourish(manner, tick, offset))
     impressions.push(copied)
   }
 
-  Rumor { fling, manner: kind, impressions }
+  Rumor { fling, manner, impressions }
 }
 
 // The path that the grabbed part takes in one crow's impression.
@@ -50,11 +50,11 @@ fn gusto_for(reach: Int) -> Gusto {
 
 // Every crow adds the same touch at the same moment, so it builds up along the line. A droop sinks
 // lower and sobs, a spin sprouts curls, and the others snake from side to side at their own pace.
-fn flourish(kind: Manner, tick: Int, offset: Point) -> Point {
+fn flourish(manner: Manner, tick: Int, offset: Point) -> Point {
   time = in_seconds(tick)
   size = offset.length() * 0.1
   sideways = offset.perpendicular() * 0.07
-  match kind {
+  match manner {
     :droop => point(0.0, size * (0.8 + 0.5 * (time * 20.0).sin()))
     :spin => heading(time * 30.0) * size * 0.8
     :twitch => sideways * (time * 55.0).sin()

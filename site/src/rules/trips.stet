@@ -5,6 +5,9 @@ import ./plane { Point, heading }
 // A hand that comes back by less than this is only trembling.
 const shortest_stroke = 40.0
 
+// A round trip is the bulk of a path if it's longer than this share of the whole.
+const bulk_share = 0.9
+
 // A trip is measured at this many slants.
 const slant_count = 36
 
@@ -48,7 +51,7 @@ pub fn shape_of_round_trip(path: [Point], turnabouts: [Int]) -> Shape? {
   (turnabout, whole) = (try turnabouts.first(), shape_of(path))
   back = try path[turnabout..].find_last_where(at => is_back(at, path[0], whole))
   trip = shape_of(path[..=turnabout + back])
-  if trip.length > 0.9 * whole.length { trip } else { none }
+  if trip.length > bulk_share * whole.length { trip } else { none }
 }
 
 fn is_back(at: Point, start: Point, trip: Shape) -> Bool {
