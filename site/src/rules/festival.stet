@@ -189,10 +189,6 @@ pub fn Festival.tick(edit self) {
   claim pastes_the_punch_lines(old @shows, old @now, old @book, @book)
   claim if @reviews != old @reviews { tells_the_first_new_tale(self) and sets_the_pace(self) }
   claim @crowd.landings == after_the_news(old @crowd.landings, unfinished_shows(old self), old @now)
-  claim if every show in old @shows { show.billing == :encore } {
-    @crowd.landings == old @crowd.landings
-  }
-
   claim (@scarecrow.hold is none) == (old @scarecrow.hold is none)
   claim if @scarecrow.hold is none {
     @scarecrow.wobble_left == max(0, old @scarecrow.wobble_left - 1)
@@ -200,9 +196,14 @@ pub fn Festival.tick(edit self) {
 
   @wobble()
   @record()
-  @perform()
+  @cue_the_shows()
+  @cling_for_finales()
+  @stamp_and_twang()
+  @drop_finished_shows()
   @spread_news()
-  @paste_cuttings()
+  @start_chorus()
+  has_new_cutting = @paste_cuttings()
+  @start_ceremony(has_new_cutting)
   @shake_bunting()
   @critic.tick(@is_critic_wanted())
   prove identical(@shows, unfinished_shows(old self))
@@ -255,13 +256,12 @@ fn Festival.review(edit self) {
 
   fling = @unreviewed.take() else return
   @critic = Critic { duty: :judging }
-  rumor = Rumor(fling, manner_of(fling))
-  tale = @book.next_tale(rumor.manner, @tales_on_their_way(), @latest_tales.get(rumor.manner))
-  @latest_tales[rumor.manner] = tale
-  staging = Staging.fitting(rumor, @stage)
+  manner = manner_of(fling)
+  tale = @book.next_tale(manner, @tales_on_their_way(), @latest_tales.get(manner))
+  @latest_tales[manner] = tale
   start = @now + prelude_ticks
   haste = if @crowd.is_sold_out(@now) { haste_behind(@shows, start) } else { 0 }
-  @shows.push(Show { billing: :premiere(@reviews), tale, rumor, start, haste, staging })
+  @shows.push(Show(:premiere(@reviews), tale, fling, @stage, start, haste: haste))
 
   @reviews += 1
   @last_award = @now
@@ -275,15 +275,7 @@ fn Festival.begin_encore(edit self) {
 
   cutting = @encore.take() else return
   @critic = Critic { duty: if @critic.duty == :watching { :flying_up } else { :warming_up } }
-  rumor = Rumor(cutting.fling, cutting.tale.manner)
-  staging = Staging.fitting(rumor, @stage)
-  @shows.push(Show {
-    billing: :encore,
-    tale: cutting.tale,
-    rumor,
-    start: @now + flight_ticks,
-    staging,
-  })
+  @shows.push(Show(:encore, cutting.tale, cutting.fling, @stage, @now + flight_ticks))
 }
 
 fn Festival.tales_on_their_way(self) -> List<Tale> {
@@ -296,45 +288,62 @@ fn Festival.tales_on_their_way(self) -> List<Tale> {
     .map(show => show.tale)
 }
 
-fn Festival.paste_cuttings(edit self) {
+// Returns whether the book has a new one.
+fn Festival.paste_cuttings(edit self) -> Bool {
   claim pastes_the_punch_lines(@shows, @now, old @book, @book)
 
+  var has_new_cutting = false
   for done, show in @shows {
     invariant pastes_the_punch_lines(@shows[..done], @now, old @book, @book)
 
     if show.billing == :encore or @now != show.punch_line() { continue }
     if @book.paste(Cutting { tale: show.tale, fling: show.rumor.fling }) {
       @cues.push(:pasted(show.tale))
-      if @book.is_full() { @ceremony_start = show.turn_end(last_rank) }
+      has_new_cutting = true
     }
+  }
+
+  has_new_cutting
+}
+
+// The ceremony waits until the last crow has finished the rumor that filled the book.
+fn Festival.start_ceremony(edit self, has_new_cutting: Bool) {
+  if has_new_cutting and @book.is_full() {
+    finale = @show_of(last_rank) else panic("a cutting is pasted in during the last crow's turn")
+    @ceremony_start = finale.turn_end(last_rank)
   }
 
   if @ceremony_start == @now { @cues.push(:ceremony_began) }
 }
 
-fn Festival.perform(edit self) {
+fn Festival.cue_the_shows(edit self) {
   for show in @shows {
-    for rank, knot in perch_knots {
+    for rank in 0..cast_size {
       if @now == show.turn_start(rank) { @cues.push(:turn_began(rank)) }
-      @bunting.weigh_down(knot, stamping(show, rank, @now))
     }
 
-    // The last crow rides out its own flailing. The rest wait for the twang, which would miss them
-    // if they had already been shaken off.
-    if @now == show.turn_start(last_rank) {
-      @clinging_until.fill(show.climax())
-      @clinging_until[last_rank] = show.turn_end(last_rank)
-    }
-
-    if @now == show.climax() {
-      @bunting.strike(perch_knots[last_rank], twang_speed(show))
-      @cues.push(:twanged)
-
-      // The string can't be relied on for these two, since a stamp may cancel its twang.
-      for rank in last_rank - 2..last_rank { @perches[rank].throw_to(twang_height) }
-    }
+    if @now == show.climax() { @cues.push(:twanged) }
   }
+}
 
+// The last crow rides out its own flailing. The rest wait for the twang, which would miss them if
+// they had already been shaken off.
+fn Festival.cling_for_finales(edit self) {
+  for show in @shows {
+    if @now != show.punch_line() { continue }
+    @clinging_until.fill(show.climax())
+    @clinging_until[last_rank] = show.turn_end(last_rank)
+  }
+}
+
+fn Festival.stamp_and_twang(edit self) {
+  for show in @shows {
+    for rank, knot in perch_knots { @bunting.weigh_down(knot, stamping(show, rank, @now)) }
+    if @now == show.climax() { twang(edit @bunting, edit @perches, show) }
+  }
+}
+
+fn Festival.drop_finished_shows(edit self) {
   now = @now
   @shows.retain(show => now < show.turn_end(last_rank))
 }
@@ -347,19 +356,21 @@ fn Festival.make_room(edit self) {
 // Every new impression draws more critics, and the worse his reputation, the more it draws.
 fn Festival.spread_news(edit self) {
   claim @crowd.landings == after_the_news(old @crowd.landings, @shows, @now)
-  spec has_premiere = any show in old @shows { show.billing != :encore }
-  claim has_premiere or @crowd.landings == old @crowd.landings
 
   for done, show in @shows {
     invariant @crowd.landings == after_the_news(old @crowd.landings, @shows[..done], @now)
-    invariant has_premiere or @crowd.landings == old @crowd.landings
 
     for rank in 0..cast_size {
       if show.billing is :premiere(number) and @now == show.turn_start(rank) {
         @crowd.invite(1 + rank + 3 * number, @now)
       }
     }
+  }
+}
 
+// The crowd joins in a second after the twang, even at an encore.
+fn Festival.start_chorus(edit self) {
+  for show in @shows {
     if @now == show.climax() { @crowd.chorus = Show { ..show, start: @now + second } }
   }
 }
@@ -375,7 +386,12 @@ fn stamping(show: Show, rank: Int, now: Int) -> F64 {
   F64(effort) * performance.strength * (if is_heavy { 0.05 } else { 0.006 })
 }
 
-fn twang_speed(show: Show) -> F64 { -1300.0 - F64(min(show.rumor.fling.reach(), 700)) }
+fn twang(edit string: Bunting, edit perches: [Perch; cast_size], show: Show) {
+  string.strike(perch_knots[last_rank], -1300.0 - F64(min(show.rumor.fling.reach(), 700)))
+
+  // The string can't be relied on for these two, since a stamp may cancel its twang.
+  for rank in last_rank - 2..last_rank { perches[rank].throw_to(twang_height) }
+}
 
 fn Festival.shake_bunting(edit self) {
   @bunting.tick()

@@ -1,9 +1,10 @@
 // The timetable by which one rumor travels along the bunting.
 import ./critic { flight_ticks, prelude_ticks }
+import ./fling { Fling }
 import ./mimicry { is_overdone_pose }
 import ./pose { Pose }
 import ./rumor { Rumor, cast_size }
-import ./stage { Room }
+import ./stage { Room, Stage }
 import ./staging { Staging }
 import ./ticks { second }
 import ./verdicts { Tale }
@@ -33,6 +34,20 @@ pub data Show {
   start: Int,
   haste: Haste = 0,
   staging: Staging = Staging {},
+}
+
+// A premiere and its encores are all put together here, so they have the same poses.
+pub fn Show.new(
+  billing: Billing,
+  tale: Tale,
+  fling: Fling,
+  stage: Stage,
+  start: Int,
+  haste: Haste = 0,
+) -> Show {
+  rumor = Rumor(fling, tale.manner)
+  staging = Staging.fitting(rumor, stage)
+  Show { billing, tale, rumor, start, haste, staging }
 }
 
 // `frame` is the pose's place in the impression, and `strength` is 1 except while easing in or out.
