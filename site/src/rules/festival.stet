@@ -206,19 +206,18 @@ pub fn Festival.tick(edit self) {
   @start_ceremony(has_new_cutting)
   @shake_bunting()
   @critic.tick(@is_critic_wanted())
+
+  // The claims speak of the shows before the tick, and what follows sees only the unfinished ones.
+  // These two steps tie them together, since a show that's over is nobody's turn.
   prove identical(@shows, unfinished_shows(old self))
   @now += 1
   prove is_between_turns(@shows, @now) == is_between_turns(old @shows, @now)
-  @review()
-  spec reviewed = self
-  @begin_encore()
-  prove @reviews == old @reviews or identical(self, reviewed)
-  prove keeps_the_shows(old self, self)
-  if @opened_at is none and not @shows.is_empty() { @opened_at = @now }
+  @announce_next_show()
   @make_room()
+
+  // The prover is steadier if it takes `moves_the_flings_on` a part at a time.
   prove records_his_pose(old self, self)
   prove moves_the_critic(old self, self)
-  prove keeps_the_shows(old self, self)
 }
 
 // Tiles clack when the gaps between them close.
@@ -249,6 +248,14 @@ fn Festival.is_critic_wanted(self) -> Bool {
   (@unreviewed is not none or @recording is not none) and @show_of(0) is none
 }
 
+// A fling that's waiting goes before an encore.
+fn Festival.announce_next_show(edit self) {
+  claim adds_at_most_one_show(old @shows, old self, self)
+
+  if @unreviewed is none { @begin_encore() } else { @review() }
+  if @opened_at is none and not @shows.is_empty() { @opened_at = @now }
+}
+
 fn Festival.review(edit self) {
   claim if @reviews != old @reviews { tells_the_first_new_tale(self) and sets_the_pace(self) }
 
@@ -271,7 +278,7 @@ fn Festival.review(edit self) {
 // There's no judging, so the critic goes straight to the bunting, or stays there.
 fn Festival.begin_encore(edit self) {
   is_free = (@critic.duty is :watching | :on_bunting) and @show_of(0) is none
-  if not is_free or @recording is not none or @unreviewed is not none { return }
+  if not is_free or @recording is not none { return }
 
   cutting = @encore.take() else return
   @critic = Critic { duty: if @critic.duty == :watching { :flying_up } else { :warming_up } }
@@ -482,10 +489,14 @@ spec fn begins_an_encore(before: Festival, after: Festival) -> Bool {
   before.encore is not none and after.encore is none
 }
 
-// A show stays as it is until the last crow has finished. A critic that's watching takes a fling at
-// once. That or an encore adds one show, all of which is still to come.
+// A show stays as it is until the last crow has finished.
 spec fn keeps_the_shows(before: Festival, after: Festival) -> Bool {
-  unfinished = unfinished_shows(before)
+  adds_at_most_one_show(unfinished_shows(before), before, after)
+}
+
+// A critic that's watching takes a fling at once. That or an encore adds one show, all of which is
+// still to come.
+spec fn adds_at_most_one_show(unfinished: [Show], before: Festival, after: Festival) -> Bool {
   if after.reviews == before.reviews and not begins_an_encore(before, after) {
     return identical(after.shows, unfinished)
       and (after.unreviewed is none or after.critic.duty != :watching)
