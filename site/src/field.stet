@@ -3,10 +3,10 @@
 import browser
 import ./gossip
 import ./paint/opening { Opening }
-import ./paint/pen { Pen }
+import ./paint/pen { Pen, prepare }
 import ./paint/scene { Scene }
 import ./play
-import ./rules/plane { Point, point }
+import ./rules/plane { origin, point }
 
 // A large, dense screen gives up some sharpness to keep its frame rate.
 const most_pixels = 4_500_000.0
@@ -112,7 +112,5 @@ fn measure(canvas: HTMLCanvasElement) -> CanvasSize {
 fn fit(pen: Pen, size: CanvasSize) {
   pen.canvas.width = (size.width * size.sharpness).to_int_clamped(1, 16384)
   pen.canvas.height = (size.height * size.sharpness).to_int_clamped(1, 16384)
-  pen.scale(play.stage.zoom * size.sharpness, play.stage.zoom * size.sharpness)
-  pen.line_cap = :round
-  pen.line_join = :round
+  prepare(pen, play.stage.zoom * size.sharpness, origin)
 }

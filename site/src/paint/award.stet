@@ -2,6 +2,7 @@
 // the ceremony is one still picture.
 import browser
 import ../rules/chance { jitter, pick, scatter }
+import ../rules/easing { ease_in_out }
 import ../rules/festival { Festival, ceremony_ticks }
 import ../rules/mosaic { section_at }
 import ../rules/plane { angle_of, heading, origin, point }
@@ -10,7 +11,7 @@ import ../rules/ticks { in_seconds }
 import ./crow { Puppet }
 import ./face { Face }
 import ./pen { Pen, cream, cutout, gold, ink, line, outline, placed, red, square, star, trace_path }
-import ./props { paint_gold_star }
+import ./props { StarRow, paint_gold_star, paint_rating }
 
 const medal_row = 25.0
 const confetti_colors: List<Text> = [gold, red, cream, "#1fc1a1", "#8a45c7"]
@@ -19,8 +20,7 @@ const confetti_colors: List<Text> = [gold, red, cream, "#1fc1a1", "#8a45c7"]
 fn pomp_of(festival: Festival, is_calm: Bool) -> F64 {
   age = festival.ceremony_age() else return 0.0
   if is_calm { return 1.0 }
-  share = min(1.0, in_seconds(min(age, ceremony_ticks - age)) / 1.2)
-  share * share * (3.0 - 2.0 * share)
+  ease_in_out(in_seconds(min(age, ceremony_ticks - age)) / 1.2)
 }
 
 // Dusk falls on all but him. It begins below the speech bubbles, so that they can still be read.
@@ -82,6 +82,16 @@ pub fn paint_citation(pen: Pen, stage: Stage, festival: Festival, time: F64, is_
   })
 }
 
+const banner_stars = StarRow {
+  y: 46.0,
+  gold_x: -84.0,
+  gold_radius: 25.0,
+  first_blank_x: -34.0,
+  spacing: 42.0,
+  blank_radius: 17.0,
+  blank_outline: 1.6,
+}
+
 fn paint_banner(pen: Pen) {
   cutout(pen, [(-258, -52), (258, -52), (258, 92), (-258, 92)], ink)
   for column in 0..43 {
@@ -96,11 +106,7 @@ fn paint_banner(pen: Pen) {
   pen.fill_style = "#c2213f"
   pen.font = "bold 34px Georgia, serif"
   pen.fill_text("Lifetime Achievement Award", 0, 6, max_width: 484)
-  paint_gold_star(pen, point(-84.0, 46.0), 25.0)
-  for place in 0..4 {
-    star(pen, point(-34.0 + 42.0 * F64(place), 46.0), 5, 17.0, 0.48, cream)
-    outline(pen, 1.6, "#a89a9a")
-  }
+  paint_rating(pen, banner_stars)
 }
 
 fn paint_confetti(pen: Pen, stage: Stage, age: F64, pomp: F64) {

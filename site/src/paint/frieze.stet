@@ -11,21 +11,19 @@ import ./crow { Puppet }
 import ./face { Face }
 import ./flags
 import ./landscape { sky_at }
-import ./pen { Pen, placed, square }
+import ./pen { Pen, placed, prepare, square }
 
 // It's the strip of this stage that has the bunting in it.
 const backcloth = Stage { width: 1500.0, height: 860.0, zoom: 1.0 }
 const top = 105.0
 const height = 230.0
+const density = 1.5
 const tile_size = 17.0
 
 pub fn paint(pen: Pen) {
-  pen.canvas.width = (backcloth.width * 1.5).to_int_clamped()
-  pen.canvas.height = (height * 1.5).to_int_clamped()
-  pen.scale(1.5, 1.5)
-  pen.translate(0, -top)
-  pen.line_cap = :round
-  pen.line_join = :round
+  pen.canvas.width = (backcloth.width * density).to_int_clamped()
+  pen.canvas.height = (height * density).to_int_clamped()
+  prepare(pen, density, point(0.0, top))
   paint_sunset(pen)
   flags.paint(pen, backcloth, Bunting(), Room {}, 0.0)
   for rank, knot in perch_knots {

@@ -28,6 +28,15 @@ pub fn Color.css(self) -> Text {
   "hsl({@hue.round()},{@saturation.round()}%,{@lightness.round()}%)"
 }
 
+// Sets up the pen of a canvas that has just been sized. `density` is how many of its pixels there
+// are to a unit, and `corner` is the point that goes at its top left.
+pub fn prepare(pen: Pen, density: F64, corner: Point) {
+  pen.scale(density, density)
+  pen.translate(-corner.x, -corner.y)
+  pen.line_cap = :round
+  pen.line_join = :round
+}
+
 pub fn trace_path(pen: Pen, points: [Point]) {
   pen.begin_path()
   for corner in points { pen.line_to(corner.x, corner.y) }

@@ -7,14 +7,40 @@ import ./pen {
   Color, Pen, cream, cutout, gold, hsl, ink, line, outline, oval, polygon, shadow, star,
 }
 
+// The layout of a gold star, and of the four smaller blanks to its right.
+pub data StarRow {
+  y: F64,
+  gold_x: F64,
+  gold_radius: F64,
+  first_blank_x: F64,
+  spacing: F64,
+  blank_radius: F64,
+  blank_outline: F64,
+}
+
 // One star out of five.
+pub fn paint_rating(pen: Pen, row: StarRow) {
+  paint_gold_star(pen, point(row.gold_x, row.y), row.gold_radius)
+  for place in 0..4 {
+    center = point(row.first_blank_x + row.spacing * F64(place), row.y)
+    star(pen, center, 5, row.blank_radius, 0.48, cream)
+    outline(pen, row.blank_outline, "#a89a9a")
+  }
+}
+
+const scorecard_stars = StarRow {
+  y: -74.0,
+  gold_x: -55.0,
+  gold_radius: 19.0,
+  first_blank_x: -20.0,
+  spacing: 27.0,
+  blank_radius: 12.0,
+  blank_outline: 1.3,
+}
+
 pub fn paint_scorecard(pen: Pen) {
   paint_placard(pen, Card { half_width: 80, height: 100 })
-  paint_gold_star(pen, point(-55.0, -74.0), 19.0)
-  for place in 0..4 {
-    star(pen, point(-20.0 + 27.0 * F64(place), -74.0), 5, 12.0, 0.48, cream)
-    outline(pen, 1.3, "#a89a9a")
-  }
+  paint_rating(pen, scorecard_stars)
 }
 
 pub fn paint_star_card(pen: Pen) {

@@ -1,7 +1,7 @@
 // A drawing that's made once and then stamped many times, which is much quicker than redrawing it.
 import browser
 import ../rules/plane { Point }
-import ./pen { Pen }
+import ./pen { Pen, prepare }
 
 // `corner` is its top left, measured from the drawing's origin.
 pub type Sprite { canvas: HTMLCanvasElement, corner: Point, size: Point }
@@ -12,10 +12,7 @@ pub fn Sprite.new(corner: Point, size: Point, density: F64, draw: fn(Pen)) -> Sp
   canvas.width = (size.x * density).to_int_clamped(1, 4096)
   canvas.height = (size.y * density).to_int_clamped(1, 4096)
   if canvas.get_context("2d") is some(pen) {
-    pen.scale(density, density)
-    pen.translate(-corner.x, -corner.y)
-    pen.line_cap = :round
-    pen.line_join = :round
+    prepare(pen, density, corner)
     draw(pen)
   }
 

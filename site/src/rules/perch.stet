@@ -2,6 +2,7 @@
 // down.
 import math { tau }
 import ./bunting { Knot }
+import ./easing { ease_in_out }
 import ./rumor { cast_size }
 import ./ticks { in_seconds, tick_seconds }
 
@@ -53,6 +54,5 @@ fn speed_to_rise(height: F64) -> F64 { (2.0 * gravity * height).sqrt() }
 pub fn Perch.tumble(self) -> F64 {
   toss = @toss else return 0.0
   if toss.speed < 600.0 { return 0.0 }
-  done = min(1.0, in_seconds(toss.age))
-  -tau * done * done * (3.0 - 2.0 * done)
+  -tau * ease_in_out(in_seconds(toss.age))
 }

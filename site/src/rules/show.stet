@@ -1,5 +1,6 @@
 // The timetable by which one rumor travels along the bunting.
 import ./critic { flight_ticks, prelude_ticks }
+import ./easing { ease_in_out }
 import ./fling { Fling }
 import ./mimicry { is_overdone_pose }
 import ./pose { Pose }
@@ -101,10 +102,7 @@ pub fn Show.room_needed(self, now: Int) -> Room {
 }
 
 // This goes smoothly from 0 to 1 between two ticks.
-fn progress(from: Int, to: Int, now: Int) -> F64 {
-  done = (F64(now - from) / F64(to - from)).clamp(0.0, 1.0)
-  done * done * (3.0 - 2.0 * done)
-}
+fn progress(from: Int, to: Int, now: Int) -> F64 { ease_in_out(F64(now - from) / F64(to - from)) }
 
 // Which of its poses a crow is due to strike. It eases in before the first, and out after the last.
 pub spec fn Show.frame_due(self, rank: Int, now: Int) -> Int {
