@@ -1,6 +1,6 @@
 // Paints the crows on the bunting, the first of which is the critic.
 import browser
-import ../rules/festival { Festival }
+import ../rules/festival { Act, Festival }
 import ../rules/perch { perch_knots }
 import ../rules/plane { Point, direction, point }
 import ../rules/rumor { cast_size }
@@ -18,13 +18,16 @@ const raised_wing = crow.spread_wing(1.0, 0.7)
 pub fn paint_onlookers(pen: Pen, stage: Stage, festival: Festival) {
   if festival.critic.duty == :judging { paint_scorecard(pen, stage, festival.critic.elapsed) }
   for rank in 0..cast_size {
-    if festival.show_of(rank) is none { paint_crow(pen, stage, festival, rank) }
+    if festival.show_of(rank) is not none { continue }
+    paint_crow(pen, stage, festival, rank, idle_puppet(stage, festival, rank))
   }
 }
 
 // Performers go in front of whoever they flail across, even the scarecrow.
 pub fn paint_performers(pen: Pen, stage: Stage, festival: Festival) {
-  for rank in 0..cast_size { paint_performer(pen, stage, festival, rank) }
+  for rank in 0..cast_size {
+    if festival.act_of(rank) is some(act) { paint_performer(pen, stage, festival, rank, act) }
+  }
 }
 
 // The card springs up in the critic's right wing, and quivers to a stop.
@@ -35,19 +38,17 @@ fn paint_scorecard(pen: Pen, stage: Stage, elapsed: Int) {
   placed(pen, grip, quiver, 1.0 - quiver * 0.9, () => props.paint_scorecard(pen))
 }
 
-fn paint_performer(pen: Pen, stage: Stage, festival: Festival, rank: Int) {
-  show = festival.show_of(rank) else return
-  performance = show.performance(rank, festival.now) else return
+fn paint_performer(pen: Pen, stage: Stage, festival: Festival, rank: Int, act: Act) {
+  Act { show, performance } = act
   (poses, feet) = (show.rumor.impressions[rank][..], feet_of(stage, festival, rank))
   trail = wake(poses, performance.frame, show.rumor.fling.grip, show.staging.scale)
   paint_trail(pen, trail.map(at => feet + at), performance.strength)
-  paint_crow(pen, stage, festival, rank)
+  paint_crow(pen, stage, festival, rank, acting_puppet(stage, festival, rank, act))
 }
 
-fn puppet_of(stage: Stage, festival: Festival, rank: Int) -> Puppet {
+fn acting_puppet(stage: Stage, festival: Festival, rank: Int, act: Act) -> Puppet {
+  Act { show, performance } = act
   idle = idle_puppet(stage, festival, rank)
-  show = festival.show_of(rank) else return idle
-  performance = show.performance(rank, festival.now) else return idle
   in_character(idle, show.rumor.impressions[rank], performance, rank, show.staging.scale)
 }
 
@@ -61,11 +62,11 @@ fn paint_trail(pen: Pen, trail: [Point], strength: F64) {
   }
 }
 
-fn paint_crow(pen: Pen, stage: Stage, festival: Festival, rank: Int) {
+fn paint_crow(pen: Pen, stage: Stage, festival: Festival, rank: Int, puppet: Puppet) {
   tumble = if festival.is_away(rank) { 0.0 } else { festival.perches[rank].tumble() }
   placed(pen, feet_of(stage, festival, rank) + crow.belly, tumble, 1.0, () => {
     pen.translate(0, -crow.belly.y)
-    crow.paint(pen, puppet_of(stage, festival, rank))
+    crow.paint(pen, puppet)
   })
 }
 

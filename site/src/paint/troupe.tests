@@ -37,7 +37,8 @@ fn movement_of(puppet: Puppet, grip: Grip) -> Point {
 }
 
 fn clearance_of(stage: Stage, festival: Festival, rank: Int) -> F64 {
-  puppet = puppet_of(stage, festival, rank)
+  act = festival.act_of(rank) else panic("it isn't performing")
+  puppet = acting_puppet(stage, festival, rank, act)
   head = feet_of(stage, festival, rank) + puppet.neck.tip
   min(min(head.x, stage.width - head.x), min(head.y, stage.height - head.y))
     - radius_of(puppet.face)
@@ -62,12 +63,12 @@ fn watch(stage: Stage, grip: Grip, pull: Point) -> List<Sighting> {
     for rank, perch in festival.perches {
       edit seen = sightings[rank]
       seen.thrown = max(seen.thrown, -perch.dip)
-      performance = festival.performance(rank) else continue
+      act = festival.act_of(rank) else continue
       if perch.toss is not none { continue }
       seen.clearance = min(seen.clearance, clearance_of(stage, festival, rank))
 
-      if performance.strength < 1.0 { continue }
-      puppet = puppet_of(stage, festival, rank)
+      if act.performance.strength < 1.0 { continue }
+      puppet = acting_puppet(stage, festival, rank, act)
       seen.stretch = max(seen.stretch, movement_of(puppet, grip).dot(direction(pull)))
       if festival.now > festival.shows[0].climax() { continue }
       seen.top = min(seen.top, feet_of(stage, festival, rank).y + puppet.neck.tip.y)
@@ -140,10 +141,11 @@ test "the first crow is posed as he was, and each of the rest as its own impress
     festival.tick()
     seen.push(pose_of(festival.scarecrow))
     for rank in 0..cast_size {
-      if festival.performance(rank)?.strength != 1.0 { continue }
+      act = festival.act_of(rank) else continue
+      if act.performance.strength != 1.0 { continue }
       frame = frames[rank]
       pose = if rank == 0 { seen[frame] } else { festival.shows[0].rumor.impressions[rank][frame] }
-      puppet = puppet_of(desktop, festival, rank)
+      puppet = acting_puppet(desktop, festival, rank, act)
       for part in Grip.all {
         expect (movement_of(puppet, part) * 5.0 - pose.at(part).to_point()).length() < 1e-9
       }

@@ -24,6 +24,9 @@ part proofs/clicks
 
 pub const ceremony_ticks = 9 * second
 
+// What a crow is performing just now, and the show that it's from.
+pub data Act { show: read Show, performance: Performance }
+
 pub type Festival {
   pub readonly now: Int = 0,
   pub readonly stage: Stage = Stage.fitting(1280.0, 740.0),
@@ -167,8 +170,9 @@ pub fn Festival.show_of(self, rank: Int) -> read Show? {
   @shows.first_where(show => show.turn_start(rank) <= @now < show.turn_end(rank))
 }
 
-pub fn Festival.performance(self, rank: Int) -> Performance? {
-  (try @show_of(rank)).performance(rank, @now)
+pub fn Festival.act_of(self, rank: Int) -> Act? {
+  show = try @show_of(rank)
+  Act { show, performance: try show.performance(rank, @now) }
 }
 
 pub fn Festival.suggestion(self) -> Manner? { @book.suggestion(@tales_on_their_way()) }

@@ -19,7 +19,7 @@ test "the critic performs just what the scarecrow did, tick for tick, from the b
     festival.tick()
     seen.push(pose_of(festival.scarecrow))
     struck.note(festival)
-    expect festival.performance(0) is none or festival.critic.duty == :on_bunting
+    expect festival.act_of(0) is none or festival.critic.duty == :on_bunting
   }
 
   expect struck.by[0] == seen[..200]
@@ -44,12 +44,12 @@ test "only the last crow twangs its neighbors into the sky, and it always does" 
   (x, y) = each((15.0, 0.0), (20.0, 90.0), (0.0, -300.0), (-700.0, 100.0), (2500.0, 0.0))
   var festival = either_field(), highest = [0.0; cast_size]
   fling_him(edit festival, grip, straight_to(point(x, y)))
-  while festival.performance(5) is none {
+  while festival.act_of(5) is none {
     festival.tick()
     expect festival.perches.all(perch => perch.toss is none)
   }
 
-  while festival.performance(5) is not none {
+  while festival.act_of(5) is not none {
     expect festival.perches[5].toss is none
     festival.tick()
     for rank, perch in festival.perches { highest[rank] = max(highest[rank], -perch.dip) }
@@ -124,12 +124,12 @@ test "a pluck bounces a crow in the middle of its performance, and it carries on
   rank = each(0..cast_size)
   var festival = Festival()
   fling_him(edit festival, :hat, straight_to(point(500.0, 0.0)))
-  while festival.performance(rank) is none { festival.tick() }
+  while festival.act_of(rank) is none { festival.tick() }
   festival.hold_bunting(Pluck { knot: perch_knots[rank], dip: 150.0 })
   festival.run(second / 4)
   festival.release_bunting()
   festival.run(second / 2)
-  expect festival.perches[rank].toss is not none and festival.performance(rank) is not none
+  expect festival.perches[rank].toss is not none and festival.act_of(rank) is not none
 }
 
 test "neither a click nor a pull that goes nowhere loses a fling before its review" {

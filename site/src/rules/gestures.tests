@@ -102,7 +102,7 @@ pub fn do_nothing(edit _festival: Festival) {}
 
 // This is none while the crow is only easing in or out.
 pub fn pose_struck(festival: Festival, rank: Int) -> Pose? {
-  performance = try festival.performance(rank)
+  performance = try festival.act_of(rank)?.performance
   if performance.strength == 1.0 { performance.pose } else { none }
 }
 
