@@ -37,8 +37,3 @@ canvas {
 
 /* The field may be all that's in view, so it has to let a pinch zoom out again. */
 canvas.zoomed-in { touch-action: pinch-zoom }
-
-/* In a narrow window, a low review has to keep above the keyboard's spare buttons. */
-@media (width < 50rem) {
-  main:has(.spare:focus-within, footer :focus-visible) { --spare-height: 2.9rem }
-}

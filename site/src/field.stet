@@ -2,11 +2,11 @@
 // them.
 import browser
 import ./gossip
-import ./paint/opening { Opening }
 import ./paint/pen { Pen, prepare }
 import ./paint/scene { Scene }
 import ./play
-import ./rules/plane { origin, point }
+import ./review { Review }
+import ./rules/plane { origin }
 
 // A large, dense screen gives up some sharpness to keep its frame rate.
 const most_pixels = 4_500_000.0
@@ -20,9 +20,6 @@ data CanvasSize { width: F64, height: F64, sharpness: F64 }
 var is_wiped = false
 
 var is_zoomed_in = false
-
-live is_judging = (play.game.festival.critic.duty is :judging | :flying_up)
-  and play.game.festival.shows.last()?.billing != :encore
 
 task follow_zoom {
   viewport = window.visual_viewport else return
@@ -40,7 +37,7 @@ pub view Field() {
 
   <canvas id="backdrop" aria-hidden="true"></canvas>
   <gossip.Bubbles stage={play.stage} room={@room} running={@running}/>
-  if @is_judging { <gossip.Review stage={play.stage}/> }
+  <Review/>
   <canvas
     id="cast"
     role="img"
@@ -86,20 +83,7 @@ fn animate(canvas: HTMLCanvasElement) {
 fn paint(pen: Pen, scene: Scene) {
   is_calm = Window.matches_media("(prefers-reduced-motion: reduce)")
   recent = if is_calm { [] } else { play.recent[..] }
-  scene.paint(pen, play.game.festival, recent, measure_review(pen.canvas), is_calm)
-}
-
-// The page is a frame behind the game, so it may still have a review that's about to go.
-fn measure_review(canvas: HTMLCanvasElement) -> Opening? {
-  if not @is_judging { return none }
-  bubble = (try document.query_selector(".review")).get_bounding_client_rect()
-  tail = (try document.query_selector(".review .tail")).get_bounding_client_rect()
-  field = canvas.get_bounding_client_rect()
-  Opening {
-    corner: point(bubble.x - field.x, bubble.y - field.y),
-    size: point(bubble.width, bubble.height),
-    tail: point(tail.x - field.x, tail.y - field.y),
-  }
+  scene.paint(pen, play.game.festival, recent, review.opening_in(pen.canvas), is_calm)
 }
 
 fn measure(canvas: HTMLCanvasElement) -> CanvasSize {

@@ -1,26 +1,19 @@
 // The crows' speech bubbles. They stay up, so that a whole rumor can be read from left to right.
-import ./paint/opening { corner_radius }
+import ./bubble { Tail }
 import ./rules/cue { Cue }
 import ./rules/doodle { doodle_of, in_svg }
 import ./rules/festival { Festival }
 import ./rules/perch { perch_knots }
-import ./rules/plane { Point, origin }
 import ./rules/rumor { cast_size }
 import ./rules/stage { Room, Stage }
-import ./rules/tail { tail_outline }
 
 // A show is known by the tick at which it starts. `doodle` is the points of an SVG polyline.
 data Remark { show: Int, line: Text, doodle: Text }
 
-pub var review: Text? = none
-var is_review_low = false
 var remarks: List<Remark?> = List.filled(cast_size, none)
 
 pub fn overhear(cue: Cue, festival: Festival) {
-  if cue is :star_awarded and festival.shows.last() is some(show) {
-    @review = show.tale.script().review
-    @is_review_low = festival.shows.size > 1
-  } else if cue is :turn_began(rank) and festival.show_of(rank) is some(show) {
+  if cue is :turn_began(rank) and festival.show_of(rank) is some(show) {
     doodle = in_svg(doodle_of(show.rumor, rank))
     @remarks[rank] = Remark { show: show.start, line: show.tale.script().lines[rank], doodle }
   }
@@ -63,28 +56,4 @@ view Bubble(remark: Remark, rank: Int, stage: Stage, room: Room, is_stale: Bool)
     <span>{remark.line}</span>
     <Tail moved={moved} zoom={stage.zoom}/>
   </li>
-}
-
-view Tail(moved: Point, zoom: F64) {
-  <svg class="tail" aria-hidden="true"><path d="M{in_svg(tail_outline(moved, zoom))}"/></svg>
-}
-
-// This goes above the critic's scorecard. But crows that are still on an earlier rumor may stoop
-// that far, so then it goes below the pumpkin.
-pub view Review(stage: Stage) {
-  across = stage.pumpkin().x * stage.zoom
-  down = stage.pumpkin().y + (if @is_review_low { 84.0 } else { -205.0 })
-
-  <p
-    class="bubble review"
-    class.low={@is_review_low}
-    style.left="{across}px"
-    style.top="{down * stage.zoom}px"
-    style.border-radius="{corner_radius}px"
-    style.--beside="{across}px"
-    style.--ground="{(stage.height - down) * stage.zoom}px"
-  >
-    {@review else ""}
-    <Tail moved={origin} zoom={stage.zoom}/>
-  </p>
 }

@@ -1,6 +1,7 @@
 // The page's state, and what the pointers and the clock do to it.
 import storage
 import ./gossip
+import ./review
 import ./rules/cue { Happening }
 import ./rules/game { Game }
 import ./rules/keepsake
@@ -72,6 +73,7 @@ fn tick() {
   for cue in @game.take_cues() {
     if cue is :pasted(tale) { save(tale) }
     gossip.overhear(cue, @game.festival)
+    review.overhear(cue, @game.festival)
     for note in score.notes_for(cue, @game.festival) { sound.play(note) }
     @recent.push(Happening { cue, at: @game.festival.now })
   }

@@ -1,7 +1,7 @@
 // The bar below the field, with his rating, a hint, and buttons that do what a pointer can.
 import icons { Icon }
-import ./gossip
 import ./play
+import ./review
 import ./rules/crowd
 import ./rules/festival { Festival }
 import ./rules/manner { recipe }
@@ -22,7 +22,7 @@ pub view Playbill() {
     </div>
     <ScrapbookButton/>
     <p class="sr-only" role="status">
-      if gossip.review is some(review) { "One star. {review}" }
+      if review.words is some(words) { "One star. {words}" }
     </p>
   </footer>
 }

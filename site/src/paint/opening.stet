@@ -4,13 +4,15 @@ import browser
 import ../rules/plane { Point, point }
 import ./pen { Pen, ink, polygon }
 
-// These match the bubble's style, in pixels.
-pub const corner_radius = 12.0
-const tail_half_width = 9.5
-const tail_length = 13.0
-
-// This is in the page's pixels. `tail` is the middle of the tail's root.
-pub data Opening { corner: Point, size: Point, tail: Point }
+// This is in the page's pixels. `tail_root` is the middle of the tail's root, and `tail_reach` is
+// how far the tail goes from there, to each side and along.
+pub data Opening {
+  corner: Point,
+  size: Point,
+  corner_radius: F64,
+  tail_root: Point,
+  tail_reach: Point,
+}
 
 pub fn Opening.cut(self, pen: Pen, zoom: F64) {
   pen.save()
@@ -18,10 +20,10 @@ pub fn Opening.cut(self, pen: Pen, zoom: F64) {
   pen.global_composite_operation = :destination_out
 
   // Half of this diamond is inside the bubble, whichever way the tail points.
-  (across, down) = (point(tail_half_width, 0.0), point(0.0, tail_length))
-  polygon(pen, [@tail - across, @tail - down, @tail + across, @tail + down], ink)
+  (root, across, down) = (@tail_root, point(@tail_reach.x, 0.0), point(0.0, @tail_reach.y))
+  polygon(pen, [root - across, root - down, root + across, root + down], ink)
   pen.begin_path()
-  pen.round_rect(@corner.x, @corner.y, @size.x, @size.y, corner_radius)
+  pen.round_rect(@corner.x, @corner.y, @size.x, @size.y, @corner_radius)
   pen.fill()
   pen.restore()
 }

@@ -2,8 +2,8 @@
 import ./plane { Point, direction, point }
 
 const steps = 12
-const root_half_width = 7.0
-const resting_length = 11.0
+pub const root_half_width = 7.0
+pub const resting_length = 11.0
 
 // Goes down one edge and back up the other. `moved` is how far the crow is from its usual place. A
 // tail that has far to go swoops under the other bubbles, and keeps some width right to its point.
