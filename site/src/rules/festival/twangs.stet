@@ -16,14 +16,17 @@ fn Festival.cling_for_finales(edit self) {
 
 fn Festival.stamp_and_twang(edit self) {
   for show in @shows {
-    for rank, knot in perch_knots { @bunting.weigh_down(knot, stamping(show, rank, @now)) }
+    for rank, knot in perch_knots {
+      performance = show.performance(rank, @now) else continue
+      @bunting.weigh_down(knot, stamping(show, rank, performance))
+    }
+
     if @now == show.climax() { twang(edit @bunting, edit @perches, show) }
   }
 }
 
 // How far a crow's flailing pushes the bunting down. It only amounts to much near the end.
-fn stamping(show: Show, rank: Int, now: Int) -> F64 {
-  performance = show.performance(rank, now) else return 0.0
+fn stamping(show: Show, rank: Int, performance: Performance) -> F64 {
   effort = min(performance.pose.at(show.rumor.fling.grip).reach(), 1500)
 
   // In a boing the last crow treads lightly, or it would sink by as much as it outreached the
